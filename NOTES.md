@@ -1,0 +1,28 @@
+# Notes
+
+## Open questions
+SPEC.md is a short brief. These are the answers that were chosen, for the owner to confirm.
+
+- **What if two reading orders disagree,** as publication order and story order often do? The catalog
+  is refused, and the error names the stories in the loop. A shop that offers both orders builds a
+  shelf for each.
+- **Does a gap include stories from another series?** Yes, if they should precede one in this series.
+  They're listed apart, so that a shop can leave them out.
+- **What is "little duplication"?** The fewest repeated stories among the ways to fill every gap that
+  the stock can fill. Prices play no part, so three single volumes win over an omnibus with one repeat.
+
+## Rules that must always hold
+1. I'm never told to read a story while one that should precede it is unread, however many steps back
+   that one is, and whichever series it's in.
+2. I'm told of every unread story in my series that I am ready for.
+3. If I own a story in any edition, it's never called a gap or new to me. If I don't, it's never
+   called mine.
+4. Each book that's suggested to me is in stock, and adds at least one story that I'm missing, even
+   after I've bought the ones listed before it.
+5. A book's repeats are listed exactly: none is left out, and none is made up.
+6. A gap is left unfilled only if no book in stock has it.
+
+## Other rules
+- Owning and reading are separate. A borrowed story that was read is still a gap, and a story can be
+  next without being owned.
+- Ids are compared exactly, byte for byte.
