@@ -1,2 +1,60 @@
 // A map of stories, editions and reading orders, for a bookshop's program to ask about its
 // regulars.
+
+import ./catalog { Catalog, CatalogError, EditionId, Regular, StoryId, Unknown }
+import ./editions { Editions }
+
+// A catalog that has been checked and indexed. It never changes, and keeps nothing about customers
+// or stock. When the catalog changes, make another.
+pub type Shelf { editions: Editions }
+
+// Checks a catalog, and makes it ready for questions.
+export fn Shelf.new(catalog: Catalog) -> Shelf fails CatalogError {
+  claim if succeeds {
+    every edition in catalog.editions { result.editions.stories_in(edition.id) == edition.stories }
+  }
+
+  check_stories(catalog)
+  Shelf { editions: Editions.new(catalog.editions) }
+}
+
+// A misspelled id would otherwise become a story of its own, which nobody seems to own.
+fn check_stories(catalog: Catalog) fails CatalogError {
+  var declared = Set<StoryId>()
+  for story in catalog.stories {
+    if not declared.add(story) { fail :duplicate_story(story) }
+  }
+
+  for story in catalog.editions.flat_map(edition => edition.stories) {
+    if not declared.has(story) { fail :undeclared_story(story) }
+  }
+}
+
+// Owning a story in any edition counts as owning it.
+spec fn Shelf.owns(self, regular: Regular, story: StoryId) -> Bool {
+  @editions.is_in_any(story, regular.owned)
+}
+
+// A book's stories, split by whether a customer has them. Both lists are in the book's own order.
+pub data Overlap { repeats: List<StoryId>, new_stories: List<StoryId> }
+
+// Says how much of a book a regular already owns.
+export fn Shelf.overlap(self, regular: Regular, edition: EditionId) -> Overlap fails Unknown {
+  spec contents = @editions.stories_in(edition)
+
+  claim succeeds == (@editions.has(edition) and every book in regular.owned { @editions.has(book) })
+  claim if succeeds {
+    result.repeats == contents.filter(story => @owns(regular, story))
+  }
+
+  claim if succeeds {
+    result.new_stories == contents.filter(story => not @owns(regular, story))
+  }
+
+  owned = @editions.stories_in_any(regular.owned)
+  stories = @editions.look_up(edition)
+  Overlap {
+    repeats: stories.filter(story => owned.has(story)),
+    new_stories: stories.filter(story => not owned.has(story)),
+  }
+}
