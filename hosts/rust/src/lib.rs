@@ -1,0 +1,55 @@
+//! A small bookshop, which keeps its own records and asks the library about its regulars.
+use std::collections::BTreeMap;
+use std::error::Error;
+use stet_shelf::{Catalog, EditionId, Overlap, Regular, Shelf};
+
+pub mod sample;
+
+pub type Result<T> = std::result::Result<T, Box<dyn Error>>;
+
+/// Makes whichever kind of id is expected.
+pub fn id<Id: From<String>>(name: &str) -> Id {
+    name.to_string().into()
+}
+
+pub fn ids<Id: From<String>>(names: &[&str]) -> Vec<Id> {
+    names.iter().map(|name| id(name)).collect()
+}
+
+pub struct Shop {
+    shelf: Shelf,
+    /// The number of copies of each edition.
+    stock: BTreeMap<EditionId, u32>,
+    regulars: BTreeMap<String, Regular>,
+}
+
+impl Shop {
+    pub fn new(catalog: &Catalog) -> Result<Shop> {
+        Ok(Shop { shelf: Shelf::new(catalog)?, stock: BTreeMap::new(), regulars: BTreeMap::new() })
+    }
+
+    pub fn receive(&mut self, edition: &str, copies: u32) {
+        *self.stock.entry(id(edition)).or_default() += copies;
+    }
+
+    pub fn sell(&mut self, name: &str, edition: &str) -> Result<()> {
+        match self.stock.get_mut(&id(edition)) {
+            Some(copies) if *copies > 0 => *copies -= 1,
+            _ => return Err(format!("{edition} is out of stock").into()),
+        }
+        self.enroll(name).owned.push(id(edition));
+        Ok(())
+    }
+
+    pub fn overlap(&self, name: &str, edition: &str) -> Result<Overlap> {
+        Ok(self.shelf.overlap(self.regular(name)?, &id(edition))?)
+    }
+
+    fn enroll(&mut self, name: &str) -> &mut Regular {
+        self.regulars.entry(name.into()).or_default()
+    }
+
+    fn regular(&self, name: &str) -> Result<&Regular> {
+        self.regulars.get(name).ok_or_else(|| format!("{name} isn't a regular").into())
+    }
+}

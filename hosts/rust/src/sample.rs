@@ -1,0 +1,22 @@
+//! Two made-up series, which share the short story "Gull Light".
+use crate::{id, ids};
+use stet_shelf::{Catalog, Edition};
+
+fn edition(name: &str, stories: &[&str]) -> Edition {
+    Edition { id: id(name), stories: ids(stories) }
+}
+
+pub fn catalog() -> Catalog {
+    Catalog {
+        stories: ids(&["Low Water", "Slack Tide", "Flood", "Gull Light", "Kindling", "Ashfall"]),
+        editions: vec![
+            edition("Low Water (1988)", &["Low Water"]),
+            edition("The Drowned Road", &["Low Water"]),
+            edition("Slack Tide (2004)", &["Slack Tide", "Gull Light"]),
+            edition("Flood (1993)", &["Flood"]),
+            edition("The Tide Trilogy", &["Low Water", "Slack Tide", "Flood"]),
+            edition("Kindling (2010)", &["Gull Light", "Kindling"]),
+            edition("Ashfall (2012)", &["Ashfall"]),
+        ],
+    }
+}

@@ -1,0 +1,38 @@
+use bookshop::{id, ids, sample, Shop};
+use stet_shelf::{stet, CatalogError, Regular, Shelf, Unknown};
+
+/// A shop with one copy of each edition, which has then sold Ann the first Tide novel.
+fn shop() -> Shop {
+    let catalog = sample::catalog();
+    let mut shop = Shop::new(&catalog).unwrap();
+    for edition in &catalog.editions {
+        shop.receive(&edition.id.0, 1);
+    }
+    shop.sell("Ann", "Low Water (1988)").unwrap();
+    shop
+}
+
+#[test]
+fn a_retitled_book_is_all_repeats() {
+    let overlap = shop().overlap("Ann", "The Drowned Road").unwrap();
+    assert_eq!(overlap.repeats, ids(&["Low Water"]));
+    assert!(overlap.new_stories.is_empty());
+}
+
+#[test]
+fn a_bad_catalog_arrives_as_its_own_error() {
+    let mut catalog = sample::catalog();
+    catalog.editions[0].stories.push(id("Low Waters"));
+    let Err(stet::Error::Failed(error)) = Shelf::new(&catalog) else { panic!("it wasn't refused") };
+    assert_eq!(error, CatalogError::UndeclaredStory(id("Low Waters")));
+    assert_eq!(error.to_string(), "Low Waters isn't among the catalog's stories");
+}
+
+#[test]
+fn a_shelf_still_answers_after_a_refused_question() {
+    let shelf = Shelf::new(&sample::catalog()).unwrap();
+    let regular = Regular::default();
+    let refused = shelf.overlap(&regular, &id("Cookery"));
+    assert!(matches!(refused, Err(stet::Error::Failed(Unknown::Edition(e))) if e.0 == "Cookery"));
+    assert_eq!(shelf.overlap(&regular, &id("Flood (1993)")).unwrap().new_stories, ids(&["Flood"]));
+}
