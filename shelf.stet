@@ -1,12 +1,13 @@
 // A map of stories, editions and reading orders, for a bookshop's program to ask about its
 // regulars.
 
-import ./catalog { Catalog, CatalogError, EditionId, Regular, StoryId, Unknown }
+import ./catalog { Catalog, CatalogError, EditionId, Regular, Series, SeriesId, StoryId, Unknown }
 import ./editions { Editions }
+import ./order { Order }
 
 // A catalog that has been checked and indexed. It never changes, and keeps nothing about customers
 // or stock. When the catalog changes, make another.
-pub type Shelf { editions: Editions }
+pub type Shelf { editions: Editions, order: Order, members: Map<SeriesId, List<StoryId>> }
 
 // Checks a catalog, and makes it ready for questions.
 export fn Shelf.new(catalog: Catalog) -> Shelf fails CatalogError {
@@ -15,7 +16,21 @@ export fn Shelf.new(catalog: Catalog) -> Shelf fails CatalogError {
   }
 
   check_stories(catalog)
-  Shelf { editions: Editions.new(catalog.editions) }
+  Shelf {
+    editions: Editions.new(catalog.editions),
+    order: Order.new(catalog.stories, catalog.links()),
+    members: index_members(catalog.series),
+  }
+}
+
+fn index_members(all_series: [Series]) -> Map<SeriesId, List<StoryId>> fails CatalogError {
+  var members = Map<SeriesId, List<StoryId>>()
+  for series in all_series {
+    if members.has(series.id) { fail :duplicate_series(series.id) }
+    members[series.id] = series.stories + series.side_stories
+  }
+
+  members
 }
 
 // A misspelled id would otherwise become a story of its own, which nobody seems to own.
@@ -25,7 +40,10 @@ fn check_stories(catalog: Catalog) fails CatalogError {
     if not declared.add(story) { fail :duplicate_story(story) }
   }
 
-  for story in catalog.editions.flat_map(edition => edition.stories) {
+  mentioned = catalog.editions.flat_map(edition => edition.stories)
+    + catalog.series.flat_map(series => series.stories + series.side_stories)
+    + catalog.precedences.flat_map(link => [link.earlier, link.later])
+  for story in mentioned {
     if not declared.has(story) { fail :undeclared_story(story) }
   }
 }
@@ -57,4 +75,16 @@ export fn Shelf.overlap(self, regular: Regular, edition: EditionId) -> Overlap f
     repeats: stories.filter(story => owned.has(story)),
     new_stories: stories.filter(story => not owned.has(story)),
   }
+}
+
+// Lists the stories of these series, and those from anywhere else that should precede them. Each
+// comes once, after all that should precede it.
+export fn Shelf.reading_list(self, series: [SeriesId]) -> List<StoryId> fails Unknown {
+  @order.leading_to(@members_of(series))
+}
+
+fn Shelf.members_of(self, series: [SeriesId]) -> List<StoryId> fails Unknown {
+  var stories = List<StoryId>()
+  for id in series { stories.extend(@members.get(id) else fail :series(id)) }
+  stories
 }

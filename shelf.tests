@@ -1,5 +1,6 @@
-import ./catalog { Edition }
+import ./catalog { Edition, Precedence }
 
+// The short story gull is a side story of Tide, which follows tide2, and it also opens Ember.
 fn sample_catalog() -> Catalog {
   Catalog {
     stories: ["tide1", "tide2", "tide3", "gull", "ember1", "ember2"],
@@ -11,6 +12,11 @@ fn sample_catalog() -> Catalog {
       Edition { id: "tide-omnibus", stories: ["tide1", "tide2", "tide3"] },
       Edition { id: "ember1-padded", stories: ["gull", "ember1"] },
     ],
+    series: [
+      Series { id: "tide", stories: ["tide1", "tide2", "tide3"], side_stories: ["gull"] },
+      Series { id: "ember", stories: ["gull", "ember1", "ember2"] },
+    ],
+    precedences: [Precedence { earlier: "tide2", later: "gull" }],
   }
 }
 
@@ -50,4 +56,51 @@ test "a catalog with a mistake in its stories or editions is refused" {
     "book",
     "a",
   )
+}
+
+test "a reading list follows links into other series, but only backward" {
+  expect sample().reading_list(["ember"]) == ["tide1", "tide2", "gull", "ember1", "ember2"]
+  expect sample().reading_list(["tide"]) == ["tide1", "tide2", "tide3", "gull"]
+  expect sample().reading_list([]) == []
+  expect sample().reading_list(["tide", "typo"]) fails :series("typo")
+}
+
+test "a story that two series share is listed once" {
+  expect sample().reading_list(["ember", "tide", "ember"])
+    == ["tide1", "tide2", "tide3", "gull", "ember1", "ember2"]
+}
+
+test "a prequel that was written last is read first" {
+  series = Series { id: "s", stories: ["prequel", "a", "b"] }
+  shelf = Shelf.new(Catalog { stories: ["a", "b", "prequel"], series: [series] })
+  expect shelf.reading_list(["s"]) == ["prequel", "a", "b"]
+}
+
+test "orders that contradict each other across series are refused" {
+  var catalog = sample_catalog()
+  catalog.precedences.push(Precedence { earlier: "ember1", later: "tide2" })
+  expect Shelf.new(catalog) fails :contradiction(["gull", "ember1", "tide2"])
+  expect "{CatalogError.contradiction(["a", "b"])}"
+    == "the reading orders contradict each other: a before b before a"
+}
+
+test "a catalog with a mistake in its series is refused" {
+  series = Series { id: "s", stories: ["a"], side_stories: ["b"] }
+  stutter = Series { id: "s", stories: ["a", "a"] }
+  link = Precedence { earlier: "a", later: "b" }
+
+  expect Shelf.new(Catalog {
+    stories: ["a", "b"],
+    series: [series, series],
+  }) fails :duplicate_series("s")
+
+  expect Shelf.new(Catalog { stories: ["a"], series: [stutter] }) fails :contradiction(["a"])
+  for (declared, left_out) in [(StoryId("a"), StoryId("b")), (StoryId("b"), StoryId("a"))] {
+    expect Shelf.new(Catalog { stories: [declared], series: [series] }) fails :undeclared_story(
+      story
+    ) and story == left_out
+    expect Shelf.new(Catalog { stories: [declared], precedences: [link] }) fails :undeclared_story(
+      story
+    ) and story == left_out
+  }
 }

@@ -1,6 +1,6 @@
 //! Two made-up series, which share the short story "Gull Light".
 use crate::{id, ids};
-use stet_shelf::{Catalog, Edition};
+use stet_shelf::{Catalog, Edition, Precedence, Series};
 
 fn edition(name: &str, stories: &[&str]) -> Edition {
     Edition { id: id(name), stories: ids(stories) }
@@ -18,5 +18,14 @@ pub fn catalog() -> Catalog {
             edition("Kindling (2010)", &["Gull Light", "Kindling"]),
             edition("Ashfall (2012)", &["Ashfall"]),
         ],
+        series: vec![
+            Series {
+                id: id("Tide"),
+                stories: ids(&["Low Water", "Slack Tide", "Flood"]),
+                side_stories: ids(&["Gull Light"]),
+            },
+            Series::with_defaults(id("Ember"), ids(&["Gull Light", "Kindling", "Ashfall"])),
+        ],
+        precedences: vec![Precedence { earlier: id("Slack Tide"), later: id("Gull Light") }],
     }
 }

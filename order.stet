@@ -1,0 +1,65 @@
+// Which stories should precede which, across every series.
+
+import graph
+import ./catalog { CatalogError, Precedence, StoryId }
+
+// The stories are kept in one reading order, and a story's place is its position in that. Links
+// only lead back, so a single pass in either direction follows them to any depth.
+pub type Order {
+  stories: Set<StoryId>,
+  // For each place, the places of the stories that come directly before it.
+  earlier: List<List<Size>>,
+}
+  claim @earlier.size == @stories.size
+  // No story has to precede itself, so none can be out of reach for good.
+  claim every later, places in @earlier {
+    every place in places { place < later }
+  }
+
+// Each link has to be between two of `stories`.
+pub fn Order.new(stories: [StoryId], links: [Precedence]) -> Order fails CatalogError {
+  needs = links.map(link => (link.later, link.earlier))
+  sorted = match graph.dependency_order(stories, needs) {
+    :sorted(all) => Set.of(all)
+    :cycle(ring) => fail :contradiction(ring.reversed())
+  }
+
+  var order = Order { stories: sorted, earlier: List.filled(sorted.size, List<Size>()) }
+  for link in links { order.add_link(link) }
+  order
+}
+
+fn Order.add_link(edit self, link: Precedence) {
+  (earlier, later) = (@place_of(link.earlier), @place_of(link.later))
+  if earlier >= later { panic("the stories were sorted by their links") }
+  @earlier[later].push(earlier)
+}
+
+fn Order.place_of(self, story: StoryId) -> Size {
+  @stories.position(story) else panic("stories are checked where they come in")
+}
+
+// Returns a flag for each place, which is set if its story is one of these.
+fn Order.flags_for(self, stories: [StoryId]) -> List<Bool> {
+  var flags = List.filled(@stories.size, false)
+  for story in stories { flags[@place_of(story)] = true }
+  flags
+}
+
+// Returns `goals` and all that should precede them, each once, in an order that they can be read
+// in.
+pub fn Order.leading_to(self, goals: [StoryId]) -> List<StoryId> {
+  var is_needed = @flags_for(goals)
+  for later in reverse 0..@earlier.size {
+    if is_needed[later] {
+      for place in @earlier[later] { is_needed[place] = true }
+    }
+  }
+
+  var stories = List<StoryId>()
+  for place in 0..is_needed.size {
+    if is_needed[place] { stories.push(@stories.key_at(place)) }
+  }
+
+  stories
+}
