@@ -1,7 +1,7 @@
 // Which stories should precede which, across every series.
 
 import graph
-import ./catalog { CatalogError, Precedence, StoryId }
+import ./catalog { CatalogError, Precedence, StoryId, Unknown }
 
 // The stories are kept in one reading order, and a story's place is its position in that. Links
 // only lead back, so a single pass in either direction follows them to any depth.
@@ -35,6 +35,13 @@ fn Order.add_link(edit self, link: Precedence) {
   @earlier[later].push(earlier)
 }
 
+// Fails at the first of these stories that isn't in the catalog.
+pub fn Order.check_known(self, stories: [StoryId]) fails Unknown {
+  for story in stories {
+    if not @stories.has(story) { fail :story(story) }
+  }
+}
+
 fn Order.place_of(self, story: StoryId) -> Size {
   @stories.position(story) else panic("stories are checked where they come in")
 }
@@ -62,4 +69,17 @@ pub fn Order.leading_to(self, goals: [StoryId]) -> List<StoryId> {
   }
 
   stories
+}
+
+// Returns the candidates that are unread, and that no unread story should precede.
+pub fn Order.ready_among(self, candidates: [StoryId], finished: [StoryId]) -> List<StoryId> {
+  is_finished = @flags_for(finished)
+
+  // A story that was read out of turn passes the block on, so that it doesn't unlock its sequel.
+  var is_blocked = List<Bool>()
+  for places in @earlier {
+    is_blocked.push(places.any(place => not is_finished[place] or is_blocked[place]))
+  }
+
+  candidates.filter(story => not is_finished[@place_of(story)] and not is_blocked[@place_of(story)])
 }

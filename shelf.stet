@@ -83,6 +83,14 @@ export fn Shelf.reading_list(self, series: [SeriesId]) -> List<StoryId> fails Un
   @order.leading_to(@members_of(series))
 }
 
+// Returns the stories on the reading list of these series that a regular is ready for: those that
+// are unread, with nothing unread that should precede them. The regular needn't own them.
+export fn Shelf.next_stories(self, regular: Regular, series: [SeriesId]) -> List<StoryId>
+    fails Unknown {
+  @order.check_known(regular.finished)
+  @order.ready_among(@reading_list(series), regular.finished)
+}
+
 fn Shelf.members_of(self, series: [SeriesId]) -> List<StoryId> fails Unknown {
   var stories = List<StoryId>()
   for id in series { stories.extend(@members.get(id) else fail :series(id)) }

@@ -104,3 +104,32 @@ test "a catalog with a mistake in its series is refused" {
     ) and story == left_out
   }
 }
+
+fn next_after(finished: [StoryId], series: [SeriesId]) -> List<StoryId> {
+  sample().next_stories(Regular { finished }, series)
+}
+
+test "what's next moves along a series, and can be more than one story" {
+  expect next_after([], ["tide"]) == ["tide1"]
+  expect next_after(["tide1"], ["tide"]) == ["tide2"]
+  expect next_after(["tide2", "tide1"], ["tide"]) == ["tide3", "gull"]
+  expect next_after(["tide1", "tide2", "tide3", "gull"], ["tide"]) == []
+}
+
+test "a story that was read out of turn doesn't unlock its sequel" {
+  expect next_after(["tide2"], ["tide"]) == ["tide1"]
+}
+
+test "a series that waits on another points to the story that holds it up" {
+  expect next_after(["tide1", "gull", "ember1"], ["ember"]) == ["tide2"]
+  expect next_after(["tide1", "tide2", "gull", "ember1"], ["ember"]) == ["ember2"]
+}
+
+test "owning a story isn't reading it" {
+  expect sample().next_stories(Regular { owned: ["tide-omnibus"] }, ["tide"]) == ["tide1"]
+}
+
+test "asking what's next with an unknown id is refused" {
+  expect next_after(["typo"], ["tide"]) fails :story("typo")
+  expect next_after([], ["typo"]) fails :series("typo")
+}

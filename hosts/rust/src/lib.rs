@@ -1,7 +1,7 @@
 //! A small bookshop, which keeps its own records and asks the library about its regulars.
 use std::collections::BTreeMap;
 use std::error::Error;
-use stet_shelf::{Catalog, EditionId, Overlap, Regular, Shelf};
+use stet_shelf::{Catalog, EditionId, Overlap, Regular, Shelf, StoryId};
 
 pub mod sample;
 
@@ -39,6 +39,14 @@ impl Shop {
         }
         self.enroll(name).owned.push(id(edition));
         Ok(())
+    }
+
+    pub fn finish(&mut self, name: &str, story: &str) {
+        self.enroll(name).finished.push(id(story));
+    }
+
+    pub fn next_stories(&self, name: &str, series: &str) -> Result<Vec<StoryId>> {
+        Ok(self.shelf.next_stories(self.regular(name)?, &[id(series)])?)
     }
 
     pub fn overlap(&self, name: &str, edition: &str) -> Result<Overlap> {

@@ -20,6 +20,16 @@ fn a_retitled_book_is_all_repeats() {
 }
 
 #[test]
+fn what_is_next_crosses_from_one_series_to_another() {
+    let mut shop = shop();
+    for story in ["Low Water", "Slack Tide", "Gull Light", "Kindling", "Ashfall"] {
+        assert_eq!(shop.next_stories("Ann", "Ember").unwrap(), ids(&[story]));
+        shop.finish("Ann", story);
+    }
+    assert!(shop.next_stories("Ann", "Ember").unwrap().is_empty());
+}
+
+#[test]
 fn a_bad_catalog_arrives_as_its_own_error() {
     let mut catalog = sample::catalog();
     catalog.editions[0].stories.push(id("Low Waters"));
