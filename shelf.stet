@@ -91,6 +91,24 @@ export fn Shelf.next_stories(self, regular: Regular, series: [SeriesId]) -> List
   @order.ready_among(@reading_list(series), regular.finished)
 }
 
+// The stories that a collection lacks. Both lists are in reading order.
+pub data Gaps {
+  in_series: List<StoryId>,
+  // These are from outside the series, but should precede one of their stories.
+  leading_in: List<StoryId>,
+}
+
+// Returns the stories on the reading list of these series that a regular owns in no edition.
+export fn Shelf.gaps(self, regular: Regular, series: [SeriesId]) -> Gaps fails Unknown {
+  owned = @editions.stories_in_any(regular.owned)
+  members = Set.of(@members_of(series))
+  missing = @reading_list(series).filter(story => not owned.has(story))
+  Gaps {
+    in_series: missing.filter(story => members.has(story)),
+    leading_in: missing.filter(story => not members.has(story)),
+  }
+}
+
 fn Shelf.members_of(self, series: [SeriesId]) -> List<StoryId> fails Unknown {
   var stories = List<StoryId>()
   for id in series { stories.extend(@members.get(id) else fail :series(id)) }

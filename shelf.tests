@@ -133,3 +133,23 @@ test "asking what's next with an unknown id is refused" {
   expect next_after(["typo"], ["tide"]) fails :story("typo")
   expect next_after([], ["typo"]) fails :series("typo")
 }
+
+test "a story isn't a gap if any owned edition has it, even one from another series" {
+  expect sample().gaps(Regular { owned: ["tide1-retitled", "ember1-padded"] }, ["tide"])
+    == Gaps { in_series: ["tide2", "tide3"], leading_in: [] }
+}
+
+test "gaps from outside a series are listed apart" {
+  expect sample().gaps(Regular { owned: ["tide1-first"] }, ["ember"])
+    == Gaps { in_series: ["gull", "ember1", "ember2"], leading_in: ["tide2"] }
+}
+
+test "a borrowed story that was read is still a gap" {
+  regular = Regular { owned: ["tide-omnibus"], finished: ["gull"] }
+  expect sample().gaps(regular, ["tide"]).in_series == ["gull"]
+}
+
+test "asking for gaps with an unknown id is refused" {
+  expect sample().gaps(Regular { owned: ["typo"] }, ["tide"]) fails :edition("typo")
+  expect sample().gaps(Regular {}, ["typo"]) fails :series("typo")
+}

@@ -1,7 +1,7 @@
 //! A small bookshop, which keeps its own records and asks the library about its regulars.
 use std::collections::BTreeMap;
 use std::error::Error;
-use stet_shelf::{Catalog, EditionId, Overlap, Regular, Shelf, StoryId};
+use stet_shelf::{Catalog, EditionId, Gaps, Overlap, Regular, Shelf, StoryId};
 
 pub mod sample;
 
@@ -47,6 +47,10 @@ impl Shop {
 
     pub fn next_stories(&self, name: &str, series: &str) -> Result<Vec<StoryId>> {
         Ok(self.shelf.next_stories(self.regular(name)?, &[id(series)])?)
+    }
+
+    pub fn gaps(&self, name: &str, series: &str) -> Result<Gaps> {
+        Ok(self.shelf.gaps(self.regular(name)?, &[id(series)])?)
     }
 
     pub fn overlap(&self, name: &str, edition: &str) -> Result<Overlap> {

@@ -30,6 +30,15 @@ fn what_is_next_crosses_from_one_series_to_another() {
 }
 
 #[test]
+fn a_sale_closes_gaps_in_every_series_that_the_book_touches() {
+    let mut shop = shop();
+    shop.sell("Ann", "Kindling (2010)").unwrap();
+    assert_eq!(shop.gaps("Ann", "Tide").unwrap().in_series, ids(&["Slack Tide", "Flood"]));
+    let ember = shop.gaps("Ann", "Ember").unwrap();
+    assert_eq!((ember.in_series, ember.leading_in), (ids(&["Ashfall"]), ids(&["Slack Tide"])));
+}
+
+#[test]
 fn a_bad_catalog_arrives_as_its_own_error() {
     let mut catalog = sample::catalog();
     catalog.editions[0].stories.push(id("Low Waters"));
