@@ -1,0 +1,108 @@
+// Compares the library with slow, plain answers that are worked out from the catalog alone.
+
+import random
+import ../catalog { Catalog, Edition, EditionId, Precedence, Regular, Series, SeriesId, StoryId }
+import ../shelf { Shelf }
+
+const story_ids: List<StoryId> = ["a", "b", "c", "d", "e", "f", "g", "h", "i"]
+
+// Returns up to `most` different items, in a random order.
+fn some_of<T: Copy>(edit rng: random.Rng, items: [T], most: Size) -> List<T> {
+  count = rng.between(0, min(most, items.size))
+  rng.sample(items, count)
+}
+
+// The series of most catalogs agree with one hidden order. The rest may contradict each other.
+fn random_catalog(edit rng: random.Rng) -> Catalog {
+  var catalog = Catalog { stories: story_ids }, hidden = copy story_ids
+  rng.shuffle(edit hidden)
+  for number in 0..3 {
+    if rng.chance(0.1) { rng.shuffle(edit hidden) }
+
+    chosen = some_of(edit rng, story_ids, 5)
+    catalog.series.push(Series {
+      id: SeriesId("series {number}"),
+      stories: hidden.filter(story => chosen.has(story)),
+      side_stories: some_of(edit rng, story_ids, 2),
+    })
+  }
+
+  for _ in 0..rng.below(4) {
+    (a, b) = (rng.below(hidden.size), rng.below(hidden.size))
+    if a < b {
+      catalog.precedences.push(Precedence { earlier: hidden[a], later: hidden[b] })
+    }
+  }
+
+  for number in 0..10 {
+    stories = some_of(edit rng, story_ids, 4)
+    catalog.editions.push(Edition { id: EditionId("edition {number}"), stories })
+  }
+
+  catalog
+}
+
+fn random_regular(edit rng: random.Rng, catalog: Catalog) -> Regular {
+  Regular {
+    owned: some_of(edit rng, catalog.editions.map(edition => edition.id), 3),
+    finished: some_of(edit rng, story_ids, 9),
+  }
+}
+
+// Returns every pair of stories of which the first should precede the second.
+fn all_precedences(catalog: Catalog) -> Set<(StoryId, StoryId)> {
+  var pairs = Set.of(catalog.precedences.map(link => (link.earlier, link.later)))
+  for series in catalog.series {
+    for at, later in series.stories {
+      for earlier in series.stories[..at] { pairs.add((earlier, later)) }
+    }
+  }
+
+  for via in story_ids {
+    for a in story_ids {
+      for b in story_ids {
+        if pairs.has((a, via)) and pairs.has((via, b)) { pairs.add((a, b)) }
+      }
+    }
+  }
+
+  pairs
+}
+
+fn is_in_any(catalog: Catalog, books: [EditionId], story: StoryId) -> Bool {
+  catalog.editions.any(edition => books.has(edition.id) and edition.stories.has(story))
+}
+
+test "reading lists, next stories and gaps agree with a plain model" (seed: u64) {
+  var rng = random.new(seed)
+  catalog = random_catalog(edit rng)
+  precedes = all_precedences(catalog)
+  if story_ids.any(story => precedes.has((story, story))) {
+    expect Shelf.new(catalog) fails :contradiction(ring)
+      and ring.size > 0
+      and every at, story in ring { precedes.has((story, ring[(at + 1) % ring.size])) }
+    return
+  }
+
+  shelf = Shelf.new(catalog)
+  regular = random_regular(edit rng, catalog)
+  followed = some_of(edit rng, catalog.series, 3)
+  series = followed.map(each => each.id)
+  members = followed.flat_map(each => each.stories + each.side_stories)
+
+  list = shelf.reading_list(series)
+  expect list.sorted()
+    == story_ids.filter(a => members.has(a) or members.any(b => precedes.has((a, b))))
+  for at, story in list {
+    expect not list[at..].any(later => precedes.has((later, story)))
+  }
+
+  unread = story_ids.filter(story => not regular.finished.has(story))
+  expect shelf.next_stories(regular, series)
+    == list.filter(b => unread.has(b) and not unread.any(a => precedes.has((a, b))))
+
+  gaps = shelf.gaps(regular, series)
+  missing = list.filter(story => not is_in_any(catalog, regular.owned, story))
+  expect gaps.in_series == missing.filter(story => members.has(story))
+  expect gaps.leading_in == missing.filter(story => not members.has(story))
+}
