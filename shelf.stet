@@ -4,6 +4,7 @@
 import ./catalog { Catalog, CatalogError, EditionId, Regular, Series, SeriesId, StoryId, Unknown }
 import ./editions { Editions }
 import ./order { Order }
+import ./plan { Plan, fill_gaps }
 
 // A catalog that has been checked and indexed. It never changes, and keeps nothing about customers
 // or stock. When the catalog changes, make another.
@@ -113,4 +114,17 @@ fn Shelf.members_of(self, series: [SeriesId]) -> List<StoryId> fails Unknown {
   var stories = List<StoryId>()
   for id in series { stories.extend(@members.get(id) else fail :series(id)) }
   stories
+}
+
+// Suggests books from `in_stock` that supply the `wanted` stories, which may be gaps, next stories
+// or a wish list. Those that the regular owns already are ignored.
+export fn Shelf.suggest_books(
+  self,
+  regular: Regular,
+  wanted: [StoryId],
+  in_stock: [EditionId],
+) -> Plan fails Unknown {
+  @order.check_known(wanted)
+  owned = @editions.stories_in_any(regular.owned)
+  fill_gaps(@editions, owned, Set.of(wanted), in_stock)
 }

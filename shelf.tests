@@ -1,4 +1,5 @@
 import ./catalog { Edition, Precedence }
+import ./plan { Suggestion }
 
 // The short story gull is a side story of Tide, which follows tide2, and it also opens Ember.
 fn sample_catalog() -> Catalog {
@@ -152,4 +153,39 @@ test "a borrowed story that was read is still a gap" {
 test "asking for gaps with an unknown id is refused" {
   expect sample().gaps(Regular { owned: ["typo"] }, ["tide"]) fails :edition("typo")
   expect sample().gaps(Regular {}, ["typo"]) fails :series("typo")
+}
+
+test "a suggestion accounts for every story in the book" {
+  regular = Regular { owned: ["tide1-first"] }
+  plan = sample().suggest_books(regular, ["tide1", "tide3"], ["tide1-retitled", "tide-omnibus"])
+  omnibus = Suggestion {
+    edition: "tide-omnibus",
+    fills: ["tide3"],
+    extras: ["tide2"],
+    repeats: ["tide1"],
+    repeats_in_plan: [],
+  }
+
+  expect plan.books == [omnibus] and plan.unavailable == []
+}
+
+test "a story that pads two suggested books is a repeat in the second" {
+  plan = sample().suggest_books(Regular {}, ["tide2", "ember1"], ["tide2-padded", "ember1-padded"])
+  expect plan.books.map(book => book.extras) == [["gull"], []]
+  expect plan.books.map(book => book.repeats_in_plan) == [[], ["gull"]]
+}
+
+test "what the stock can't supply is reported, and duplicates in a question change nothing" {
+  wanted: List<StoryId> = ["ember2", "tide3", "tide1", "tide3", "ember2"]
+  plan = sample().suggest_books(Regular {}, wanted, ["tide3-first", "tide3-first"])
+  expect plan.books.map(book => book.edition) == ["tide3-first"]
+  expect plan.unavailable == ["ember2", "tide1"]
+  expect sample().suggest_books(Regular {}, ["gull"], []).unavailable == ["gull"]
+  expect sample().suggest_books(Regular {}, [], ["tide3-first"]).books == []
+}
+
+test "asking for books with an unknown id is refused" {
+  expect sample().suggest_books(Regular { owned: ["typo"] }, [], []) fails :edition("typo")
+  expect sample().suggest_books(Regular {}, ["typo"], []) fails :story("typo")
+  expect sample().suggest_books(Regular {}, [], ["typo"]) fails :edition("typo")
 }

@@ -106,3 +106,33 @@ test "reading lists, next stories and gaps agree with a plain model" (seed: u64)
   expect gaps.in_series == missing.filter(story => members.has(story))
   expect gaps.leading_in == missing.filter(story => not members.has(story))
 }
+
+fn stories_in(catalog: Catalog, book: EditionId) -> List<StoryId> {
+  catalog.editions.filter(edition => edition.id == book).flat_map(edition => edition.stories)
+}
+
+test "a plan fills what it can, and accounts for every story" (seed: u64) {
+  var rng = random.new(seed)
+  catalog = Catalog { ..random_catalog(edit rng), series: [] }
+  regular = random_regular(edit rng, catalog)
+  wanted = some_of(edit rng, story_ids, 9)
+  in_stock = some_of(edit rng, catalog.editions.map(edition => edition.id), 10)
+  plan = Shelf.new(catalog).suggest_books(regular, wanted, in_stock)
+
+  var held = copy regular.owned
+  for book in plan.books {
+    stories = stories_in(catalog, book.edition)
+    added = stories.filter(story => not is_in_any(catalog, held, story))
+    expect in_stock.has(book.edition) and book.fills.size > 0
+    expect book.fills == added.filter(story => wanted.has(story))
+    expect book.extras == added.filter(story => not wanted.has(story))
+    expect book.repeats == stories.filter(story => is_in_any(catalog, regular.owned, story))
+    expect book.repeats_in_plan
+      == stories.filter(story => not added.has(story) and not book.repeats.has(story))
+
+    held.push(book.edition)
+  }
+
+  expect plan.unavailable == wanted.filter(story => not is_in_any(catalog, held, story))
+  expect not plan.unavailable.any(story => is_in_any(catalog, in_stock, story))
+}

@@ -1,7 +1,7 @@
 //! A small bookshop, which keeps its own records and asks the library about its regulars.
 use std::collections::BTreeMap;
 use std::error::Error;
-use stet_shelf::{Catalog, EditionId, Gaps, Overlap, Regular, Shelf, StoryId};
+use stet_shelf::{Catalog, EditionId, Gaps, Overlap, Plan, Regular, Shelf, StoryId};
 
 pub mod sample;
 
@@ -51,6 +51,14 @@ impl Shop {
 
     pub fn gaps(&self, name: &str, series: &str) -> Result<Gaps> {
         Ok(self.shelf.gaps(self.regular(name)?, &[id(series)])?)
+    }
+
+    /// Suggests books on the shelves that fill a regular's gaps in one series.
+    pub fn suggest_books(&self, name: &str, series: &str) -> Result<Plan> {
+        let wanted = self.gaps(name, series)?.in_series;
+        let on_hand = self.stock.iter().filter(|(_, copies)| **copies > 0);
+        let in_stock: Vec<EditionId> = on_hand.map(|(edition, _)| edition.clone()).collect();
+        Ok(self.shelf.suggest_books(self.regular(name)?, &wanted, &in_stock)?)
     }
 
     pub fn overlap(&self, name: &str, edition: &str) -> Result<Overlap> {

@@ -39,6 +39,16 @@ fn a_sale_closes_gaps_in_every_series_that_the_book_touches() {
 }
 
 #[test]
+fn a_book_that_sells_out_is_no_longer_suggested() {
+    let mut shop = shop();
+    shop.sell("Bo", "Ashfall (2012)").unwrap();
+    let plan = shop.suggest_books("Ann", "Ember").unwrap();
+    assert_eq!(plan.books.len(), 1);
+    assert_eq!(plan.books[0].fills, ids(&["Gull Light", "Kindling"]));
+    assert_eq!(plan.unavailable, ids(&["Ashfall"]));
+}
+
+#[test]
 fn a_bad_catalog_arrives_as_its_own_error() {
     let mut catalog = sample::catalog();
     catalog.editions[0].stories.push(id("Low Waters"));
