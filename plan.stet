@@ -1,6 +1,7 @@
 // Lists the books that fill a customer's gaps, with an exact account of what's in each.
 
 import ./catalog { EditionId, StoryId, Unknown }
+import ./choose { choose_books }
 import ./editions { Editions }
 
 // A book to buy. Each of its stories is in exactly one of these lists, in the book's own order.
@@ -20,17 +21,23 @@ pub data Plan {
   books: List<Suggestion>,
   // The wanted stories that the customer doesn't own, and that no book in stock has.
   unavailable: List<StoryId>,
+  // Whether the search made sure that no other plan has fewer repeats. If the books overlap in too
+  // many ways to try, this is false, and the plan is the best that was found.
+  is_best: Bool,
 }
 
-// Goes through `offered` in order, and takes each book that adds a wanted story.
 pub fn fill_gaps(
   editions: Editions,
   owned: Set<StoryId>,
   wanted: Set<StoryId>,
-  offered: [EditionId],
+  in_stock: [EditionId],
 ) -> Plan fails Unknown {
+  choice = choose_books(editions, owned, wanted.difference(owned), in_stock)
+
+  // The search only says which books are considered first. So whatever it chooses, each book that's
+  // taken adds something, and no gap is left that the stock could fill.
   var books = List<Suggestion>(), planned = Set<StoryId>()
-  for edition in offered {
+  for edition in choice.books + in_stock {
     stories = editions.look_up(edition)
     if stories.any(story => wanted.has(story) and not owned.has(story) and not planned.has(story)) {
       books.push(describe(edition, stories, owned, wanted, planned))
@@ -41,6 +48,7 @@ pub fn fill_gaps(
   Plan {
     books,
     unavailable: wanted.keys().filter(story => not owned.has(story) and not planned.has(story)),
+    is_best: choice.is_best,
   }
 }
 

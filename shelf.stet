@@ -117,7 +117,8 @@ fn Shelf.members_of(self, series: [SeriesId]) -> List<StoryId> fails Unknown {
 }
 
 // Suggests books from `in_stock` that supply the `wanted` stories, which may be gaps, next stories
-// or a wish list. Those that the regular owns already are ignored.
+// or a wish list. Those that the regular owns already are ignored. It looks for the plan with the
+// fewest repeats, then the fewest books, and then the fewest extras.
 export fn Shelf.suggest_books(
   self,
   regular: Regular,

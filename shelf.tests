@@ -189,3 +189,34 @@ test "asking for books with an unknown id is refused" {
   expect sample().suggest_books(Regular {}, ["typo"], []) fails :story("typo")
   expect sample().suggest_books(Regular {}, [], ["typo"]) fails :edition("typo")
 }
+
+// Returns the books that are suggested from this stock, to someone who owns the one called "owned".
+// Each is written as its stories' one-letter ids.
+fn books_for(wanted: Str, in_stock: [Str], owned: Str = "") -> List<Text> {
+  var editions = in_stock.map(book => Edition { id: EditionId(book), stories: letters(book) })
+  stock = editions.map(edition => edition.id)
+  editions.push(Edition { id: "owned", stories: letters(owned) })
+  shelf = Shelf.new(Catalog { stories: letters("abcdefxyz"), editions })
+  plan = shelf.suggest_books(Regular { owned: ["owned"] }, letters(wanted), stock)
+  plan.books.map(book => Text(book.edition))
+}
+
+fn letters(text: Str) -> List<StoryId> { text.char_list().map(letter => StoryId("{letter}")) }
+
+test "an omnibus is suggested only if it brings no more repeats than single volumes" {
+  expect books_for("abc", ["a", "b", "c", "abc"]) == ["abc"]
+  expect books_for("abc", ["abc", "a", "b", "c"], owned: "a") == ["b", "c"]
+  expect books_for("abc", ["b", "abc"], owned: "a") == ["abc"]
+}
+
+test "the biggest book is passed over if the rest would then overlap it" {
+  expect books_for("abcdef", ["bcde", "ab", "ef", "cd"]) == ["ab", "cd", "ef"]
+}
+
+test "the same padding in two books counts as duplication" {
+  expect books_for("ab", ["ax", "bx", "byz"]) == ["ax", "byz"]
+}
+
+test "between books with no repeats, the one with less padding wins" {
+  expect books_for("a", ["axy", "az"]) == ["az"]
+}

@@ -111,7 +111,7 @@ fn stories_in(catalog: Catalog, book: EditionId) -> List<StoryId> {
   catalog.editions.filter(edition => edition.id == book).flat_map(edition => edition.stories)
 }
 
-test "a plan fills what it can, and accounts for every story" (seed: u64) {
+test "a plan accounts for every story, and no choice of books costs less" (seed: u64) {
   var rng = random.new(seed)
   catalog = Catalog { ..random_catalog(edit rng), series: [] }
   regular = random_regular(edit rng, catalog)
@@ -135,4 +135,24 @@ test "a plan fills what it can, and accounts for every story" (seed: u64) {
 
   expect plan.unavailable == wanted.filter(story => not is_in_any(catalog, held, story))
   expect not plan.unavailable.any(story => is_in_any(catalog, in_stock, story))
+
+  supplied = wanted.filter(story => not plan.unavailable.has(story))
+  least = subsets(in_stock)
+    .filter(books => supplied.all(story => is_in_any(catalog, regular.owned + books, story)))
+    .map(books => cost_of(catalog, regular, books))
+    .min()
+  expect plan.is_best and least == cost_of(catalog, regular, plan.books.map(book => book.edition))
+}
+
+fn subsets(books: [EditionId]) -> List<List<EditionId>> {
+  var all: List<List<EditionId>> = [[]]
+  for book in books { all += all.map(subset => subset + [book]) }
+  all
+}
+
+// Returns how many repeats, books and stories the customer would pay for.
+fn cost_of(catalog: Catalog, regular: Regular, books: [EditionId]) -> (Int, Int, Int) {
+  stories = books.flat_map(book => stories_in(catalog, book))
+  added = Set.of(stories.filter(story => not is_in_any(catalog, regular.owned, story)))
+  (stories.size - added.size, books.size, stories.size)
 }
