@@ -9,7 +9,8 @@ const search_width = 256
 
 pub data Choice { books: List<EditionId>, is_best: Bool }
 
-// Chooses books from the stock that supply every gap that it can, with few repeats.
+// Chooses books from the stock that supply every gap that it can, with few repeats. They come in
+// the order of their first gaps.
 pub fn choose_books(
   editions: Editions,
   owned: Set<StoryId>,
@@ -19,10 +20,11 @@ pub fn choose_books(
   useful =
     Set.of(in_stock.filter(book => editions.look_up(book).any(story => gaps.has(story)))).keys()
   contents = useful.map(book => copy editions.look_up(book))
-  supplied = Set.of(contents.flat_map(stories => stories.filter(story => not owned.has(story))))
+  unowned = contents.map(stories => stories.filter(story => not owned.has(story)))
 
   // A story's number is its position here.
-  var numbered = gaps.filter(story => supplied.has(story))
+  supplied = in_clusters(unowned, gaps)
+  var numbered = supplied.filter(story => gaps.has(story))
   gap_count = numbered.size
   numbered.add_all(supplied)
 
@@ -32,5 +34,38 @@ pub fn choose_books(
   })
 
   cover = find_cover(books, gap_count, numbered.size, search_width)
-  Choice { books: cover.chosen.map(book => useful[book]), is_best: cover.is_best }
+  chosen =
+    cover.chosen.sorted_by(book => unowned[book].filter_map(story => gaps.position(story)).sorted())
+  Choice { books: chosen.map(book => useful[book]), is_best: cover.is_best }
 }
+
+// Orders the books' stories so that those which are bound together stay together. The search then
+// finishes one series before it starts another, and needn't try each choice for the first with each
+// choice for the second. The next story is always the one that shares the most books with those
+// before it.
+fn in_clusters(books: [List<StoryId>], gaps: Set<StoryId>) -> Set<StoryId> {
+  var books_with = Map<StoryId, List<Size>>()
+  for position, stories in books {
+    for story in stories { books_with.get_or_insert(story, []).push(position) }
+  }
+
+  var ordered = Set<StoryId>(), is_open = List.filled(books.size, false)
+  var shared = Map<StoryId, Int>(), waiting = Heap<(Int, StoryId)>()
+  for start in gaps {
+    if books_with.has(start) { waiting.push((0, start), is_closer) }
+    while waiting.pop(is_closer) is some((_, story)) {
+      if not ordered.add(story) { continue }
+      for book in books_with[story] {
+        if replace(edit is_open[book], true) { continue }
+        for other in books[book] {
+          shared.increment(other)
+          waiting.push((shared[other], other), is_closer)
+        }
+      }
+    }
+  }
+
+  ordered
+}
+
+fn is_closer(a: (Int, StoryId), b: (Int, StoryId)) -> Bool { a > b }

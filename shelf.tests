@@ -220,3 +220,8 @@ test "the same padding in two books counts as duplication" {
 test "between books with no repeats, the one with less padding wins" {
   expect books_for("a", ["axy", "az"]) == ["az"]
 }
+
+test "books are listed in the order that their stories were asked for" {
+  expect books_for("fedcba", ["ac", "b", "de", "f"]) == ["f", "de", "ac", "b"]
+  expect books_for("abc", ["ax", "b", "cx"]) == ["ax", "b", "cx"]
+}
