@@ -4,8 +4,9 @@ import ./catalog { EditionId, StoryId, Unknown }
 import ./cover { Book, find_cover }
 import ./editions { Editions }
 
-// How many partial answers the search carries from one gap to the next.
-const search_width = 256
+// Enough for the search to carry about a thousand small partial answers from one gap to the next,
+// or fewer large ones. So its time grows with the number of gaps, and not exponentially.
+const search_room = 40_000
 
 pub data Choice { books: List<EditionId>, is_best: Bool }
 
@@ -33,7 +34,7 @@ pub fn choose_books(
     unowned: stories.filter_map(story => numbered.position(story)).map(n => Size(n)).sorted(),
   })
 
-  cover = find_cover(books, gap_count, numbered.size, search_width)
+  cover = find_cover(books, gap_count, numbered.size, search_room)
   chosen =
     cover.chosen.sorted_by(book => unowned[book].filter_map(story => gaps.position(story)).sorted())
   Choice { books: chosen.map(book => useful[book]), is_best: cover.is_best }

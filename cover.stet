@@ -32,11 +32,12 @@ data Basket {
   step: Step,
 }
 
-// Each gap has to be in at least one book. At most `width` baskets are kept from one gap to the
-// next.
-pub fn find_cover(books: [Book], gap_count: Size, story_count: Size, width: Size) -> Cover {
-  require width >= 1
+// Roughly the time and memory that a basket takes, in units of one story.
+fn Basket.weight(self) -> Int { 32 + @ahead.size }
 
+// Each gap has to be in at least one book. `room` is the total weight of the baskets that are kept
+// from one gap to the next, though one is always kept.
+pub fn find_cover(books: [Book], gap_count: Size, story_count: Size, room: Size) -> Cover {
   suppliers = suppliers_by_story(books, story_count)
   last_use = last_uses(books, suppliers, gap_count)
   var baskets: List<Basket> = [
@@ -45,9 +46,8 @@ pub fn find_cover(books: [Book], gap_count: Size, story_count: Size, width: Size
   var history = List<List<Step>>(), is_best = true
   for gap in 0..gap_count {
     baskets = fill_gap(baskets, gap, books, suppliers[gap], last_use)
-    if baskets.size > width {
-      baskets.sort_by(basket => (basket.cost.repeats, -basket.ahead.size, basket.cost.books))
-      baskets.truncate(width)
+    if baskets.size > 1 and baskets.sum(basket => basket.weight()) > room {
+      keep_most_promising(edit baskets, room)
       is_best = false
     }
 
@@ -55,6 +55,18 @@ pub fn find_cover(books: [Book], gap_count: Size, story_count: Size, width: Size
   }
 
   Cover { chosen: without_needless(trace_back(history), books, gap_count), is_best }
+}
+
+// Of two baskets with as many repeats, the one that has more of what's ahead has less left to buy.
+fn keep_most_promising(edit baskets: List<Basket>, room: Size) {
+  baskets.sort_by(basket => (basket.cost.repeats, -basket.ahead.size, basket.cost.books))
+  var kept = 1, weight = baskets[0].weight()
+  while kept < baskets.size and weight + baskets[kept].weight() <= room {
+    weight += baskets[kept].weight()
+    kept += 1
+  }
+
+  baskets.truncate(kept)
 }
 
 // For each story, the books that have it.

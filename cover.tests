@@ -7,7 +7,7 @@ expect merge([1, 3, 5], [0, 3, 4, 9]) == [0, 1, 3, 4, 5, 9]
 test "a search that drops baskets says so, and still fills every gap" {
   // Gap 1 is only in a book that has gap 0 too, so the cheap book for gap 0 leads nowhere.
   books = [book(0, [0]), book(1, [0, 1])]
-  expect find_cover(books, 2, 2, 2) == Cover { chosen: [1], is_best: true }
+  expect find_cover(books, 2, 2, 1000) == Cover { chosen: [1], is_best: true }
   expect find_cover(books, 2, 2, 1) == Cover { chosen: [1], is_best: false }
 }
 
@@ -20,7 +20,7 @@ test "however narrow the search, each book is the only one with some gap" (seed:
     book(rng.below(3), unowned.sorted())
   })
 
-  chosen = find_cover(books, 8, 10, each(1, 2, 5)).chosen.map(at => books[at].unowned)
+  chosen = find_cover(books, 8, 10, each(0, 80, 200)).chosen.map(at => books[at].unowned)
   copies = List.filled_by(8, gap => chosen.count(unowned => unowned.has(gap)))
   expect copies.all(count => count >= 1)
   expect chosen.all(unowned => unowned.any(story => story < 8 and copies[story] == 1))

@@ -133,3 +133,29 @@ fn one_series_of_100_000_stories() {
     let regular = Regular { owned: vec![], finished: stories[1..99_999].to_vec() };
     assert_eq!(shelf.next_stories(&regular, &[id("saga")]).unwrap(), [story(0, 0)]);
 }
+
+#[test]
+fn anthologies_that_overlap_at_random() {
+    let mut rng = Rng(2);
+    let stories: Vec<_> = (0..5000).map(|n| story(0, n)).collect();
+    let mut catalog = Catalog::with_defaults(stories.clone());
+    for _ in 0..5000 {
+        publish(&mut catalog, (0..20).map(|_| story(0, rng.below(5000))).collect());
+    }
+    let in_stock = sample(&catalog.editions, 100, &mut rng);
+    for count in [50, 5000] {
+        assert!(!checked_plan(&catalog, &Regular::default(), &stories[..count], &in_stock).is_best);
+    }
+}
+
+#[test]
+fn complete_works_beside_single_volumes() {
+    let stories: Vec<_> = (0..10_000).map(|n| story(0, n)).collect();
+    let mut catalog = Catalog::with_defaults(stories.clone());
+    for volume in stories.chunks(1).chain(stories.chunks(10_000)) {
+        publish(&mut catalog, volume.to_vec());
+    }
+    let in_stock: Vec<_> = catalog.editions.iter().map(|book| book.id.clone()).collect();
+    let plan = checked_plan(&catalog, &Regular::default(), &stories, &in_stock);
+    assert!(plan.is_best && plan.books.len() == 1);
+}
