@@ -33,13 +33,31 @@ pub data Catalog {
   precedences: List<Precedence> = [],
 }
 
+// Whether the catalog puts `earlier` directly before `later`.
+pub spec fn Catalog.has_link(self, earlier: StoryId, later: StoryId) -> Bool {
+  @precedences.has(Precedence { earlier, later })
+    or any series in @series { series.has_link(earlier, later) }
+}
+
+pub spec fn Series.has_link(self, earlier: StoryId, later: StoryId) -> Bool {
+  any at in 1..@stories.size { @stories[at - 1] == earlier and @stories[at] == later }
+}
+
 // Returns each pair of stories that the catalog puts in order directly.
 pub fn Catalog.links(self) -> List<Precedence> {
+  claim every link: Precedence { result.has(link) == @has_link(link.earlier, link.later) }
+
   var links = copy @precedences
-  for series in @series {
-    for at in 1..series.stories.size {
-      links.push(Precedence { earlier: series.stories[at - 1], later: series.stories[at] })
-    }
+  for series in @series { links.append(series.links()) }
+  links
+}
+
+fn Series.links(self) -> List<Precedence> {
+  claim every link: Precedence { result.has(link) == @has_link(link.earlier, link.later) }
+
+  var links = List<Precedence>()
+  for at in 1..@stories.size {
+    links.push(Precedence { earlier: @stories[at - 1], later: @stories[at] })
   }
 
   links

@@ -1,7 +1,11 @@
 // A map of stories, editions and reading orders, for a bookshop's program to ask about its
 // regulars.
 
-import ./catalog { Catalog, CatalogError, EditionId, Regular, Series, SeriesId, StoryId, Unknown }
+part laws
+
+import ./catalog {
+  Catalog, CatalogError, EditionId, Precedence, Regular, Series, SeriesId, StoryId, Unknown,
+}
 import ./editions { Editions }
 import ./order { Order }
 import ./plan { Plan, fill_gaps }
@@ -16,6 +20,18 @@ export fn Shelf.new(catalog: Catalog) -> Shelf fails CatalogError {
     every edition in catalog.editions { result.editions.stories_in(edition.id) == edition.stories }
   }
 
+  claim if succeeds {
+    every link: Precedence {
+      result.order.has_link(link.earlier, link.later) == catalog.has_link(link.earlier, link.later)
+    }
+  }
+
+  claim if succeeds {
+    every series in catalog.series {
+      result.members.get(series.id) == series.stories + series.side_stories
+    }
+  }
+
   check_stories(catalog)
   Shelf {
     editions: Editions.new(catalog.editions),
@@ -25,6 +41,12 @@ export fn Shelf.new(catalog: Catalog) -> Shelf fails CatalogError {
 }
 
 fn index_members(all_series: [Series]) -> Map<SeriesId, List<StoryId>> fails CatalogError {
+  claim if succeeds {
+    every series in all_series {
+      result.get(series.id) == series.stories + series.side_stories
+    }
+  }
+
   var members = Map<SeriesId, List<StoryId>>()
   for series in all_series {
     if members.has(series.id) { fail :duplicate_series(series.id) }
@@ -78,9 +100,33 @@ export fn Shelf.overlap(self, regular: Regular, edition: EditionId) -> Overlap f
   }
 }
 
+spec fn Shelf.has_series(self, series: [SeriesId]) -> Bool {
+  every id in series { @members.has(id) }
+}
+
+spec fn Shelf.is_member(self, story: StoryId, series: [SeriesId]) -> Bool {
+  any id in series { @members.get(id) is some(stories) and stories.has(story) }
+}
+
 // Lists the stories of these series, and those from anywhere else that should precede them. Each
 // comes once, after all that should precede it.
 export fn Shelf.reading_list(self, series: [SeriesId]) -> List<StoryId> fails Unknown {
+  claim succeeds == @has_series(series)
+  claim if succeeds {
+    every story: StoryId {
+      result.has(story)
+        == (@is_member(story, series) or any later in result { @order.has_link(story, later) })
+    }
+  }
+
+  claim if succeeds {
+    every j in 0..result.size {
+      every i in 0..j {
+        result[i] != result[j] and not @order.has_link(result[j], result[i])
+      }
+    }
+  }
+
   @order.leading_to(@members_of(series))
 }
 
@@ -88,6 +134,13 @@ export fn Shelf.reading_list(self, series: [SeriesId]) -> List<StoryId> fails Un
 // are unread, with nothing unread that should precede them. The regular needn't own them.
 export fn Shelf.next_stories(self, regular: Regular, series: [SeriesId]) -> List<StoryId>
     fails Unknown {
+  claim succeeds == (@has_series(series) and every story in regular.finished { @order.has(story) })
+  claim if succeeds {
+    result == @reading_list(series).filter(
+      story => not regular.finished.has(story) and @order.is_caught_up(story, regular.finished)
+    )
+  }
+
   @order.check_known(regular.finished)
   @order.ready_among(@reading_list(series), regular.finished)
 }
@@ -101,6 +154,19 @@ pub data Gaps {
 
 // Returns the stories on the reading list of these series that a regular owns in no edition.
 export fn Shelf.gaps(self, regular: Regular, series: [SeriesId]) -> Gaps fails Unknown {
+  claim succeeds == (@has_series(series) and every book in regular.owned { @editions.has(book) })
+  claim if succeeds {
+    result.in_series == @reading_list(series)
+      .filter(story => not @owns(regular, story))
+      .filter(story => @is_member(story, series))
+  }
+
+  claim if succeeds {
+    result.leading_in == @reading_list(series)
+      .filter(story => not @owns(regular, story))
+      .filter(story => not @is_member(story, series))
+  }
+
   owned = @editions.stories_in_any(regular.owned)
   members = Set.of(@members_of(series))
   missing = @reading_list(series).filter(story => not owned.has(story))
@@ -111,6 +177,11 @@ export fn Shelf.gaps(self, regular: Regular, series: [SeriesId]) -> Gaps fails U
 }
 
 fn Shelf.members_of(self, series: [SeriesId]) -> List<StoryId> fails Unknown {
+  claim succeeds == @has_series(series)
+  claim if succeeds {
+    every story: StoryId { result.has(story) == @is_member(story, series) }
+  }
+
   var stories = List<StoryId>()
   for id in series { stories.extend(@members.get(id) else fail :series(id)) }
   stories

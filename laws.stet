@@ -1,0 +1,74 @@
+// What a reader is promised, from the catalog that the shop gave to the answer that it gets.
+
+part of shelf
+
+// Each story of the chain comes directly before the next, in some series or precedence.
+spec fn is_chain(catalog: Catalog, chain: [StoryId]) -> Bool {
+  every at in 1..chain.size { catalog.has_link(chain[at - 1], chain[at]) }
+}
+
+// A story is never next while one that should precede it, by a chain of any length, is unread.
+pub proof fn nothing_is_skipped(
+  catalog: Catalog,
+  regular: Regular,
+  series: [SeriesId],
+  chain: [StoryId],
+) {
+  require chain.size >= 1, is_chain(catalog, chain)
+
+  claim if Shelf.new(catalog) returns shelf and shelf.next_stories(regular, series) returns next {
+    if next.has(chain[chain.size - 1]) {
+      every at in 0..chain.size - 1 { regular.finished.has(chain[at]) }
+    }
+  }
+
+  if Shelf.new(catalog) returns shelf
+      and shelf.order.is_caught_up(chain[chain.size - 1], regular.finished) {
+    prove every at in 1..chain.size { shelf.order.has_link(chain[at - 1], chain[at]) } by {
+      link = Precedence { earlier: chain[at - 1], later: chain[at] }
+      prove catalog.has_link(link.earlier, link.later)
+    }
+
+    chain_is_read(shelf.order, chain, regular.finished)
+  }
+}
+
+proof fn chain_is_read(order: Order, chain: [StoryId], finished: [StoryId]) {
+  require chain.size >= 1, order.is_caught_up(chain[chain.size - 1], finished)
+  require every at in 1..chain.size { order.has_link(chain[at - 1], chain[at]) }
+
+  claim every at in 0..chain.size - 1 { finished.has(chain[at]) }
+
+  if chain.size >= 2 {
+    order.caught_up_steps_back(chain[chain.size - 2], chain[chain.size - 1], finished)
+    chain_is_read(order, chain[..chain.size - 1], finished)
+  }
+}
+
+// An unread story of a series is next once all that should precede it is read. `basis` is any list
+// of read stories that no link enters from outside, and that has all the story's own links.
+pub proof fn nothing_is_withheld(
+  catalog: Catalog,
+  regular: Regular,
+  series: Series,
+  story: StoryId,
+  basis: [StoryId],
+) {
+  require catalog.series.has(series), (series.stories + series.side_stories).has(story)
+  require not regular.finished.has(story), every each in basis { regular.finished.has(each) }
+  require every link: Precedence {
+    if catalog.has_link(link.earlier, link.later)
+        and (link.later == story or basis.has(link.later)) {
+      basis.has(link.earlier)
+    }
+  }
+
+  claim if Shelf.new(catalog) returns shelf
+      and shelf.next_stories(regular, [series.id]) returns next {
+    next.has(story)
+  }
+
+  if Shelf.new(catalog) returns shelf and shelf.order.has(story) {
+    shelf.order.basis_is_enough(story, basis, regular.finished)
+  }
+}
