@@ -18,6 +18,11 @@ pub fn choose_books(
   gaps: Set<StoryId>,
   in_stock: [EditionId],
 ) -> Choice fails Unknown {
+  claim succeeds == every book in in_stock { editions.has(book) }
+  claim if succeeds {
+    every book in result.books { in_stock.has(book) }
+  }
+
   useful =
     Set.of(in_stock.filter(book => editions.look_up(book).any(story => gaps.has(story)))).keys()
   contents = useful.map(book => copy editions.look_up(book))

@@ -8,7 +8,7 @@ import ./catalog {
 }
 import ./editions { Editions }
 import ./order { Order }
-import ./plan { Plan, fill_gaps }
+import ./plan { Plan, fill_gaps, is_supplied }
 
 // A catalog that has been checked and indexed. It never changes, and keeps nothing about customers
 // or stock. When the catalog changes, make another.
@@ -196,7 +196,43 @@ export fn Shelf.suggest_books(
   wanted: [StoryId],
   in_stock: [EditionId],
 ) -> Plan fails Unknown {
+  claim succeeds
+    == (every story in wanted { @order.has(story) }
+      and every book in regular.owned + in_stock { @editions.has(book) })
+  claim if succeeds {
+    every at, book in result.books {
+      in_stock.has(book.edition)
+        and book.fills.size >= 1
+        and book.is_exact(@editions, regular.owned, wanted, result.books[..at])
+    }
+  }
+
+  // Nobody is sent home with a book that has nothing for them.
+  claim if succeeds {
+    every book in result.books {
+      any story in @editions.stories_in(book.edition) {
+        wanted.has(story) and not @owns(regular, story)
+      }
+    }
+  }
+
+  claim if succeeds {
+    every story: StoryId {
+      result.unavailable.has(story)
+        == (wanted.has(story)
+          and not @owns(regular, story)
+          and not @editions.is_in_any(story, in_stock))
+    }
+  }
+
+  claim if succeeds {
+    every story in wanted {
+      @owns(regular, story)
+        or is_supplied(@editions, result.books, story)
+        or result.unavailable.has(story)
+    }
+  }
+
   @order.check_known(wanted)
-  owned = @editions.stories_in_any(regular.owned)
-  fill_gaps(@editions, owned, Set.of(wanted), in_stock)
+  fill_gaps(@editions, regular.owned, wanted, in_stock)
 }
