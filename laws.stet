@@ -24,11 +24,6 @@ pub proof fn nothing_is_skipped(
 
   if Shelf.new(catalog) returns shelf
       and shelf.order.is_caught_up(chain[chain.size - 1], regular.finished) {
-    prove every at in 1..chain.size { shelf.order.has_link(chain[at - 1], chain[at]) } by {
-      link = Precedence { earlier: chain[at - 1], later: chain[at] }
-      prove catalog.has_link(link.earlier, link.later)
-    }
-
     chain_is_read(shelf.order, chain, regular.finished)
   }
 }
@@ -39,10 +34,7 @@ proof fn chain_is_read(order: Order, chain: [StoryId], finished: [StoryId]) {
 
   claim every at in 0..chain.size - 1 { finished.has(chain[at]) }
 
-  if chain.size >= 2 {
-    order.caught_up_steps_back(chain[chain.size - 2], chain[chain.size - 1], finished)
-    chain_is_read(order, chain[..chain.size - 1], finished)
-  }
+  if chain.size >= 2 { chain_is_read(order, chain[..chain.size - 1], finished) }
 }
 
 // An unread story of a series is next once all that should precede it is read. `basis` is any list

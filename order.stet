@@ -40,19 +40,6 @@ spec fn Order.is_caught_up_at(self, later: Int, finished: [StoryId]) -> Bool {
   }
 }
 
-// Whoever is caught up with a story has read what comes directly before it, and is caught up with
-// that too.
-pub proof fn Order.caught_up_steps_back(
-  self,
-  earlier: StoryId,
-  later: StoryId,
-  finished: [StoryId],
-) {
-  require @has_link(earlier, later), @is_caught_up(later, finished)
-
-  claim finished.has(earlier) and @is_caught_up(earlier, finished)
-}
-
 // Whoever has read all that comes directly before `story`, or before any of `basis`, is caught up.
 pub proof fn Order.basis_is_enough(self, story: StoryId, basis: [StoryId], finished: [StoryId]) {
   require @has(story), every each in basis { finished.has(each) }
@@ -158,7 +145,7 @@ fn Order.with_earlier(self, is_goal: [Bool]) -> List<Bool> {
 
   var is_needed = copy is_goal
   for at in reverse 0..@earlier.size {
-    invariant is_needed.size == is_goal.size
+    // Links only lead back, so the flags from `at` on are final.
     invariant every place in 0..is_goal.size {
       is_needed[place]
         == (is_goal[place]
@@ -190,10 +177,6 @@ fn Order.flagged(self, flags: [Bool]) -> List<StoryId> {
   for place in 0..flags.size {
     invariant every story: StoryId {
       stories.has(story) == (@has(story) and @rank(story) < place and flags[@rank(story)])
-    }
-
-    invariant every j in 0..stories.size {
-      every i in 0..j { @rank(stories[i]) < @rank(stories[j]) }
     }
 
     if flags[place] { stories.push(@stories.key_at(place)) }

@@ -134,11 +134,15 @@ pub fn fill_gaps(
   }
 
   prove every story in gaps { planned.has(story) == editions.is_in_any(story, in_stock) }
-  Plan {
-    books,
-    unavailable: gaps.keys().filter(story => not planned.has(story)),
-    is_best: choice.is_best,
+  Plan { books, unavailable: unfilled(gaps, planned), is_best: choice.is_best }
+}
+
+fn unfilled(gaps: Set<StoryId>, planned: Set<StoryId>) -> List<StoryId> {
+  claim every story: StoryId {
+    result.has(story) == (gaps.has(story) and not planned.has(story))
   }
+
+  gaps.keys().filter(story => not planned.has(story))
 }
 
 fn describe(
