@@ -65,3 +65,25 @@ fn a_shelf_still_answers_after_a_refused_question() {
     assert!(matches!(refused, Err(stet::Error::Failed(Unknown::Edition(e))) if e.0 == "Cookery"));
     assert_eq!(shelf.overlap(&regular, &id("Flood (1993)")).unwrap().new_stories, ids(&["Flood"]));
 }
+
+#[test]
+fn several_tills_can_ask_at_once() {
+    let shop = shop();
+    let expected = shop.suggest_books("Ann", "Tide").unwrap();
+    std::thread::scope(|scope| {
+        for _ in 0..4 {
+            scope.spawn(|| {
+                for _ in 0..200 {
+                    assert_eq!(shop.suggest_books("Ann", "Tide").unwrap(), expected);
+                }
+            });
+        }
+    });
+}
+
+#[test]
+fn the_demo_prints_its_advice() {
+    let run = std::process::Command::new(env!("CARGO_BIN_EXE_bookshop")).output().unwrap();
+    assert!(run.status.success());
+    assert_eq!(String::from_utf8(run.stdout).unwrap(), include_str!("demo.txt"));
+}
