@@ -26,3 +26,12 @@ SPEC.md is a short brief. These are the answers that were chosen, for the owner 
 - Owning and reading are separate. A borrowed story that was read is still a gap, and a story can be
   next without being owned.
 - Ids are compared exactly, byte for byte.
+- A catalog is refused if it mentions a story that it doesn't declare, declares an id twice, or lists a
+  story twice in one edition. A story that's twice in one series' order is a contradiction.
+- A question is refused if an id that it needs isn't in the catalog, so the shop leaves its cookbooks
+  out of `owned` and `in_stock`. `next_stories` doesn't look at `owned`, and no other call looks at
+  `finished`.
+- Duplicates in a question's lists change nothing.
+- A plan's books, and its unavailable stories, come in the order that the stories were asked for.
+- Suggesting books takes no account of reading order, so a book may bring stories that the regular
+  isn't ready for.

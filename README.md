@@ -1,3 +1,98 @@
 # Series Reading Order Shelf
 
-A library for a bookshop's Rust program. SPEC.md describes it, and NOTES.md has its rules.
+A library for a bookshop's Rust program. Tell it which stories each edition contains and which should
+precede which. It tells a regular what to read next, how much of a book they already own, and which
+books in stock fill their gaps with little duplication. Your program keeps the sales, the stock and
+the titles, and passes in what each question needs.
+
+## Using it
+Build the crate, and run the demo in hosts/rust, which is a small shop with its own tests:
+
+```sh
+stet release shelf.stet --lib rust -o dist/rust
+cargo run --manifest-path hosts/rust/Cargo.toml
+```
+
+Add `stet_shelf = { path = "dist/rust" }` to your dependencies, and call it:
+
+```rust
+use stet_shelf::{Catalog, Edition, EditionId, Regular, Series, SeriesId, Shelf, StoryId};
+
+fn main() -> Result<(), Box<dyn std::error::Error>> {
+    let [one, two] = ["Low Water", "Slack Tide"].map(|name| StoryId(name.into()));
+    let [paperback, omnibus] = ["paperback", "omnibus"].map(|name| EditionId(name.into()));
+    let tide = SeriesId("Tide".into());
+    let shelf = Shelf::new(&Catalog {
+        stories: vec![one.clone(), two.clone()],
+        editions: vec![
+            Edition { id: paperback.clone(), stories: vec![one.clone()] },
+            Edition { id: omnibus.clone(), stories: vec![one.clone(), two.clone()] },
+        ],
+        series: vec![Series::with_defaults(tide.clone(), vec![one.clone(), two.clone()])],
+        precedences: vec![],
+    })?;
+
+    let ann = Regular { owned: vec![paperback], finished: vec![one.clone()] };
+    let followed = [tide];
+    assert_eq!(shelf.next_stories(&ann, &followed)?, [two]);
+
+    let gaps = shelf.gaps(&ann, &followed)?;
+    let plan = shelf.suggest_books(&ann, &gaps.in_series, &[omnibus])?;
+    assert_eq!(plan.books[0].repeats, [one]);
+    Ok(())
+}
+```
+
+| Call | What it returns |
+|-|-|
+| `Shelf::new(catalog)` | A shelf, which threads can share. Make another when the catalog changes |
+| `reading_list(series)` | The series' stories, and any from elsewhere that should precede them, in reading order |
+| `next_stories(regular, series)` | The unread stories on that list that nothing unread should precede |
+| `gaps(regular, series)` | The stories on that list that the regular owns in no edition |
+| `overlap(regular, edition)` | A book's stories, split into repeats and new ones |
+| `suggest_books(regular, wanted, in_stock)` | Books that supply the wanted stories, and the stories that none can |
+
+A series lists its stories in reading order, and may have side stories that can be read at any time.
+A `Precedence` orders any two stories, in the same series or not.
+
+A suggested book's stories are split into the gaps that it `fills`, `extras`, `repeats` that the regular
+owns, and `repeats_in_plan` that an earlier suggestion also has. The plan aims for the fewest repeats
+of both kinds, then the fewest books, then the fewest extras. If the books overlap in too many ways
+to try, `is_best` is false, and the plan is the best that was found.
+
+A catalog of 100,000 stories and 235,000 editions loads in about 0.2 s. What's next then takes about
+1 ms. With 140,000 editions in stock, a plan takes about 50 ms for one series, and 0.5 s for all 5,000.
+
+## What's proved
+These hold for every catalog that's accepted, and every call that returns.
+
+- A story is never next while one that should precede it is unread, through any number of steps and
+  series. An unread story of a series is next as soon as all of those are read.
+- A reading list has just the series' stories and those that should precede them, each once and in an
+  order that breaks no precedence.
+- A story counts as owned exactly when it's in some edition that the regular owns. Gaps and overlaps
+  are exactly what follows from that.
+- Each suggested book is in stock, and adds a wanted story that neither the regular nor an earlier
+  suggestion has. Its four lists are exact.
+- Each wanted story that isn't owned is in a suggested book, unless no book in stock has it. Exactly
+  those are reported as unavailable.
+- A question is never refused if the shelf knows the ids in it.
+
+## What's only tested
+- That a plan has the fewest repeats when `is_best` says so. It's compared with every choice of books,
+  on small random catalogs.
+- Which catalogs are accepted, that a shelf knows exactly its catalog's ids, which errors are given,
+  and the order of a plan's books.
+- That calls finish, and don't panic. Indexes are checked at run time, and so is the sort that puts a
+  catalog in order. A failed check would reach Rust as an error.
+- The Rust caller, the example above, and catalogs of up to 100,000 stories.
+
+## The files
+| File | What it has |
+|-|-|
+| shelf.stet, catalog.stet | The calls, and the data that they take |
+| order.stet, editions.stet | What precedes what, and what contains what |
+| plan.stet | The account of each suggested book |
+| choose.stet, cover.stet | The search for few repeats |
+| laws.stet | The proofs about what's next, stated on the catalog itself |
+| NOTES.md | The rules, and the choices that SPEC.md left open |

@@ -73,3 +73,8 @@ impl Shop {
         self.regulars.get(name).ok_or_else(|| format!("{name} isn't a regular").into())
     }
 }
+
+/// Runs the example in the project's README as a test.
+#[cfg(doctest)]
+#[doc = include_str!("../../../README.md")]
+struct Readme;
