@@ -32,6 +32,7 @@ SPEC.md is a short brief. These are the answers that were chosen, for the owner 
   out of `owned` and `in_stock`. `next_stories` doesn't look at `owned`, and no other call looks at
   `finished`.
 - Duplicates in a question's lists change nothing.
-- A plan's books, and its unavailable stories, come in the order that the stories were asked for.
+- A plan's books, and its unavailable stories, come in the order that the stories were asked for. A
+  book is placed by the first story that it fills, and not by one that it repeats.
 - Suggesting books takes no account of reading order, so a book may bring stories that the regular
   isn't ready for.

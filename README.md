@@ -76,13 +76,13 @@ These hold for every catalog that's accepted, and every call that returns.
   suggestion has. Its four lists are exact.
 - Each wanted story that isn't owned is in a suggested book, unless no book in stock has it. Exactly
   those are reported as unavailable.
+- Books come in the order that the stories they fill were asked for, and so do unavailable stories.
 - A question is never refused if the shelf knows the ids in it.
 
 ## What's only tested
 - That a plan has the fewest repeats when `is_best` says so. It's compared with every choice of books,
   on small random catalogs.
-- Which catalogs are accepted, that a shelf knows exactly its catalog's ids, which errors are given,
-  and the order of a plan's books.
+- Which catalogs are accepted, that a shelf knows exactly its catalog's ids, and which errors are given.
 - That calls finish, and don't panic. Indexes are checked at run time, and so is the sort that puts a
   catalog in order. A failed check would reach Rust as an error.
 - The Rust caller, the example above, and catalogs of up to 100,000 stories.

@@ -10,8 +10,8 @@ const search_room = 40_000
 
 pub data Choice { books: List<EditionId>, is_best: Bool }
 
-// Chooses books from the stock that supply every gap that it can, with few repeats. They come in
-// the order of their first gaps.
+// Chooses books from the stock that supply every gap that it can, with few repeats. They're sorted
+// by their gaps, so that of two which share a gap, the plan takes the one with earlier gaps first.
 pub fn choose_books(
   editions: Editions,
   owned: Set<StoryId>,

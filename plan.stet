@@ -59,6 +59,29 @@ spec fn is_new(
   not editions.is_in_any(story, owned) and not is_supplied(editions, before, story)
 }
 
+// Whether `a` is first asked for before `b` is.
+spec fn is_asked_before(wanted: [StoryId], a: StoryId, b: StoryId) -> Bool {
+  wanted.find(a) is some(i) and wanted.find(b) is some(j) and i < j
+}
+
+// Whether each book fills a story that was asked for before any that a later book fills.
+pub spec fn books_are_in_order(books: [Suggestion], wanted: [StoryId]) -> Bool {
+  every j in 0..books.size {
+    every i in 0..j {
+      every story in books[j].fills {
+        any first in books[i].fills { is_asked_before(wanted, first, story) }
+      }
+    }
+  }
+}
+
+// Whether these stories come once each, in the order that they were asked for.
+pub spec fn stories_are_in_order(stories: [StoryId], wanted: [StoryId]) -> Bool {
+  every j in 0..stories.size {
+    every i in 0..j { is_asked_before(wanted, stories[i], stories[j]) }
+  }
+}
+
 pub fn fill_gaps(
   editions: Editions,
   owned_books: [EditionId],
@@ -93,6 +116,9 @@ pub fn fill_gaps(
     }
   }
 
+  claim if succeeds { books_are_in_order(result.books, wanted) }
+  claim if succeeds { stories_are_in_order(result.unavailable, wanted) }
+
   owned = editions.stories_in_any(owned_books)
   gaps = Set.of(wanted.filter(story => not owned.has(story)))
   prove every story: StoryId {
@@ -104,8 +130,13 @@ pub fn fill_gaps(
   // The search only says which books are considered first. So whatever it chooses, each book that's
   // taken adds something, and no gap is left that the stock could fill.
   offered = choice.books + in_stock
+  sources = first_sources(editions, gaps, offered)
+  prove every story: StoryId {
+    sources.has(story) == (gaps.has(story) and editions.is_in_any(story, in_stock))
+  }
+
   var books = List<Suggestion>(), planned = Set<StoryId>()
-  for done, edition in offered {
+  for done, gap in wanted {
     invariant every story: StoryId { planned.has(story) == is_supplied(editions, books, story) }
     invariant every at, book in books {
       in_stock.has(book.edition)
@@ -113,19 +144,25 @@ pub fn fill_gaps(
         and book.is_exact(editions, owned_books, wanted, books[..at])
     }
 
-    invariant every story in gaps {
-      planned.has(story) or not editions.is_in_any(story, offered[..done])
+    invariant every story in wanted[..done] { planned.has(story) or not sources.has(story) }
+    invariant every book in books {
+      any first in book.fills { wanted[..done].has(first) }
     }
 
-    stories = editions.look_up(edition)
-    if stories.any(story => gaps.has(story) and not planned.has(story)) {
+    invariant books_are_in_order(books, wanted)
+
+    if not planned.has(gap) and sources.get(gap) is some(source) {
+      edition = offered[source]
+      stories = editions.look_up(edition)
       suggestion = describe(edition, stories, owned, gaps, planned)
       proof description_is_exact(
         editions, edition, owned_books, wanted, books, owned, gaps, planned,
       )
-      prove suggestion.fills.size >= 1
+      prove suggestion.fills.has(gap)
       prove suggestion.is_exact(editions, owned_books, wanted, books)
       prove in_stock.has(edition)
+      prove every story in suggestion.fills { wanted.has(story) and not wanted[..done].has(story) }
+      proof stays_in_order(books, suggestion, wanted, done)
       spec before = books
       books.push(suggestion)
       prove every at in 0..books.size { identical(books[..at], before[..at]) }
@@ -133,16 +170,69 @@ pub fn fill_gaps(
     }
   }
 
-  prove every story in gaps { planned.has(story) == editions.is_in_any(story, in_stock) }
-  Plan { books, unavailable: unfilled(gaps, planned), is_best: choice.is_best }
+  Plan { books, unavailable: unfilled(wanted, gaps, sources), is_best: choice.is_best }
 }
 
-fn unfilled(gaps: Set<StoryId>, planned: Set<StoryId>) -> List<StoryId> {
-  claim every story: StoryId {
-    result.has(story) == (gaps.has(story) and not planned.has(story))
+proof fn stays_in_order(books: [Suggestion], next: Suggestion, wanted: [StoryId], done: Int) {
+  require 0 <= done <= wanted.size, books_are_in_order(books, wanted)
+  require every book in books {
+    any first in book.fills { wanted[..done].has(first) }
   }
 
-  gaps.keys().filter(story => not planned.has(story))
+  require every story in next.fills { wanted.has(story) and not wanted[..done].has(story) }
+
+  claim books_are_in_order(books + [next], wanted)
+
+  prove every first in wanted[..done] {
+    every story in next.fills { is_asked_before(wanted, first, story) }
+  }
+}
+
+// For each gap that these books have, returns the position of the first one that has it.
+fn first_sources(editions: Editions, gaps: Set<StoryId>, books: [EditionId]) -> Map<StoryId, Size>
+    fails Unknown {
+  claim succeeds == every book in books { editions.has(book) }
+  claim if succeeds {
+    every story: StoryId {
+      result.has(story) == (gaps.has(story) and editions.is_in_any(story, books))
+    }
+  }
+
+  claim if succeeds {
+    every story, at in result {
+      at < books.size and editions.stories_in(books[at]).has(story)
+    }
+  }
+
+  var sources = Map<StoryId, Size>()
+  for at, book in books {
+    for story in editions.look_up(book) {
+      if gaps.has(story) and not sources.has(story) { sources[story] = at }
+    }
+  }
+
+  sources
+}
+
+fn unfilled(wanted: [StoryId], gaps: Set<StoryId>, sources: Map<StoryId, Size>) -> List<StoryId> {
+  claim every story: StoryId {
+    result.has(story) == (wanted.has(story) and gaps.has(story) and not sources.has(story))
+  }
+
+  claim stories_are_in_order(result, wanted)
+
+  var stories = Set<StoryId>()
+  for done, story in wanted {
+    invariant every each: StoryId {
+      stories.has(each) == (wanted[..done].has(each) and gaps.has(each) and not sources.has(each))
+    }
+
+    invariant stories_are_in_order(stories.keys(), wanted)
+
+    if gaps.has(story) and not sources.has(story) { stories.add(story) }
+  }
+
+  stories.keys()
 }
 
 fn describe(

@@ -8,7 +8,7 @@ import ./catalog {
 }
 import ./editions { Editions }
 import ./order { Order }
-import ./plan { Plan, fill_gaps, is_supplied }
+import ./plan { Plan, books_are_in_order, fill_gaps, is_supplied, stories_are_in_order }
 
 // A catalog that has been checked and indexed. It never changes, and keeps nothing about customers
 // or stock. When the catalog changes, make another.
@@ -232,6 +232,9 @@ export fn Shelf.suggest_books(
         or result.unavailable.has(story)
     }
   }
+
+  claim if succeeds { books_are_in_order(result.books, wanted) }
+  claim if succeeds { stories_are_in_order(result.unavailable, wanted) }
 
   @order.check_known(wanted)
   fill_gaps(@editions, regular.owned, wanted, in_stock)

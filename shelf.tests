@@ -225,3 +225,13 @@ test "books are listed in the order that their stories were asked for" {
   expect books_for("fedcba", ["ac", "b", "de", "f"]) == ["f", "de", "ac", "b"]
   expect books_for("abc", ["ax", "b", "cx"]) == ["ax", "b", "cx"]
 }
+
+test "a book is placed by the stories that it fills, and not by those that it repeats" {
+  expect books_for("abcd", ["ab", "ad", "c"]) == ["ab", "c", "ad"]
+  expect books_for("abcd", ["c", "ad", "ab"]) == ["ab", "c", "ad"]
+  expect books_for("abcd", ["b", "c", "ad"], owned: "a") == ["b", "c", "ad"]
+}
+
+test "a story that's asked for twice keeps its first place" {
+  expect books_for("bab", ["a", "b"]) == ["b", "a"]
+}

@@ -124,6 +124,9 @@ test "a plan accounts for every story, and no choice of books costs less" (seed:
     stories = stories_in(catalog, book.edition)
     added = stories.filter(story => not is_in_any(catalog, held, story))
     expect in_stock.has(book.edition) and book.fills.size > 0
+    expect wanted.first_where(
+      story => is_in_any(catalog, in_stock, story) and not is_in_any(catalog, held, story)
+    ) is some(first) and book.fills.has(first)
     expect book.fills == added.filter(story => wanted.has(story))
     expect book.extras == added.filter(story => not wanted.has(story))
     expect book.repeats == stories.filter(story => is_in_any(catalog, regular.owned, story))
