@@ -83,15 +83,16 @@ These hold for every catalog that's accepted, and every call that returns.
 - That a plan has the fewest repeats when `is_best` says so. It's compared with every choice of books,
   on small random catalogs.
 - Which catalogs are accepted, that a shelf knows exactly its catalog's ids, and which errors are given.
-- That calls finish, and don't panic. Indexes are checked at run time, and so is the sort that puts a
-  catalog in order. A failed check would reach Rust as an error.
+- That calls finish, and don't panic. Indexes are checked at run time, and a failed check would reach
+  Rust as an error.
 - The Rust caller, the example above, and catalogs of up to 100,000 stories.
 
 ## The files
 | File | What it has |
 |-|-|
 | shelf.stet, catalog.stet | The calls, and the data that they take |
-| order.stet, editions.stet | What precedes what, and what contains what |
+| order.stet, sorting.stet | What precedes what |
+| editions.stet | What contains what |
 | plan.stet | The account of each suggested book |
 | choose.stet, cover.stet | The search for few repeats |
 | laws.stet | The proofs about what's next, stated on the catalog itself |

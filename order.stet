@@ -1,7 +1,7 @@
 // Which stories should precede which, across every series.
 
-import graph
 import ./catalog { CatalogError, Precedence, StoryId, Unknown }
+import ./sorting { sort_by_needs }
 
 // The stories are kept in one reading order, and a story's place is its position in that. Links
 // only lead back, so a single pass in either direction follows them to any depth.
@@ -62,32 +62,116 @@ pub proof fn Order.basis_is_enough(self, story: StoryId, basis: [StoryId], finis
   }
 }
 
-// Each link has to be between two of `stories`.
-pub fn Order.new(stories: [StoryId], links: [Precedence]) -> Order fails CatalogError {
+// Whether each of these stories is linked to the next, and the last to the first.
+pub spec fn is_ring(links: [Precedence], ring: [StoryId]) -> Bool {
+  ring.size >= 1
+    and links.has(Precedence { earlier: ring[ring.size - 1], later: ring[0] })
+    and every at in 1..ring.size {
+      links.has(Precedence { earlier: ring[at - 1], later: ring[at] })
+    }
+}
+
+pub fn Order.new(stories: Set<StoryId>, links: [Precedence]) -> Order fails CatalogError {
+  proved require every link in links { stories.has(link.earlier) and stories.has(link.later) }
+
+  claim never panics
+  claim terminates
+  claim if succeeds {
+    every story: StoryId { result.has(story) == stories.has(story) }
+  }
+
   claim if succeeds {
     every link: Precedence { result.has_link(link.earlier, link.later) == links.has(link) }
   }
 
-  needs = links.map(link => (link.later, link.earlier))
-  sorted = match graph.dependency_order(stories, needs) {
-    :sorted(all) => Set.of(all)
-    :cycle(ring) => fail :contradiction(ring.reversed())
+  claim if fails { fails :contradiction(ring) and is_ring(links, ring) }
+
+  sorted = in_reading_order(stories, links)
+  earlier = needs_of(sorted, links)
+  prove every later, places in earlier {
+    every place in places { place < later }
+  } by {
+    prove links.has(Precedence { earlier: sorted.key_at(place), later: sorted.key_at(later) })
   }
 
-  var order = Order { stories: sorted, earlier: List.filled(sorted.size, List<Size>()) }
-  for link in links { order.add_link(link) }
-  order
+  Order { stories: sorted, earlier }
 }
 
-fn Order.add_link(edit self, link: Precedence) {
-  claim every other: Precedence {
-    @has_link(other.earlier, other.later)
-      == (other == link or (old self).has_link(other.earlier, other.later))
+fn in_reading_order(stories: Set<StoryId>, links: [Precedence]) -> Set<StoryId> fails CatalogError {
+  proved require every link in links { stories.has(link.earlier) and stories.has(link.later) }
+
+  claim if succeeds {
+    every story: StoryId { result.has(story) == stories.has(story) }
   }
 
-  (earlier, later) = (@place_of(link.earlier), @place_of(link.later))
-  if earlier >= later { panic("the stories were sorted by their links") }
-  @earlier[later].push(earlier)
+  claim if succeeds {
+    every link in links {
+      result.position(link.earlier) is some(from)
+        and result.position(link.later) is some(to)
+        and from < to
+    }
+  }
+
+  claim if fails { fails :contradiction(ring) and is_ring(links, ring) }
+
+  needs = needs_of(stories, links)
+  numbers = sort_by_needs(needs) catch cycle {
+    fail :contradiction(cycle.nodes.map(number => copy stories.key_at(number)).reversed())
+  }
+
+  list = numbers.map(number => copy stories.key_at(number))
+  prove every story in stories {
+    stories.position(story) is some(n) and numbers.has(n) and list.has(story)
+  }
+
+  prove list.all_distinct(story => story)
+  sorted = Set.of(list)
+  prove sorted.size == list.size
+  prove every at, story in list { sorted.position(story) == at }
+  prove every link in links {
+    sorted.position(link.earlier) is some(from)
+      and sorted.position(link.later) is some(to)
+      and from < to
+  } by {
+    if stories.position(link.earlier) is some(a)
+        and stories.position(link.later) is some(b)
+        and numbers.find(b) is some(to) {
+      prove needs[b].has(a)
+      prove numbers[..to].has(a)
+      prove list[to] == link.later
+      if numbers[..to].find(a) is some(from) { prove list[from] == link.earlier }
+    }
+  }
+
+  sorted
+}
+
+// For each story's position, returns the positions of those that come directly before it.
+fn needs_of(stories: Set<StoryId>, links: [Precedence]) -> List<List<Size>> {
+  proved require every link in links { stories.has(link.earlier) and stories.has(link.later) }
+
+  claim result.size == stories.size
+  claim every list in result {
+    every earlier in list { earlier < stories.size }
+  }
+
+  claim every later in 0..stories.size {
+    every earlier in 0..stories.size {
+      result[later].has(earlier)
+        == links.has(Precedence { earlier: stories.key_at(earlier), later: stories.key_at(later) })
+    }
+  }
+
+  var needs = List.filled(stories.size, List<Size>())
+  for link in links {
+    needs[position_in(stories, link.later)].push(position_in(stories, link.earlier))
+  }
+
+  needs
+}
+
+fn position_in(stories: Set<StoryId>, story: StoryId) -> Size {
+  stories.position(story) else panic("stories are checked where they come in")
 }
 
 // Fails at the first of these stories that isn't in the catalog.
@@ -99,9 +183,7 @@ pub fn Order.check_known(self, stories: [StoryId]) fails Unknown {
   }
 }
 
-fn Order.place_of(self, story: StoryId) -> Size {
-  @stories.position(story) else panic("stories are checked where they come in")
-}
+fn Order.place_of(self, story: StoryId) -> Size { position_in(@stories, story) }
 
 // Returns a flag for each place, which is set if its story is one of these.
 fn Order.flags_for(self, stories: [StoryId]) -> List<Bool> {

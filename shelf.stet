@@ -32,10 +32,10 @@ export fn Shelf.new(catalog: Catalog) -> Shelf fails CatalogError {
     }
   }
 
-  check_stories(catalog)
+  stories = check_stories(catalog)
   Shelf {
     editions: Editions.new(catalog.editions),
-    order: Order.new(catalog.stories, catalog.links()),
+    order: Order.new(stories, catalog.links()),
     members: index_members(catalog.series),
   }
 }
@@ -57,16 +57,33 @@ fn index_members(all_series: [Series]) -> Map<SeriesId, List<StoryId>> fails Cat
 }
 
 // A misspelled id would otherwise become a story of its own, which nobody seems to own.
-fn check_stories(catalog: Catalog) fails CatalogError {
+fn check_stories(catalog: Catalog) -> Set<StoryId> fails CatalogError {
+  claim if succeeds {
+    every link: Precedence {
+      if catalog.has_link(link.earlier, link.later) {
+        result.has(link.earlier) and result.has(link.later)
+      }
+    }
+  }
+
   var declared = Set<StoryId>()
   for story in catalog.stories {
     if not declared.add(story) { fail :duplicate_story(story) }
   }
 
-  mentioned = catalog.editions.flat_map(edition => edition.stories)
-    + catalog.series.flat_map(series => series.stories + series.side_stories)
-    + catalog.precedences.flat_map(link => [link.earlier, link.later])
-  for story in mentioned {
+  for edition in catalog.editions { check_declared(edition.stories, declared) }
+  for series in catalog.series {
+    check_declared(series.stories + series.side_stories, declared)
+  }
+
+  for link in catalog.precedences { check_declared([link.earlier, link.later], declared) }
+  declared
+}
+
+fn check_declared(stories: [StoryId], declared: Set<StoryId>) fails CatalogError {
+  claim succeeds == every story in stories { declared.has(story) }
+
+  for story in stories {
     if not declared.has(story) { fail :undeclared_story(story) }
   }
 }
