@@ -64,7 +64,12 @@ A catalog of 100,000 stories and 235,000 editions loads in about 0.2 s. What's n
 1 ms. With 140,000 editions in stock, a plan takes about 50 ms for one series, and 0.5 s for all 5,000.
 
 ## What's proved
-These hold for every catalog that's accepted, and every call that returns.
+A catalog is accepted exactly when it's sound: no id is declared twice, every story that it mentions is
+declared, no edition lists a story twice, and its orders have no loop. A refusal names a mistake that
+the catalog really has, and a shelf knows exactly its catalog's stories, editions and series. Making
+one always ends, and never panics.
+
+The rest hold for every call that returns.
 
 - A story is never next while one that should precede it is unread, through any number of steps and
   series. An unread story of a series is next as soon as all of those are read.
@@ -82,8 +87,8 @@ These hold for every catalog that's accepted, and every call that returns.
 ## What's only tested
 - That a plan has the fewest repeats when `is_best` says so. It's compared with every choice of books,
   on small random catalogs.
-- Which catalogs are accepted, that a shelf knows exactly its catalog's ids, and which errors are given.
-- That calls finish, and don't panic. Indexes are checked at run time, and a failed check would reach
+- Which id a refused question names.
+- That questions finish, and don't panic. Indexes are checked at run time, and a failed check would reach
   Rust as an error.
 - The Rust caller, the example above, and catalogs of up to 100,000 stories.
 

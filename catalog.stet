@@ -43,6 +43,50 @@ pub spec fn Series.has_link(self, earlier: StoryId, later: StoryId) -> Bool {
   any at in 1..@stories.size { @stories[at - 1] == earlier and @stories[at] == later }
 }
 
+// Whether each of these stories comes directly before the next, and the last before the first.
+pub spec fn Catalog.has_loop(self, ring: [StoryId]) -> Bool {
+  ring.size >= 1
+    and @has_link(ring[ring.size - 1], ring[0])
+    and every at in 1..ring.size { @has_link(ring[at - 1], ring[at]) }
+}
+
+// Whether an edition, a series or a precedence names this story.
+pub spec fn Catalog.mentions(self, story: StoryId) -> Bool {
+  any edition in @editions { edition.stories.has(story) }
+    or any series in @series { series.stories.has(story) or series.side_stories.has(story) }
+    or any link in @precedences { link.earlier == story or link.later == story }
+}
+
+// Whether the catalog should be accepted.
+pub spec fn Catalog.is_sound(self) -> Bool {
+  @stories.all_distinct(story => story)
+    and @editions.all_distinct(edition => edition.id)
+    and @series.all_distinct(series => series.id)
+    and every edition in @editions { edition.stories.all_distinct(story => story) }
+    and every story: StoryId { @stories.has(story) or not @mentions(story) }
+    and every ring: List<StoryId> { not @has_loop(ring) }
+}
+
+// Whether the catalog really has the mistake that this error describes.
+pub spec fn Catalog.has_mistake(self, error: CatalogError) -> Bool {
+  match error {
+    :duplicate_story(id) => is_twice_in(@stories, id)
+    :duplicate_edition(id) => is_twice_in(@editions.map(edition => edition.id), id)
+    :duplicate_series(id) => is_twice_in(@series.map(series => series.id), id)
+    :undeclared_story(id) => @mentions(id) and not @stories.has(id)
+    :twice_in_edition(id, story) => any edition in @editions {
+      edition.id == id and is_twice_in(edition.stories, story)
+    }
+    :contradiction(ring) => @has_loop(ring)
+  }
+}
+
+pub spec fn is_twice_in<T: Exact>(items: [T], item: T) -> Bool {
+  any j in 0..items.size {
+    any i in 0..j { items[i] == item and items[j] == item }
+  }
+}
+
 // Returns each pair of stories that the catalog puts in order directly.
 pub fn Catalog.links(self) -> List<Precedence> {
   claim every link: Precedence { result.has(link) == @has_link(link.earlier, link.later) }

@@ -1,8 +1,9 @@
 // Which stories each edition contains, and so which stories a customer owns.
 
-import ./catalog { CatalogError, Edition, EditionId, StoryId, Unknown }
+import ./catalog { CatalogError, Edition, EditionId, StoryId, Unknown, is_twice_in }
 
 pub type Editions { contents: Map<EditionId, List<StoryId>> }
+  claim every _, stories in @contents { stories.all_distinct(story => story) }
 
 pub fn Editions.new(editions: [Edition]) -> Editions fails CatalogError {
   claim if succeeds {
@@ -11,19 +12,50 @@ pub fn Editions.new(editions: [Edition]) -> Editions fails CatalogError {
     }
   }
 
+  claim if succeeds {
+    every id: EditionId {
+      result.has(id) == any edition in editions { edition.id == id }
+    }
+  }
+
+  claim if succeeds { editions.all_distinct(edition => edition.id) }
+  claim if succeeds {
+    every edition in editions { edition.stories.all_distinct(story => story) }
+  }
+
+  claim if fails {
+    (fails :duplicate_edition(id) and is_twice_in(editions.map(edition => edition.id), id))
+      or (fails :twice_in_edition(id, story)
+        and any edition in editions { edition.id == id and is_twice_in(edition.stories, story) })
+  }
+
   var contents = Map<EditionId, List<StoryId>>()
   for edition in editions {
     if contents.has(edition.id) { fail :duplicate_edition(edition.id) }
-
-    var seen = Set<StoryId>()
-    for story in edition.stories {
-      if not seen.add(story) { fail :twice_in_edition(edition.id, story) }
-    }
+    if first_repeat(edition.stories) is some(story) { fail :twice_in_edition(edition.id, story) }
 
     contents[edition.id] = edition.stories
   }
 
   Editions { contents }
+}
+
+fn first_repeat(stories: [StoryId]) -> StoryId? {
+  claim if result is some(story) {
+    is_twice_in(stories, story)
+  } else {
+    stories.all_distinct(story => story)
+  }
+
+  var seen = Set<StoryId>()
+  for at, story in stories {
+    invariant every each: StoryId { seen.has(each) == stories[..at].has(each) }
+    invariant stories[..at].all_distinct(each => each)
+
+    if not seen.add(story) { return story }
+  }
+
+  none
 }
 
 pub spec fn Editions.has(self, edition: EditionId) -> Bool { @contents.has(edition) }

@@ -5,6 +5,7 @@ part laws
 
 import ./catalog {
   Catalog, CatalogError, EditionId, Precedence, Regular, Series, SeriesId, StoryId, Unknown,
+  is_twice_in,
 }
 import ./editions { Editions }
 import ./order { Order }
@@ -16,6 +17,28 @@ pub type Shelf { editions: Editions, order: Order, members: Map<SeriesId, List<S
 
 // Checks a catalog, and makes it ready for questions.
 export fn Shelf.new(catalog: Catalog) -> Shelf fails CatalogError {
+  claim never panics
+  claim terminates
+  claim succeeds == catalog.is_sound()
+  claim if fails CatalogError(error) { catalog.has_mistake(error) }
+
+  // A shelf knows exactly its catalog's ids.
+  claim if succeeds {
+    every id: StoryId { result.order.has(id) == catalog.stories.has(id) }
+  }
+
+  claim if succeeds {
+    every id: EditionId {
+      result.editions.has(id) == any edition in catalog.editions { edition.id == id }
+    }
+  }
+
+  claim if succeeds {
+    every id: SeriesId {
+      result.members.has(id) == any series in catalog.series { series.id == id }
+    }
+  }
+
   claim if succeeds {
     every edition in catalog.editions { result.editions.stories_in(edition.id) == edition.stories }
   }
@@ -33,11 +56,10 @@ export fn Shelf.new(catalog: Catalog) -> Shelf fails CatalogError {
   }
 
   stories = check_stories(catalog)
-  Shelf {
-    editions: Editions.new(catalog.editions),
-    order: Order.new(stories, catalog.links()),
-    members: index_members(catalog.series),
-  }
+  editions = Editions.new(catalog.editions)
+  order = Order.new(stories, catalog.links())
+  prove every ring: List<StoryId> { not catalog.has_loop(ring) } by { order.has_no_loop(ring) }
+  Shelf { editions, order, members: index_members(catalog.series) }
 }
 
 fn index_members(all_series: [Series]) -> Map<SeriesId, List<StoryId>> fails CatalogError {
@@ -45,6 +67,17 @@ fn index_members(all_series: [Series]) -> Map<SeriesId, List<StoryId>> fails Cat
     every series in all_series {
       result.get(series.id) == series.stories + series.side_stories
     }
+  }
+
+  claim if succeeds {
+    every id: SeriesId {
+      result.has(id) == any series in all_series { series.id == id }
+    }
+  }
+
+  claim if succeeds { all_series.all_distinct(series => series.id) }
+  claim if fails {
+    fails :duplicate_series(id) and is_twice_in(all_series.map(series => series.id), id)
   }
 
   var members = Map<SeriesId, List<StoryId>>()
@@ -58,13 +91,16 @@ fn index_members(all_series: [Series]) -> Map<SeriesId, List<StoryId>> fails Cat
 
 // A misspelled id would otherwise become a story of its own, which nobody seems to own.
 fn check_stories(catalog: Catalog) -> Set<StoryId> fails CatalogError {
+  claim if succeeds { catalog.stories.all_distinct(story => story) }
   claim if succeeds {
-    every link: Precedence {
-      if catalog.has_link(link.earlier, link.later) {
-        result.has(link.earlier) and result.has(link.later)
-      }
-    }
+    every story: StoryId { result.has(story) == catalog.stories.has(story) }
   }
+
+  claim if succeeds {
+    every story: StoryId { result.has(story) or not catalog.mentions(story) }
+  }
+
+  claim if fails CatalogError(error) { catalog.has_mistake(error) }
 
   var declared = Set<StoryId>()
   for story in catalog.stories {
@@ -82,6 +118,9 @@ fn check_stories(catalog: Catalog) -> Set<StoryId> fails CatalogError {
 
 fn check_declared(stories: [StoryId], declared: Set<StoryId>) fails CatalogError {
   claim succeeds == every story in stories { declared.has(story) }
+  claim if fails {
+    fails :undeclared_story(story) and stories.has(story) and not declared.has(story)
+  }
 
   for story in stories {
     if not declared.has(story) { fail :undeclared_story(story) }

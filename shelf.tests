@@ -59,6 +59,24 @@ test "a catalog with a mistake in its stories or editions is refused" {
   )
 }
 
+test "a catalog may be bare, repeat a link, or use one name for a story, an edition and a series" {
+  expect Shelf.new(Catalog { stories: [] }).reading_list([]) == []
+
+  link = Precedence { earlier: "a", later: "b" }
+  shelf = Shelf.new(Catalog {
+    stories: ["b", "a", "", "loose"],
+    editions: [Edition { id: "a", stories: [] }],
+    series: [
+      Series { id: "a", stories: ["a", "b"], side_stories: ["a", "", ""] },
+      Series { id: "", stories: [] },
+    ],
+    precedences: [link, link],
+  })
+
+  expect shelf.reading_list(["a", ""]) == ["a", "b", ""]
+  expect shelf.suggest_books(Regular {}, ["loose"], ["a"]).unavailable == ["loose"]
+}
+
 test "a reading list follows links into other series, but only backward" {
   expect sample().reading_list(["ember"]) == ["tide1", "tide2", "gull", "ember1", "ember2"]
   expect sample().reading_list(["tide"]) == ["tide1", "tide2", "tide3", "gull"]
