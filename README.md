@@ -82,13 +82,14 @@ The rest hold for every call that returns.
 - Each wanted story that isn't owned is in a suggested book, unless no book in stock has it. Exactly
   those are reported as unavailable.
 - Books come in the order that the stories they fill were asked for, and so do unavailable stories.
-- A question is never refused if the shelf knows the ids in it.
+- A question is refused exactly when an id that it needs isn't in the catalog, and the refusal names
+  such an id.
+- Every question but `suggest_books` ends, and never panics.
 
 ## What's only tested
 - That a plan has the fewest repeats when `is_best` says so. It's compared with every choice of books,
   on small random catalogs.
-- Which id a refused question names.
-- That questions finish, and don't panic. Indexes are checked at run time, and a failed check would reach
+- That `suggest_books` ends, and doesn't panic. Its indexes are checked at run time, and a failed check would reach
   Rust as an error.
 - The Rust caller, the example above, and catalogs of up to 100,000 stories.
 

@@ -19,6 +19,7 @@ pub fn choose_books(
   in_stock: [EditionId],
 ) -> Choice fails Unknown {
   claim succeeds == every book in in_stock { editions.has(book) }
+  claim if fails { fails :edition(id) and not editions.has(id) }
   claim if succeeds {
     every book in result.books { in_stock.has(book) }
   }

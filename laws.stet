@@ -64,3 +64,31 @@ pub proof fn nothing_is_withheld(
     shelf.order.basis_is_enough(story, basis, regular.finished)
   }
 }
+
+// A sound catalog is accepted, and no question is refused if its ids are that catalog's own.
+pub proof fn nothing_sound_is_refused(
+  catalog: Catalog,
+  regular: Regular,
+  series: [SeriesId],
+  wanted: [StoryId],
+  in_stock: [EditionId],
+) {
+  require catalog.is_sound()
+  require every id in regular.finished + wanted { catalog.stories.has(id) }
+  require every id in series {
+    any each in catalog.series { each.id == id }
+  }
+
+  require every id in regular.owned + in_stock {
+    any each in catalog.editions { each.id == id }
+  }
+
+  claim not (Shelf.new(catalog) fails _)
+  claim if Shelf.new(catalog) returns shelf {
+    not (shelf.reading_list(series) fails _)
+      and not (shelf.next_stories(regular, series) fails _)
+      and not (shelf.gaps(regular, series) fails _)
+      and every book in in_stock { not (shelf.overlap(regular, book) fails _) }
+      and not (shelf.suggest_books(regular, wanted, in_stock) fails _)
+  }
+}

@@ -14,6 +14,9 @@ import ./plan { Plan, books_are_in_order, fill_gaps, is_supplied, stories_are_in
 // A catalog that has been checked and indexed. It never changes, and keeps nothing about customers
 // or stock. When the catalog changes, make another.
 pub type Shelf { editions: Editions, order: Order, members: Map<SeriesId, List<StoryId>> }
+  claim every _, stories in @members {
+    every story in stories { @order.has(story) }
+  }
 
 // Checks a catalog, and makes it ready for questions.
 export fn Shelf.new(catalog: Catalog) -> Shelf fails CatalogError {
@@ -127,6 +130,14 @@ fn check_declared(stories: [StoryId], declared: Set<StoryId>) fails CatalogError
   }
 }
 
+spec fn Shelf.knows(self, id: Unknown) -> Bool {
+  match id {
+    :story(story) => @order.has(story)
+    :edition(edition) => @editions.has(edition)
+    :series(series) => @members.has(series)
+  }
+}
+
 // Owning a story in any edition counts as owning it.
 spec fn Shelf.owns(self, regular: Regular, story: StoryId) -> Bool {
   @editions.is_in_any(story, regular.owned)
@@ -139,6 +150,9 @@ pub data Overlap { repeats: List<StoryId>, new_stories: List<StoryId> }
 export fn Shelf.overlap(self, regular: Regular, edition: EditionId) -> Overlap fails Unknown {
   spec contents = @editions.stories_in(edition)
 
+  claim never panics
+  claim terminates
+  claim if fails Unknown(id) { not @knows(id) }
   claim succeeds == (@editions.has(edition) and every book in regular.owned { @editions.has(book) })
   claim if succeeds {
     result.repeats == contents.filter(story => @owns(regular, story))
@@ -167,6 +181,9 @@ spec fn Shelf.is_member(self, story: StoryId, series: [SeriesId]) -> Bool {
 // Lists the stories of these series, and those from anywhere else that should precede them. Each
 // comes once, after all that should precede it.
 export fn Shelf.reading_list(self, series: [SeriesId]) -> List<StoryId> fails Unknown {
+  claim never panics
+  claim terminates
+  claim if fails Unknown(id) { not @knows(id) }
   claim succeeds == @has_series(series)
   claim if succeeds {
     every story: StoryId {
@@ -190,6 +207,9 @@ export fn Shelf.reading_list(self, series: [SeriesId]) -> List<StoryId> fails Un
 // are unread, with nothing unread that should precede them. The regular needn't own them.
 export fn Shelf.next_stories(self, regular: Regular, series: [SeriesId]) -> List<StoryId>
     fails Unknown {
+  claim never panics
+  claim terminates
+  claim if fails Unknown(id) { not @knows(id) }
   claim succeeds == (@has_series(series) and every story in regular.finished { @order.has(story) })
   claim if succeeds {
     result == @reading_list(series).filter(
@@ -210,6 +230,9 @@ pub data Gaps {
 
 // Returns the stories on the reading list of these series that a regular owns in no edition.
 export fn Shelf.gaps(self, regular: Regular, series: [SeriesId]) -> Gaps fails Unknown {
+  claim never panics
+  claim terminates
+  claim if fails Unknown(id) { not @knows(id) }
   claim succeeds == (@has_series(series) and every book in regular.owned { @editions.has(book) })
   claim if succeeds {
     result.in_series == @reading_list(series)
@@ -252,6 +275,7 @@ export fn Shelf.suggest_books(
   wanted: [StoryId],
   in_stock: [EditionId],
 ) -> Plan fails Unknown {
+  claim if fails Unknown(id) { not @knows(id) }
   claim succeeds
     == (every story in wanted { @order.has(story) }
       and every book in regular.owned + in_stock { @editions.has(book) })
