@@ -1,31 +1,12 @@
 //! Catalogs that are far larger, deeper and more tangled than the sample.
+mod common;
+
 use bookshop::id;
-use std::collections::{HashMap, HashSet};
-use std::time::Instant;
-use stet_shelf::{Catalog, Edition, EditionId, Plan, Regular, Series, SeriesId, Shelf, StoryId};
+use common::{checked_plan, publish, repeat_count, sample, story, Rng};
+use stet_shelf::{Catalog, Regular, Series, SeriesId, Shelf};
 
 const NOVELS: usize = 15;
 const SIDE_STORIES: usize = 5;
-
-struct Rng(u64);
-
-impl Rng {
-    fn below(&mut self, limit: usize) -> usize {
-        self.0 = self.0.wrapping_mul(6364136223846793005).wrapping_add(1442695040888963407);
-        (self.0 >> 33) as usize % limit
-    }
-}
-
-fn story(series: usize, number: usize) -> StoryId {
-    id(&format!("story {series}.{number}"))
-}
-
-fn publish(catalog: &mut Catalog, mut stories: Vec<StoryId>) {
-    stories.sort();
-    stories.dedup();
-    let id = id(&format!("edition {}", catalog.editions.len()));
-    catalog.editions.push(Edition { id, stories });
-}
 
 /// Each novel has a plain edition and a padded one, and is in omnibuses. Anthologies mix the side
 /// stories of five series. The stories are listed as if by date, so the series are interleaved.
@@ -55,44 +36,6 @@ fn bookshop(series_count: usize, rng: &mut Rng) -> Catalog {
         });
     }
     catalog
-}
-
-fn sample(editions: &[Edition], percent: usize, rng: &mut Rng) -> Vec<EditionId> {
-    editions.iter().filter(|_| rng.below(100) < percent).map(|book| book.id.clone()).collect()
-}
-
-fn repeat_count(plan: &Plan) -> usize {
-    plan.books.iter().map(|book| book.repeats.len() + book.repeats_in_plan.len()).sum()
-}
-
-/// Asks for books, and checks the plan against the catalog.
-fn checked_plan(
-    catalog: &Catalog,
-    regular: &Regular,
-    wanted: &[StoryId],
-    in_stock: &[EditionId],
-) -> Plan {
-    let shelf = Shelf::new(catalog).unwrap();
-    let started = Instant::now();
-    let plan = shelf.suggest_books(regular, wanted, in_stock).unwrap();
-    println!(
-        "{} stories wanted: {} repeats in {:?}",
-        wanted.len(),
-        repeat_count(&plan),
-        started.elapsed()
-    );
-
-    let contents: HashMap<_, _> = catalog.editions.iter().map(|e| (&e.id, &e.stories)).collect();
-    let mut held: HashSet<_> = regular.owned.iter().flat_map(|book| contents[book]).collect();
-    for book in &plan.books {
-        let repeats = contents[&book.edition].iter().filter(|story| !held.insert(story)).count();
-        assert_eq!(repeats, book.repeats.len() + book.repeats_in_plan.len());
-        assert!(!book.fills.is_empty());
-    }
-    assert!(wanted.iter().filter(|story| !held.contains(story)).eq(&plan.unavailable));
-    let stocked: HashSet<_> = in_stock.iter().flat_map(|book| contents[book]).collect();
-    assert!(!plan.unavailable.iter().any(|story| stocked.contains(story)));
-    plan
 }
 
 #[test]

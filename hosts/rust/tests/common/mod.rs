@@ -1,0 +1,63 @@
+//! Helpers for the tests that generate a catalog.
+use bookshop::id;
+use std::collections::{HashMap, HashSet};
+use std::time::Instant;
+use stet_shelf::{Catalog, Edition, EditionId, Plan, Regular, Shelf, StoryId};
+
+pub struct Rng(pub u64);
+
+impl Rng {
+    pub fn below(&mut self, limit: usize) -> usize {
+        self.0 = self.0.wrapping_mul(6364136223846793005).wrapping_add(1442695040888963407);
+        (self.0 >> 33) as usize % limit
+    }
+}
+
+pub fn story(series: usize, number: usize) -> StoryId {
+    id(&format!("story {series}.{number}"))
+}
+
+pub fn publish(catalog: &mut Catalog, mut stories: Vec<StoryId>) {
+    stories.sort();
+    stories.dedup();
+    let id = id(&format!("edition {}", catalog.editions.len()));
+    catalog.editions.push(Edition { id, stories });
+}
+
+pub fn sample(editions: &[Edition], percent: usize, rng: &mut Rng) -> Vec<EditionId> {
+    editions.iter().filter(|_| rng.below(100) < percent).map(|book| book.id.clone()).collect()
+}
+
+pub fn repeat_count(plan: &Plan) -> usize {
+    plan.books.iter().map(|book| book.repeats.len() + book.repeats_in_plan.len()).sum()
+}
+
+/// Asks for books, and checks the plan against the catalog.
+pub fn checked_plan(
+    catalog: &Catalog,
+    regular: &Regular,
+    wanted: &[StoryId],
+    in_stock: &[EditionId],
+) -> Plan {
+    let shelf = Shelf::new(catalog).unwrap();
+    let started = Instant::now();
+    let plan = shelf.suggest_books(regular, wanted, in_stock).unwrap();
+    println!(
+        "{} stories wanted: {} repeats in {:?}",
+        wanted.len(),
+        repeat_count(&plan),
+        started.elapsed()
+    );
+
+    let contents: HashMap<_, _> = catalog.editions.iter().map(|e| (&e.id, &e.stories)).collect();
+    let mut held: HashSet<_> = regular.owned.iter().flat_map(|book| contents[book]).collect();
+    for book in &plan.books {
+        let repeats = contents[&book.edition].iter().filter(|story| !held.insert(story)).count();
+        assert_eq!(repeats, book.repeats.len() + book.repeats_in_plan.len());
+        assert!(!book.fills.is_empty());
+    }
+    assert!(wanted.iter().filter(|story| !held.contains(story)).eq(&plan.unavailable));
+    let stocked: HashSet<_> = in_stock.iter().flat_map(|book| contents[book]).collect();
+    assert!(!plan.unavailable.iter().any(|story| stocked.contains(story)));
+    plan
+}

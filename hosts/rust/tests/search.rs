@@ -1,0 +1,104 @@
+//! How good a plan is, around and beyond the point where the search starts to drop baskets.
+mod common;
+
+use common::{checked_plan, publish, repeat_count, sample, story, Rng};
+use std::collections::{HashMap, HashSet};
+use stet_shelf::{Catalog, Edition, Plan, Regular, StoryId};
+
+/// A regular who wants some stories, in a shop that has every edition in stock.
+struct Question {
+    catalog: Catalog,
+    regular: Regular,
+    wanted: Vec<StoryId>,
+}
+
+impl Question {
+    /// Anthologies of about `size` stories overlap at random, and the regular owns none of them.
+    fn tangled(stories: usize, wanted: usize, books: usize, size: usize, rng: &mut Rng) -> Self {
+        let mut catalog = Catalog::with_defaults((0..stories).map(|n| story(0, n)).collect());
+        for _ in 0..books {
+            let count = size - 1 + rng.below(3);
+            publish(&mut catalog, (0..count).map(|_| story(0, rng.below(stories))).collect());
+        }
+        let wanted = catalog.stories[..wanted].to_vec();
+        Question { catalog, regular: Regular::default(), wanted }
+    }
+
+    fn owning_one_story(mut self) -> Self {
+        publish(&mut self.catalog, vec![story(0, 0)]);
+        self.regular.owned.push(self.catalog.editions.last().unwrap().id.clone());
+        self
+    }
+
+    fn plan(&self) -> Plan {
+        let in_stock = sample(&self.catalog.editions, 100, &mut Rng(0));
+        checked_plan(&self.catalog, &self.regular, &self.wanted, &in_stock)
+    }
+
+    fn owned(&self) -> HashSet<&StoryId> {
+        let is_owned = |book: &&Edition| self.regular.owned.contains(&book.id);
+        self.catalog.editions.iter().filter(is_owned).flat_map(|book| &book.stories).collect()
+    }
+
+    /// Takes or leaves each book in turn, and keeps the fewest repeats for each set of stories.
+    fn fewest_repeats(&self) -> usize {
+        let bits: HashMap<_, _> =
+            self.catalog.stories.iter().enumerate().map(|(n, id)| (id, 1usize << n)).collect();
+        let as_bits = |stories: &[StoryId]| stories.iter().map(|id| bits[id]).sum::<usize>();
+        let owned: usize = self.owned().into_iter().map(|id| bits[id]).sum();
+        let mut fewest = vec![None; 1 << bits.len()];
+        fewest[owned] = Some(0);
+        let (mut reached, mut stocked) = (vec![owned], 0);
+        for book in self.catalog.editions.iter().map(|book| as_bits(&book.stories)) {
+            stocked |= book;
+            for at in 0..reached.len() {
+                let held = reached[at];
+                let repeats = fewest[held].unwrap() + (held & book).count_ones();
+                let before = fewest[held | book];
+                if before.is_none() {
+                    reached.push(held | book);
+                }
+                fewest[held | book] = Some(before.map_or(repeats, |other: u32| other.min(repeats)));
+            }
+        }
+        let needed = as_bits(&self.wanted) & stocked;
+        let complete = reached.into_iter().filter(|held| held & needed == needed);
+        complete.filter_map(|held| fewest[held]).min().unwrap() as usize
+    }
+}
+
+#[test]
+fn around_the_first_dropped_basket_a_plan_has_the_fewest_repeats() {
+    let mut rng = Rng(3);
+    let (mut sure, mut unsure) = (0, 0);
+    for case in 0..100 {
+        let question = Question::tangled(20, 18, 26 + case / 4, 4, &mut rng).owning_one_story();
+        let plan = question.plan();
+        // Only is_best promises this, but so near to the limit, nothing good should be dropped.
+        assert_eq!(repeat_count(&plan), question.fewest_repeats(), "case {case}");
+        *(if plan.is_best { &mut sure } else { &mut unsure }) += 1;
+    }
+    // If the search's room changes, change the number of books so that both sides are still tried.
+    assert!(sure >= 25 && unsure >= 25, "{sure} plans were best, and {unsure} weren't");
+}
+
+#[test]
+fn a_plan_that_misses_a_hidden_set_of_books_without_repeats_is_not_called_best() {
+    let mut rng = Rng(4);
+    // The second number is how often the search finds that set today. It shouldn't get worse.
+    for (stories, least_found) in [(40, 10), (60, 10), (100, 8), (200, 0)] {
+        let mut found = 0;
+        for _ in 0..10 {
+            let mut question = Question::tangled(stories, stories, stories, 5, &mut rng);
+            let mut left = question.wanted.clone();
+            while !left.is_empty() {
+                let volume = (0..5).map(|_| left.swap_remove(rng.below(left.len()))).collect();
+                publish(&mut question.catalog, volume);
+            }
+            let plan = question.plan();
+            assert!(repeat_count(&plan) == 0 || !plan.is_best);
+            found += usize::from(repeat_count(&plan) == 0);
+        }
+        assert!(found >= least_found, "among {stories} stories, it was found {found} times in 10");
+    }
+}
