@@ -34,5 +34,7 @@ SPEC.md is a short brief. These are the answers that were chosen, for the owner 
 - Duplicates in a question's lists change nothing.
 - A plan's books, and its unavailable stories, come in the order that the stories were asked for. A
   book is placed by the first story that it fills, and not by one that it repeats.
+- If the search can't try everything, a plan still has no more repeats than taking, again and again,
+  the book with the fewest repeats for each gap that it fills.
 - Suggesting books takes no account of reading order, so a book may bring stories that the regular
   isn't ready for.

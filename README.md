@@ -100,6 +100,6 @@ The rest hold for every call that returns.
 | order.stet, sorting.stet | What precedes what |
 | editions.stet | What contains what |
 | plan.stet | The account of each suggested book |
-| choose.stet, cover.stet | The search for few repeats |
+| choose.stet, cover.stet, greedy.stet | The search for few repeats |
 | laws.stet | The proofs about what's next, stated on the catalog itself |
 | NOTES.md | The rules, and the choices that SPEC.md left open |

@@ -2,6 +2,8 @@
 // hard in general. But editions mostly bind neighboring stories, so this fills one gap at a time,
 // and of the baskets that leave the same work to do, keeps only the cheapest.
 
+import ./greedy { choose_greedily }
+
 // A book in stock. The stories that the customer doesn't own are numbered, and the gaps come first.
 pub data Book {
   owned_count: Size,
@@ -54,7 +56,23 @@ pub fn find_cover(books: [Book], gap_count: Size, story_count: Size, room: Size)
     history.push(baskets.map(basket => basket.step))
   }
 
-  Cover { chosen: without_needless(trace_back(history), books, gap_count), is_best }
+  if is_best { return Cover { chosen: trace_back(history), is_best } }
+
+  // The more was dropped, the likelier it is that a greedy choice does better.
+  searched = without_needless(trace_back(history), books, gap_count)
+  greedy = without_needless(choose_greedily(books, gap_count, story_count), books, gap_count)
+  is_greedy_cheaper = cost_of(greedy, books) < cost_of(searched, books)
+  Cover { chosen: if is_greedy_cheaper { greedy } else { searched }, is_best }
+}
+
+fn cost_of(chosen: [Size], books: [Book]) -> Cost {
+  var added = Set<Size>(), stories = 0
+  for book in chosen {
+    added.extend(books[book].unowned)
+    stories += books[book].owned_count + books[book].unowned.size
+  }
+
+  Cost { repeats: stories - added.size, books: chosen.size, stories }
 }
 
 // Of two baskets with as many repeats, the one that has more of what's ahead has less left to buy.

@@ -65,6 +65,27 @@ impl Question {
         let complete = reached.into_iter().filter(|held| held & needed == needed);
         complete.filter_map(|held| fewest[held]).min().unwrap() as usize
     }
+
+    /// What a bookseller would do: keep taking the book with the fewest repeats for each gap that
+    /// it fills, or of those, the first that fills the most.
+    fn greedy_repeats(&self) -> usize {
+        let mut held = self.owned();
+        let wanted: HashSet<_> = self.wanted.iter().collect();
+        let mut total = 0;
+        loop {
+            let offers = self.catalog.editions.iter().map(|book| {
+                let new: Vec<_> = book.stories.iter().filter(|id| !held.contains(id)).collect();
+                let fills = new.iter().filter(|id| wanted.contains(*id)).count();
+                (book.stories.len() - new.len(), fills, new)
+            });
+            let best = offers
+                .filter(|(_, fills, _)| *fills > 0)
+                .min_by(|a, b| (a.0 * b.1, b.1).cmp(&(b.0 * a.1, a.1)));
+            let Some((repeats, _, new)) = best else { return total };
+            total += repeats;
+            held.extend(new);
+        }
+    }
 }
 
 #[test]
@@ -100,5 +121,20 @@ fn a_plan_that_misses_a_hidden_set_of_books_without_repeats_is_not_called_best()
             found += usize::from(repeat_count(&plan) == 0);
         }
         assert!(found >= least_found, "among {stories} stories, it was found {found} times in 10");
+    }
+}
+
+#[test]
+fn however_tangled_the_stock_a_plan_is_no_worse_than_a_greedy_choice() {
+    let mut rng = Rng(5);
+    for (stories, wanted, size) in [(60, 60, 5), (200, 200, 8), (500, 500, 10), (1000, 100, 10)] {
+        for _ in 0..3 {
+            let question =
+                Question::tangled(stories, wanted, stories, size, &mut rng).owning_one_story();
+            let plan = question.plan();
+            let (found, greedy) = (repeat_count(&plan), question.greedy_repeats());
+            assert!(!plan.is_best, "this test is for stock that's too tangled to search");
+            assert!(found <= greedy, "{wanted} of {stories}: {found} repeats, and not {greedy}");
+        }
     }
 }

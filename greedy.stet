@@ -1,0 +1,39 @@
+// A quick choice of books, for stock that's too tangled to search.
+
+import ./cover { Book }
+
+// What a book would bring, if it were taken next.
+data Offer { book: Size, repeats: Int, fills: Int }
+
+// Keeps taking the book with the fewest repeats for each gap that it fills.
+pub fn choose_greedily(books: [Book], gap_count: Size, story_count: Size) -> List<Size> {
+  var is_held = List.filled(story_count, false), chosen = List<Size>()
+  offers = List.filled_by(books.size, book => offer_for(book, books, is_held, gap_count))
+  var waiting = Heap.of(offers.filter(offer => offer.fills > 0), is_better)
+
+  // An offer can only get worse, so it needn't be updated until it seems to be the best.
+  while waiting.pop(is_better) is some(offer) {
+    current = offer_for(offer.book, books, is_held, gap_count)
+    if current == offer {
+      chosen.push(offer.book)
+      for story in books[offer.book].unowned { is_held[story] = true }
+    } else if current.fills > 0 {
+      waiting.push(current, is_better)
+    }
+  }
+
+  chosen
+}
+
+fn offer_for(book: Size, books: [Book], is_held: [Bool], gap_count: Size) -> Offer {
+  Offer {
+    book,
+    repeats: books[book].owned_count + books[book].unowned.count(story => is_held[story]),
+    fills: books[book].unowned.count(story => story < gap_count and not is_held[story]),
+  }
+}
+
+// At the same rate of repeats, the book that fills more comes first, and then the earlier one.
+fn is_better(a: Offer, b: Offer) -> Bool {
+  (a.repeats * b.fills, b.fills, a.book) < (b.repeats * a.fills, a.fills, b.book)
+}

@@ -1,0 +1,11 @@
+fn book(owned_count: Size, take unowned: List<Size>) -> Book { Book { owned_count, unowned } }
+
+test "one repeat among three gaps is better than one among two" {
+  expect choose_greedily([book(1, [0, 1]), book(1, [0, 1, 2]), book(1, [2])], 3, 3) == [1]
+}
+
+test "a book is judged by what's held when its turn comes" {
+  // Story 4 isn't a gap. The second book looks better than the last two, until the first is taken.
+  books = [book(0, [0, 1, 4]), book(0, [2, 3, 4]), book(0, [2]), book(0, [3]), book(0, [4])]
+  expect choose_greedily(books, 4, 5) == [0, 2, 3]
+}
