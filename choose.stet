@@ -1,7 +1,7 @@
 // Puts a customer's gaps and the stock in the form that the search needs, and reads its answer.
 
 import ./catalog { EditionId, StoryId, Unknown }
-import ./cover { Book, find_cover }
+import ./cover { Book, find_cover, is_ascending }
 import ./editions { Editions }
 
 // Enough for the search to carry about a thousand small partial answers from one gap to the next,
@@ -27,6 +27,7 @@ pub fn choose_books(
   useful =
     Set.of(in_stock.filter(book => editions.look_up(book).any(story => gaps.has(story)))).keys()
   contents = useful.map(book => copy editions.look_up(book))
+  prove every stories in contents { stories.all_distinct(story => story) }
   unowned = contents.map(stories => stories.filter(story => not owned.has(story)))
 
   // A story's number is its position here.
@@ -35,15 +36,33 @@ pub fn choose_books(
   gap_count = numbered.size
   numbered.add_all(supplied)
 
-  books = contents.map(stories => Book {
-    owned_count: stories.count(story => owned.has(story)),
-    unowned: stories.filter_map(story => numbered.position(story)).map(n => Size(n)).sorted(),
-  })
-
+  books = contents.map(stories => as_book(stories, owned, numbered))
   cover = find_cover(books, gap_count, numbered.size, search_room)
   chosen =
     cover.chosen.sorted_by(book => unowned[book].filter_map(story => gaps.position(story)).sorted())
   Choice { books: chosen.map(book => useful[book]), is_best: cover.is_best }
+}
+
+fn as_book(stories: [StoryId], owned: Set<StoryId>, numbered: Set<StoryId>) -> Book {
+  claim result.owned_count == stories.count(story => owned.has(story))
+  claim if stories.all_distinct(story => story) { is_ascending(result.unowned) }
+  claim every number: Size {
+    result.unowned.has(number) == (number < numbered.size and stories.has(numbered.key_at(number)))
+  }
+
+  var unowned = List<Size>()
+  for done, story in stories {
+    invariant every number: Size {
+      unowned.has(number)
+        == (number < numbered.size and stories[..done].has(numbered.key_at(number)))
+    }
+
+    invariant if stories.all_distinct(each => each) { unowned.all_distinct(number => number) }
+
+    if numbered.position(story) is some(number) { unowned.push(number) }
+  }
+
+  Book { owned_count: stories.count(story => owned.has(story)), unowned: unowned.sorted() }
 }
 
 // Orders the books' stories so that those which are bound together stay together. The search then

@@ -2,6 +2,8 @@
 // hard in general. But editions mostly bind neighboring stories, so this fills one gap at a time,
 // and of the baskets that leave the same work to do, keeps only the cheapest.
 
+part proofs/cover
+
 import ./greedy { choose_greedily }
 
 // A book in stock. The stories that the customer doesn't own are numbered, and the gaps come first.
@@ -34,29 +36,124 @@ data Basket {
   step: Step,
 }
 
+// For each list of stories ahead, the cheapest way to it that's been found.
+type Cheapest = Map<List<Size>, (Cost, Step)>
+
 // Roughly the time and memory that a basket takes, in units of one story.
 fn Basket.weight(self) -> Int { 32 + @ahead.size }
+
+pub spec fn is_ascending(stories: [Size]) -> Bool {
+  every j in 0..stories.size {
+    every i in 0..j { stories[i] < stories[j] }
+  }
+}
+
+pub spec fn are_numbered(books: [Book], story_count: Int) -> Bool {
+  every book in books {
+    is_ascending(book.unowned) and every story in book.unowned { story < story_count }
+  }
+}
+
+pub spec fn has_story(books: [Book], book: Size, story: Size) -> Bool {
+  book < books.size and books[book].unowned.has(story)
+}
+
+// Whether the story is in at least one of the picked books.
+pub spec fn is_held(books: [Book], picked: [Size], story: Size) -> Bool {
+  any book in picked { has_story(books, book, story) }
+}
+
+pub spec fn fills_all(books: [Book], picked: [Size], gap_count: Int) -> Bool {
+  every gap: Size { gap >= gap_count or is_held(books, picked, gap) }
+}
+
+// The number of repeats for someone who buys the picked books in turn.
+pub spec fn repeats_in(books: [Book], picked: [Size]) -> Int {
+  last = picked.last() else return 0
+  before = picked[..picked.size - 1]
+  book = books.get(last) else return repeats_in(books, before)
+  repeats_in(books, before)
+    + book.owned_count
+    + book.unowned.count(story => is_held(books, before, story))
+}
+
+// Goes through the gaps, and takes a book from `rival` for each that's still missing.
+pub spec fn as_needed(books: [Book], rival: [Size], gap_count: Size) -> [Size] {
+  decreases gap_count
+
+  claim every book in result { book < books.size and rival.has(book) }
+  claim result.all_distinct(book => book)
+
+  if gap_count == 0 { return [] }
+  before = as_needed(books, rival, gap_count - 1)
+  if is_held(books, before, gap_count - 1) { return before }
+  at = rival.find_where(book => has_story(books, book, gap_count - 1)) else return before
+  before + [rival[at]]
+}
+
+// Whether these books fill every gap, with no more repeats than what's needed of any others that
+// do.
+pub spec fn is_cheapest(books: [Book], chosen: [Size], gap_count: Size) -> Bool {
+  fills_all(books, chosen, gap_count) and every rival: List<Size> {
+    if fills_all(books, rival, gap_count) {
+      repeats_in(books, chosen) <= repeats_in(books, as_needed(books, rival, gap_count))
+    }
+  }
+}
 
 // Each gap has to be in at least one book. `room` is the total weight of the baskets that are kept
 // from one gap to the next, though one is always kept.
 pub fn find_cover(books: [Book], gap_count: Size, story_count: Size, room: Size) -> Cover {
+  proved require gap_count <= story_count and are_numbered(books, story_count)
+
+  claim if result.is_best { is_cheapest(books, result.chosen, gap_count) }
+
   suppliers = suppliers_by_story(books, story_count)
   last_use = last_uses(books, suppliers, gap_count)
   var baskets: List<Basket> = [
     Basket { ahead: [], cost: Cost {}, step: Step { parent: 0, added: none } },
   ]
   var history = List<List<Step>>(), is_best = true
+  proof search_starts(baskets, Stage { books, last_use, gap: 0 }, gap_count)
   for gap in 0..gap_count {
+    invariant every basket in baskets { is_ascending(basket.ahead) }
+    invariant if gap == 0 {
+      baskets.size == 1
+    } else {
+      history.size > 0 and history[history.size - 1].size == baskets.size
+    }
+
+    invariant if is_best {
+      are_real(baskets, history, Stage { books, last_use, gap })
+        and miss_nothing(baskets, Stage { books, last_use, gap }, gap_count)
+        and baskets.all_distinct(basket => basket.ahead)
+    }
+
+    spec stage = Stage { books, last_use, gap }
+    spec before = baskets
     baskets = fill_gap(baskets, gap, books, suppliers[gap], last_use)
+    prove if is_best { miss_nothing(baskets, stage.next(), gap_count) } by {
+      still_miss_nothing(before, baskets, stage, gap_count)
+    }
+
     if baskets.size > 1 and baskets.sum(basket => basket.weight()) > room {
       keep_most_promising(edit baskets, room)
       is_best = false
     }
 
-    history.push(baskets.map(basket => basket.step))
+    steps = baskets.map(basket => basket.step)
+    prove if is_best { are_real(baskets, history + [steps], stage.next()) } by {
+      still_real(before, baskets, history, steps, stage, gap_count)
+    }
+
+    history.push(steps)
   }
 
-  if is_best { return Cover { chosen: trace_back(history), is_best } }
+  if is_best {
+    chosen = trace_back(history)
+    proof search_ends(baskets, history, Stage { books, last_use, gap: gap_count })
+    return Cover { chosen, is_best }
+  }
 
   // The more was dropped, the likelier it is that a greedy choice does better.
   searched = without_needless(trace_back(history), books, gap_count)
@@ -77,6 +174,8 @@ fn cost_of(chosen: [Size], books: [Book]) -> Cost {
 
 // Of two baskets with as many repeats, the one that has more of what's ahead has less left to buy.
 fn keep_most_promising(edit baskets: List<Basket>, room: Size) {
+  claim every basket in baskets { (old baskets).has(basket) }
+
   baskets.sort_by(basket => (basket.cost.repeats, -basket.ahead.size, basket.cost.books))
   var kept = 1, weight = baskets[0].weight()
   while kept < baskets.size and weight + baskets[kept].weight() <= room {
@@ -89,9 +188,29 @@ fn keep_most_promising(edit baskets: List<Basket>, room: Size) {
 
 // For each story, the books that have it.
 fn suppliers_by_story(books: [Book], story_count: Size) -> List<List<Size>> {
+  claim result.size == story_count and are_suppliers(result, books)
+
   var suppliers = List.filled(story_count, List<Size>())
   for position, book in books {
-    for story in book.unowned { suppliers[story].push(position) }
+    invariant suppliers.size == story_count
+    invariant every story in 0..story_count {
+      every other: Size {
+        suppliers[story].has(other) == (other < position and has_story(books, other, story))
+      }
+    }
+
+    for done, story in book.unowned {
+      invariant suppliers.size == story_count
+      invariant every each in 0..story_count {
+        every other: Size {
+          suppliers[each].has(other)
+            == ((other < position and has_story(books, other, each))
+              or (other == position and book.unowned[..done].has(each)))
+        }
+      }
+
+      suppliers[story].push(position)
+    }
   }
 
   suppliers
@@ -100,12 +219,49 @@ fn suppliers_by_story(books: [Book], story_count: Size) -> List<List<Size>> {
 // For each story, a gap after which it no longer matters whether a basket has it. Every basket has
 // the gaps that are behind it, and any other story only matters while it could be bought again.
 fn last_uses(books: [Book], suppliers: [List<Size>], gap_count: Size) -> List<Size> {
-  last_gaps = books.map(book => book.unowned.last_where(story => story < gap_count) else 0)
-  List.filled_by(suppliers.size, story => {
-    if story < gap_count { return story }
-    if suppliers[story].size <= 1 { return 0 }
-    suppliers[story].map(book => last_gaps[book]).max() else panic("it has suppliers")
-  })
+  proved require gap_count <= suppliers.size
+    and are_suppliers(suppliers, books)
+    and are_numbered(books, suppliers.size)
+
+  claim are_last_uses(result, books, gap_count)
+
+  last_gaps = books.map(book => last_gap(book, gap_count))
+  prove every at, last in last_gaps {
+    (last == 0 or last < gap_count)
+      and every gap in books[at].unowned { gap >= gap_count or gap <= last }
+  }
+
+  var last_use = List<Size>()
+  for story, with_story in suppliers {
+    invariant last_use.size == story
+    invariant every each in 0..story { is_last_use(last_use[each], each, books, gap_count) }
+
+    var last: Size = 0
+    if story < gap_count {
+      last = story
+    } else if with_story.size > 1 {
+      for done, book in with_story {
+        invariant last == 0 or last < gap_count
+        invariant every each in with_story[..done] { each < books.size and last_gaps[each] <= last }
+
+        last = max(last, last_gaps[book])
+      }
+    }
+
+    prove is_last_use(last, story, books, gap_count)
+    last_use.push(last)
+  }
+
+  last_use
+}
+
+fn last_gap(book: Book, gap_count: Size) -> Size {
+  proved require is_ascending(book.unowned)
+
+  claim result == 0 or result < gap_count
+  claim every story in book.unowned { story >= gap_count or story <= result }
+
+  book.unowned.last_where(story => story < gap_count) else 0
 }
 
 // Extends each basket in every way that fills this gap.
@@ -116,28 +272,93 @@ fn fill_gap(
   suppliers: [Size],
   last_use: [Size],
 ) -> List<Basket> {
-  var cheapest = Map<List<Size>, (Cost, Step)>()
+  spec stage = Stage { books, last_use, gap }
+
+  proved require are_numbered(books, last_use.size)
+  proved require every basket in baskets { is_ascending(basket.ahead) }
+  proved require every book: Size { suppliers.has(book) == has_story(books, book, gap) }
+
+  claim result.all_distinct(basket => basket.ahead)
+  claim every basket in result { is_ascending(basket.ahead) }
+  claim all_come_from(result, baskets, stage)
+  claim all_moves_are_in(result, baskets, stage)
+
+  var cheapest = Cheapest()
   for parent, basket in baskets {
+    invariant entries_come_from(cheapest, baskets, stage)
+    invariant are_matched(cheapest, baskets[..parent], stage)
+
     if basket.ahead.first() == gap {
-      ahead = basket.ahead.filter(story => last_use[story] > gap)
+      ahead = still_ahead(copy basket.ahead, last_use, gap)
+      spec before = cheapest
+      spec key = ahead
+      prove comes_from(ahead, basket.cost, Step { parent, added: none }, baskets, stage)
       keep_cheaper(edit cheapest, ahead, basket.cost, Step { parent, added: none })
+      proof move_is_kept(
+        before,
+        cheapest,
+        key,
+        basket.cost,
+        Step { parent, added: none },
+        baskets,
+        stage,
+      )
       continue
     }
 
-    for added in suppliers {
-      var ahead = merge(basket.ahead, books[added].unowned)
-      cost = basket.cost_with(books[added], gap, ahead.size)
-      ahead.retain(story => last_use[story] > gap)
+    for done, added in suppliers {
+      invariant entries_come_from(cheapest, baskets, stage)
+      invariant are_matched(cheapest, baskets[..parent], stage)
+      invariant every other in suppliers[..done] { is_matched(cheapest, basket, other, stage) }
+
+      merged = merge(basket.ahead, books[added].unowned)
+      cost = basket.cost_with(books[added], gap, merged.size)
+      ahead = still_ahead(merged, last_use, gap)
+      spec before = cheapest
+      spec key = ahead
+      prove comes_from(ahead, cost, Step { parent, added }, baskets, stage)
       keep_cheaper(edit cheapest, ahead, cost, Step { parent, added })
+      proof move_is_kept(before, cheapest, key, cost, Step { parent, added }, baskets, stage)
     }
   }
+
+  spec entries = cheapest
+  filled = as_baskets(cheapest)
+  proof entries_are_baskets(entries, filled, baskets, stage)
+  filled
+}
+
+fn as_baskets(take cheapest: Cheapest) -> List<Basket> {
+  claim result.all_distinct(basket => basket.ahead)
+  claim lists_entries(result, old cheapest)
 
   cheapest.into_list().map(((ahead, (cost, step))) => Basket { ahead, cost, step })
 }
 
+// Leaves out the stories that no longer matter once this gap is filled.
+fn still_ahead(take stories: List<Size>, last_use: [Size], gap: Size) -> List<Size> {
+  proved require is_ascending(stories)
+
+  claim is_ascending(result)
+  claim every story: Size {
+    result.has(story) == ((old stories).has(story) and matters(story, last_use, gap + 1))
+  }
+
+  stories.retain(story => last_use[story] > gap)
+  stories
+}
+
 // `merged_size` is the number of different stories in `ahead` and the book together.
 fn Basket.cost_with(self, book: Book, gap: Size, merged_size: Size) -> Cost {
+  proved require is_ascending(book.unowned)
+  proved require merged_size
+    == @ahead.size + book.unowned.size - book.unowned.count(story => @ahead.has(story))
+
+  claim result.repeats == @repeats_with(book, gap)
+
   behind = book.unowned.partition_point(story => story < gap)
+  prove book.unowned[..behind].count(story => story < gap) == behind
+  prove book.unowned[behind..].count(story => story < gap) == 0
   in_both = @ahead.size + book.unowned.size - merged_size
   Cost {
     repeats: @cost.repeats + book.owned_count + behind + in_both,
@@ -146,22 +367,44 @@ fn Basket.cost_with(self, book: Book, gap: Size, merged_size: Size) -> Cost {
   }
 }
 
-fn keep_cheaper(
-  edit cheapest: Map<List<Size>, (Cost, Step)>,
-  take ahead: List<Size>,
-  cost: Cost,
-  step: Step,
-) {
+fn keep_cheaper(edit cheapest: Cheapest, take ahead: List<Size>, cost: Cost, step: Step) {
+  claim keeps_cheaper(old cheapest, cheapest, old ahead, cost, step)
+
   edit best = cheapest.get_or_insert(ahead, (cost, step))
   if cost < best.0 { best = (cost, step) }
 }
 
 // Returns the union of two ascending lists.
 fn merge(left: [Size], right: [Size]) -> List<Size> {
+  proved require is_ascending(left) and is_ascending(right)
+
+  claim is_ascending(result)
+  claim every story: Size { result.has(story) == (left.has(story) or right.has(story)) }
+  claim result.size == left.size + right.size - right.count(story => left.has(story))
+
   var merged = List<Size>(), at = 0
   merged.reserve(left.size + right.size)
-  for story in left {
+  for done, story in left {
+    invariant 0 <= at <= right.size and is_ascending(merged)
+    invariant every each: Size {
+      merged.has(each) == (left[..done].has(each) or right[..at].has(each))
+    }
+
+    invariant every each in merged { done > 0 and each <= left[done - 1] }
+    invariant done == 0 or at == right.size or right[at] > left[done - 1]
+    invariant merged.size == done + at - right[..at].count(each => left.has(each))
+
     while at < right.size and right[at] <= story {
+      invariant 0 <= at <= right.size and is_ascending(merged)
+      invariant every each: Size {
+        merged.has(each) == (left[..done].has(each) or (right[..at].has(each) and each != story))
+      }
+
+      invariant every each in merged { each < story and (at == right.size or each < right[at]) }
+      invariant done == 0 or at == right.size or right[at] > left[done - 1]
+      invariant merged.size == done + at - right[..at].count(each => left.has(each))
+
+      prove left.has(right[at]) == (right[at] == story)
       if right[at] < story { merged.push(right[at]) }
       at += 1
     }
@@ -169,14 +412,20 @@ fn merge(left: [Size], right: [Size]) -> List<Size> {
     merged.push(story)
   }
 
+  prove right[at..].count(story => left.has(story)) == 0
   merged.extend(right[at..])
   merged
 }
 
 // Nothing is ahead of the last gap, so just one basket is left. This returns its books.
 fn trace_back(history: [List<Step>]) -> List<Size> {
-  var chosen = List<Size>(), at = 0
-  for _, steps in reverse history {
+  claim result == traced(history, 0)
+  claim history.size == 0 or history[history.size - 1].size >= 1
+
+  var chosen = List<Size>(), at: Size = 0
+  for gap, steps in reverse history {
+    invariant traced(history, 0) == traced(history[..gap], at) + chosen.reversed()
+
     if steps[at].added is some(book) { chosen.push(book) }
     at = steps[at].parent
   }

@@ -71,7 +71,9 @@ pub spec fn Editions.is_in_any(self, story: StoryId, books: [EditionId]) -> Bool
 
 pub fn Editions.look_up(self, edition: EditionId) -> [StoryId] fails Unknown {
   claim succeeds == @has(edition)
-  claim if succeeds { result == @stories_in(edition) }
+  claim if succeeds {
+    result == @stories_in(edition) and result.all_distinct(story => story)
+  }
 
   @contents.get(edition) else fail :edition(edition)
 }
