@@ -94,11 +94,14 @@ pub spec fn as_needed(books: [Book], rival: [Size], gap_count: Size) -> [Size] {
 // Whether these books fill every gap, with no more repeats than what's needed of any others that
 // do.
 pub spec fn is_cheapest(books: [Book], chosen: [Size], gap_count: Size) -> Bool {
-  fills_all(books, chosen, gap_count) and every rival: List<Size> {
-    if fills_all(books, rival, gap_count) {
-      repeats_in(books, chosen) <= repeats_in(books, as_needed(books, rival, gap_count))
+  every book in chosen { book < books.size }
+    and chosen.all_distinct(book => book)
+    and fills_all(books, chosen, gap_count)
+    and every rival: List<Size> {
+      if fills_all(books, rival, gap_count) {
+        repeats_in(books, chosen) <= repeats_in(books, as_needed(books, rival, gap_count))
+      }
     }
-  }
 }
 
 // Each gap has to be in at least one book. `room` is the total weight of the baskets that are kept

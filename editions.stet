@@ -64,6 +64,10 @@ pub spec fn Editions.stories_in(self, edition: EditionId) -> [StoryId] {
   @contents.get(edition) else []
 }
 
+pub proof fn Editions.lists_once(self, edition: EditionId) {
+  claim @stories_in(edition).all_distinct(story => story)
+}
+
 // Whether the story is in at least one of these books.
 pub spec fn Editions.is_in_any(self, story: StoryId, books: [EditionId]) -> Bool {
   any book in books { @stories_in(book).has(story) }
@@ -81,6 +85,7 @@ pub fn Editions.look_up(self, edition: EditionId) -> [StoryId] fails Unknown {
 // Returns every story that's in at least one of these books.
 pub fn Editions.stories_in_any(self, books: [EditionId]) -> Set<StoryId> fails Unknown {
   claim succeeds == every book in books { @has(book) }
+  claim if fails { fails :edition(id) and not @has(id) }
   claim if succeeds {
     every story: StoryId { result.has(story) == @is_in_any(story, books) }
   }

@@ -126,7 +126,7 @@ pub fn fill_gaps(
     gaps.has(story) == (wanted.has(story) and not owned.has(story))
   }
 
-  choice = choose_books(editions, owned, gaps, in_stock)
+  choice = choose_books(editions, owned, gaps, in_stock, proof_only(owned_books))
 
   // The search only says which books are considered first. So whatever it chooses, each book that's
   // taken adds something, and no gap is left that the stock could fill.

@@ -180,10 +180,14 @@ proof fn entries_are_baskets(cheapest: Cheapest, after: [Basket], before: [Baske
 
 // Whether the picked books fill the first `done` gaps, and leave just these stories ahead.
 spec fn stands_for(ahead: [Size], picked: [Size], stage: Stage) -> Bool {
-  is_ascending(ahead) and fills_all(stage.books, picked, stage.gap) and every story: Size {
-    ahead.has(story)
-      == (is_held(stage.books, picked, story) and matters(story, stage.last_use, stage.gap))
-  }
+  every book in picked { book < stage.books.size }
+    and picked.all_distinct(book => book)
+    and is_ascending(ahead)
+    and fills_all(stage.books, picked, stage.gap)
+    and every story: Size {
+      ahead.has(story)
+        == (is_held(stage.books, picked, story) and matters(story, stage.last_use, stage.gap))
+    }
 }
 
 spec fn with_added(picked: [Size], added: Size?) -> [Size] {
