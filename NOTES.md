@@ -21,6 +21,9 @@ SPEC.md is a short brief. These are the answers that were chosen, for the owner 
    after I've bought the ones listed before it.
 5. A book's repeats are listed exactly: none is left out, and none is made up.
 6. A gap is left unfilled only if no book in stock has it.
+7. If I'm told that a plan is the best, no books in stock fill those gaps with fewer repeats.
+8. The shop's catalog is refused only for a mistake that it really has, and a question only for an id
+   that isn't in the catalog.
 
 ## Other rules
 - Owning and reading are separate. A borrowed story that was read is still a gap, and a story can be

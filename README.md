@@ -81,14 +81,16 @@ The rest hold for every call that returns.
   suggestion has. Its four lists are exact.
 - Each wanted story that isn't owned is in a suggested book, unless no book in stock has it. Exactly
   those are reported as unavailable.
+- When `is_best` is true, no books in stock supply the same wanted stories with fewer repeats.
 - Books come in the order that the stories they fill were asked for, and so do unavailable stories.
 - A question is refused exactly when an id that it needs isn't in the catalog, and the refusal names
   such an id.
 - Every question but `suggest_books` ends, and never panics.
 
 ## What's only tested
-- That a plan has the fewest repeats when `is_best` says so. It's compared with every choice of books,
-  on small random catalogs.
+- That `is_best` is true when the stock is simple enough, and that among the plans with the fewest
+  repeats, this one has the fewest books and then extras. Those are compared with exact answers, on
+  catalogs of up to 12 stories.
 - That `suggest_books` ends, and doesn't panic. Its indexes are checked at run time, and a failed check would reach
   Rust as an error.
 - The Rust caller, the example above, and catalogs of up to 100,000 stories.
@@ -102,4 +104,6 @@ The rest hold for every call that returns.
 | plan.stet | The account of each suggested book |
 | choose.stet, cover.stet, greedy.stet | The search for few repeats |
 | laws.stet | The proofs about what's next, stated on the catalog itself |
+| repeats.stet | What the proofs mean by a purchase's repeats |
+| proofs/ | The lemmas behind plan.stet, choose.stet and cover.stet |
 | NOTES.md | The rules, and the choices that SPEC.md left open |

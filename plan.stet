@@ -1,8 +1,11 @@
 // Lists the books that fill a customer's gaps, with an exact account of what's in each.
 
+part proofs/plan
+
 import ./catalog { EditionId, StoryId, Unknown }
-import ./choose { choose_books }
+import ./choose { choose_books, is_best_choice, is_complete }
 import ./editions { Editions }
+import ./repeats { fewer_books_repeat_no_more, one_more_edition, repeat_count, repeats_of }
 
 // A book to buy. Each of its stories is in exactly one of these lists, in the book's own order.
 pub data Suggestion {
@@ -82,6 +85,26 @@ pub spec fn stories_are_in_order(stories: [StoryId], wanted: [StoryId]) -> Bool 
   }
 }
 
+// Whether these books list no more repeats than any books in stock that supply as much of `wanted`.
+pub spec fn has_fewest_repeats(
+  editions: Editions,
+  books: [Suggestion],
+  owned: [EditionId],
+  wanted: [StoryId],
+  in_stock: [EditionId],
+) -> Bool {
+  every rival: List<EditionId> {
+    if every book in rival { in_stock.has(book) } and every story in wanted {
+      editions.is_in_any(story, owned)
+        or editions.is_in_any(story, rival)
+        or not editions.is_in_any(story, in_stock)
+    } {
+      books.sum(book => book.repeats.size + book.repeats_in_plan.size)
+        <= repeat_count(editions, owned, rival)
+    }
+  }
+}
+
 pub fn fill_gaps(
   editions: Editions,
   owned_books: [EditionId],
@@ -119,6 +142,9 @@ pub fn fill_gaps(
 
   claim if succeeds { books_are_in_order(result.books, wanted) }
   claim if succeeds { stories_are_in_order(result.unavailable, wanted) }
+  claim if succeeds and result.is_best {
+    has_fewest_repeats(editions, result.books, owned_books, wanted, in_stock)
+  }
 
   owned = editions.stories_in_any(owned_books)
   gaps = Set.of(wanted.filter(story => not owned.has(story)))
@@ -127,6 +153,8 @@ pub fn fill_gaps(
   }
 
   choice = choose_books(editions, owned, gaps, in_stock, proof_only(owned_books))
+  spec chosen = choice.books
+  spec is_best = choice.is_best
 
   // The search only says which books are considered first. So whatever it chooses, each book that's
   // taken adds something, and no gap is left that the stock could fill.
@@ -134,6 +162,12 @@ pub fn fill_gaps(
   sources = first_sources(editions, gaps, offered)
   prove every story: StoryId {
     sources.has(story) == (gaps.has(story) and editions.is_in_any(story, in_stock))
+  }
+
+  prove if is_best {
+    every _, source in sources { source < chosen.size }
+  } by {
+    chosen_come_first(editions, sources, chosen, gaps, in_stock)
   }
 
   var books = List<Suggestion>(), planned = Set<StoryId>()
@@ -151,6 +185,9 @@ pub fn fill_gaps(
     }
 
     invariant books_are_in_order(books, wanted)
+    invariant if is_best {
+      every book in books { chosen.has(book.edition) }
+    }
 
     if not planned.has(gap) and sources.get(gap) is some(source) {
       edition = offered[source]
@@ -171,22 +208,13 @@ pub fn fill_gaps(
     }
   }
 
+  prove if is_best {
+    has_fewest_repeats(editions, books, owned_books, wanted, in_stock)
+  } by {
+    part_of_best_is_best(editions, books, chosen, owned_books, wanted, gaps, in_stock)
+  }
+
   Plan { books, unavailable: unfilled(wanted, gaps, sources), is_best: choice.is_best }
-}
-
-proof fn stays_in_order(books: [Suggestion], next: Suggestion, wanted: [StoryId], done: Int) {
-  require 0 <= done <= wanted.size, books_are_in_order(books, wanted)
-  require every book in books {
-    any first in book.fills { wanted[..done].has(first) }
-  }
-
-  require every story in next.fills { wanted.has(story) and not wanted[..done].has(story) }
-
-  claim books_are_in_order(books + [next], wanted)
-
-  prove every first in wanted[..done] {
-    every story in next.fills { is_asked_before(wanted, first, story) }
-  }
 }
 
 // For each gap that these books have, returns the position of the first one that has it.
@@ -199,11 +227,7 @@ fn first_sources(editions: Editions, gaps: Set<StoryId>, books: [EditionId]) -> 
     }
   }
 
-  claim if succeeds {
-    every story, at in result {
-      at < books.size and editions.stories_in(books[at]).has(story)
-    }
-  }
+  claim if succeeds { are_first_sources(editions, result, books) }
 
   var sources = Map<StoryId, Size>()
   for at, book in books {
@@ -252,25 +276,4 @@ fn describe(
     repeats: stories.filter(story => owned.has(story)),
     repeats_in_plan: stories.filter(story => not owned.has(story) and planned.has(story)),
   }
-}
-
-proof fn description_is_exact(
-  editions: Editions,
-  edition: EditionId,
-  owned_books: [EditionId],
-  wanted: [StoryId],
-  before: [Suggestion],
-  owned: Set<StoryId>,
-  gaps: Set<StoryId>,
-  planned: Set<StoryId>,
-) {
-  require every story: StoryId { owned.has(story) == editions.is_in_any(story, owned_books) }
-  require every story: StoryId {
-    gaps.has(story) == (wanted.has(story) and not owned.has(story))
-  }
-
-  require every story: StoryId { planned.has(story) == is_supplied(editions, before, story) }
-
-  claim describe(edition, editions.stories_in(edition), owned, gaps, planned)
-    .is_exact(editions, owned_books, wanted, before)
 }

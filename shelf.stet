@@ -9,7 +9,9 @@ import ./catalog {
 }
 import ./editions { Editions }
 import ./order { Order }
-import ./plan { Plan, books_are_in_order, fill_gaps, is_supplied, stories_are_in_order }
+import ./plan {
+  Plan, books_are_in_order, fill_gaps, has_fewest_repeats, is_supplied, stories_are_in_order,
+}
 
 // A catalog that has been checked and indexed. It never changes, and keeps nothing about customers
 // or stock. When the catalog changes, make another.
@@ -315,6 +317,9 @@ export fn Shelf.suggest_books(
 
   claim if succeeds { books_are_in_order(result.books, wanted) }
   claim if succeeds { stories_are_in_order(result.unavailable, wanted) }
+  claim if succeeds and result.is_best {
+    has_fewest_repeats(@editions, result.books, regular.owned, wanted, in_stock)
+  }
 
   @order.check_known(wanted)
   fill_gaps(@editions, regular.owned, wanted, in_stock)

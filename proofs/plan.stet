@@ -1,0 +1,155 @@
+// Why a plan's account is exact, in order, and as good as the books that the search chose.
+
+part of plan
+
+proof fn description_is_exact(
+  editions: Editions,
+  edition: EditionId,
+  owned_books: [EditionId],
+  wanted: [StoryId],
+  before: [Suggestion],
+  owned: Set<StoryId>,
+  gaps: Set<StoryId>,
+  planned: Set<StoryId>,
+) {
+  require every story: StoryId { owned.has(story) == editions.is_in_any(story, owned_books) }
+  require every story: StoryId {
+    gaps.has(story) == (wanted.has(story) and not owned.has(story))
+  }
+
+  require every story: StoryId { planned.has(story) == is_supplied(editions, before, story) }
+
+  claim describe(edition, editions.stories_in(edition), owned, gaps, planned)
+    .is_exact(editions, owned_books, wanted, before)
+}
+
+proof fn stays_in_order(books: [Suggestion], next: Suggestion, wanted: [StoryId], done: Int) {
+  require 0 <= done <= wanted.size, books_are_in_order(books, wanted)
+  require every book in books {
+    any first in book.fills { wanted[..done].has(first) }
+  }
+
+  require every story in next.fills { wanted.has(story) and not wanted[..done].has(story) }
+
+  claim books_are_in_order(books + [next], wanted)
+
+  prove every first in wanted[..done] {
+    every story in next.fills { is_asked_before(wanted, first, story) }
+  }
+}
+
+spec fn are_first_sources(
+  editions: Editions,
+  sources: Map<StoryId, Size>,
+  books: [EditionId],
+) -> Bool {
+  every story, at in sources {
+    at < books.size
+      and editions.stories_in(books[at]).has(story)
+      and not editions.is_in_any(story, books[..at])
+  }
+}
+
+proof fn chosen_come_first(
+  editions: Editions,
+  sources: Map<StoryId, Size>,
+  chosen: [EditionId],
+  gaps: Set<StoryId>,
+  in_stock: [EditionId],
+) {
+  require are_first_sources(editions, sources, chosen + in_stock),
+    is_complete(editions, chosen, gaps, in_stock)
+  require every story, _ in sources { gaps.has(story) and editions.is_in_any(story, in_stock) }
+
+  claim every _, source in sources { source < chosen.size }
+
+  prove every story, source in sources { source < chosen.size } by {
+    prove editions.is_in_any(story, chosen)
+    if chosen.find_where(book => editions.stories_in(book).has(story)) is some(at) and at < source {
+      prove (chosen + in_stock)[..source][at] == chosen[at]
+    }
+  }
+}
+
+proof fn listed_repeats_add_up(
+  editions: Editions,
+  books: [Suggestion],
+  owned: [EditionId],
+  wanted: [StoryId],
+) {
+  require every at, book in books {
+    book.fills.size >= 1 and book.is_exact(editions, owned, wanted, books[..at])
+  }
+
+  decreases books.size
+
+  claim books.all_distinct(book => book.edition)
+  claim books.sum(book => book.repeats.size + book.repeats_in_plan.size)
+    == repeat_count(editions, owned, books.map(book => book.edition))
+
+  if books.last() is some(last) {
+    before = books[..books.size - 1]
+    ids = before.map(book => book.edition)
+    prove every at in 0..before.size { identical(before[..at], books[..at]) }
+    listed_repeats_add_up(editions, before, owned, wanted)
+    book_lists_its_repeats(editions, last, before, owned, wanted)
+    prove identical(books.map(book => book.edition), ids + [last.edition])
+    one_more_edition(editions, owned, ids, last.edition)
+  }
+}
+
+proof fn book_lists_its_repeats(
+  editions: Editions,
+  book: Suggestion,
+  before: [Suggestion],
+  owned: [EditionId],
+  wanted: [StoryId],
+) {
+  require book.fills.size >= 1, book.is_exact(editions, owned, wanted, before)
+
+  claim every other in before { other.edition != book.edition }
+  claim book.repeats.size + book.repeats_in_plan.size
+    == repeats_of(editions, owned, before.map(other => other.edition), book.edition)
+
+  prove book.fills.has(book.fills[0])
+  prove editions.stories_in(book.edition).has(book.fills[0])
+    and not is_supplied(editions, before, book.fills[0])
+  prove every story: StoryId {
+    is_supplied(editions, before, story)
+      == editions.is_in_any(story, before.map(other => other.edition))
+  }
+}
+
+proof fn part_of_best_is_best(
+  editions: Editions,
+  books: [Suggestion],
+  chosen: [EditionId],
+  owned: [EditionId],
+  wanted: [StoryId],
+  gaps: Set<StoryId>,
+  in_stock: [EditionId],
+) {
+  require is_best_choice(editions, chosen, owned, gaps, in_stock),
+    every book in books { chosen.has(book.edition) }
+  require every story: StoryId {
+    gaps.has(story) == (wanted.has(story) and not editions.is_in_any(story, owned))
+  }
+
+  require every at, book in books {
+    book.fills.size >= 1 and book.is_exact(editions, owned, wanted, books[..at])
+  }
+
+  claim has_fewest_repeats(editions, books, owned, wanted, in_stock)
+
+  listed_repeats_add_up(editions, books, owned, wanted)
+  fewer_books_repeat_no_more(editions, owned, books.map(book => book.edition), chosen)
+  prove every rival: List<EditionId> {
+    if every book in rival { in_stock.has(book) } and every story in wanted {
+      editions.is_in_any(story, owned)
+        or editions.is_in_any(story, rival)
+        or not editions.is_in_any(story, in_stock)
+    } {
+      is_complete(editions, rival, gaps, in_stock)
+    }
+  }
+}
