@@ -91,6 +91,9 @@ The rest hold for every call that returns.
 - That `is_best` is true when the stock is simple enough, and that among the plans with the fewest
   repeats, this one has the fewest books and then extras. Those are compared with exact answers, on
   catalogs of up to 12 stories.
+- How good a plan is when `is_best` is false. Just past the search's limit, on 20 stories, it's compared
+  with an exact answer. On up to 1,000 stories, it has to be no worse than a greedy choice.
+- That duplicates in a question don't change which books are chosen.
 - That `suggest_books` ends, and doesn't panic. Its indexes are checked at run time, and a failed check would reach
   Rust as an error.
 - The Rust caller, the example above, and catalogs of up to 100,000 stories.

@@ -34,6 +34,13 @@ test "an omnibus is compared with all of a customer's books, and each repeat is 
     == Overlap { repeats: ["tide1", "tide3"], new_stories: ["tide2"] }
 }
 
+test "ids that differ in case, spacing or how an accent is written are different" {
+  ids: List<StoryId> = ["caf\u{e9}", "cafe\u{301}", "Caf\u{e9}", "caf\u{e9} "]
+  editions = [Edition { id: "book", stories: [ids[0]] }, Edition { id: "Book", stories: ids }]
+  expect Shelf.new(Catalog { stories: ids, editions }).overlap(Regular { owned: ["book"] }, "Book")
+    == Overlap { repeats: ids[..1], new_stories: ids[1..] }
+}
+
 test "reading a story isn't owning it" {
   expect sample().overlap(Regular { finished: ["gull"] }, "tide2-padded")
     == Overlap { repeats: [], new_stories: ["tide2", "gull"] }
@@ -122,6 +129,17 @@ test "a catalog with a mistake in its series is refused" {
       story
     ) and story == left_out
   }
+}
+
+test "each refusal says what's wrong, and with which id" {
+  expect "{CatalogError.duplicate_story("a")}" == "the catalog lists the story a twice"
+  expect "{CatalogError.duplicate_edition("a")}" == "the catalog lists the edition a twice"
+  expect "{CatalogError.duplicate_series("a")}" == "the catalog lists the series a twice"
+  expect "{CatalogError.undeclared_story("a")}" == "a isn't among the catalog's stories"
+  expect "{CatalogError.twice_in_edition("book", "a")}" == "the edition book lists a twice"
+  expect "{Unknown.story("a")}" == "the catalog has no story a"
+  expect "{Unknown.edition("a")}" == "the catalog has no edition a"
+  expect "{Unknown.series("a")}" == "the catalog has no series a"
 }
 
 fn next_after(finished: [StoryId], series: [SeriesId]) -> List<StoryId> {

@@ -147,6 +147,46 @@ test "a plan accounts for every story, and no choice of books costs less" (seed:
   expect plan.is_best and least == cost_of(catalog, regular, plan.books.map(book => book.edition))
 }
 
+// Repeats some of the items, each somewhere after its first place.
+fn with_duplicates<T: Copy>(edit rng: random.Rng, items: [T]) -> List<T> {
+  var padded = List<T>()
+  for item in items {
+    padded.push(item)
+    while rng.chance(0.4) { padded.push(copy padded[rng.below(padded.size)]) }
+  }
+
+  padded
+}
+
+test "duplicates change no answer, and nor does a list that a question doesn't need" (seed: u64) {
+  var rng = random.new(seed)
+  catalog = random_catalog(edit rng)
+  shelf = Shelf.new(catalog) catch :contradiction(_) { return }
+  regular = random_regular(edit rng, catalog)
+  series = some_of(edit rng, catalog.series.map(each => each.id), 3)
+  wanted = some_of(edit rng, story_ids, 9)
+  in_stock = some_of(edit rng, catalog.editions.map(edition => edition.id), 10)
+
+  reader = Regular {
+    owned: ["typo"],
+    finished: with_duplicates(edit rng, regular.finished).reversed(),
+  }
+
+  owner = Regular { owned: with_duplicates(edit rng, regular.owned).reversed(), finished: ["typo"] }
+  more_series = with_duplicates(edit rng, series)
+  more_wanted = with_duplicates(edit rng, wanted)
+  more_stock = with_duplicates(edit rng, in_stock)
+
+  expect shelf.reading_list(more_series) == shelf.reading_list(series)
+  expect shelf.next_stories(reader, more_series) == shelf.next_stories(regular, series)
+  expect shelf.gaps(owner, more_series) == shelf.gaps(regular, series)
+  expect shelf.suggest_books(owner, more_wanted, more_stock)
+    == shelf.suggest_books(regular, wanted, in_stock)
+  for book in in_stock {
+    expect shelf.overlap(owner, book) == shelf.overlap(regular, book)
+  }
+}
+
 fn subsets(books: [EditionId]) -> List<List<EditionId>> {
   var all: List<List<EditionId>> = [[]]
   for book in books { all += all.map(subset => subset + [book]) }

@@ -56,6 +56,9 @@ pub fn checked_plan(
         assert_eq!(repeats, book.repeats.len() + book.repeats_in_plan.len());
         assert!(!book.fills.is_empty());
     }
+    let places: HashMap<_, _> = wanted.iter().zip(0..).collect();
+    let first_fills = plan.books.iter().map(|book| book.fills.iter().map(|id| places[id]).min());
+    assert!(first_fills.is_sorted());
     assert!(wanted.iter().filter(|story| !held.contains(story)).eq(&plan.unavailable));
     let stocked: HashSet<_> = in_stock.iter().flat_map(|book| contents[book]).collect();
     assert!(!plan.unavailable.iter().any(|story| stocked.contains(story)));
