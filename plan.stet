@@ -194,7 +194,7 @@ pub fn fill_gaps(
       stories = editions.look_up(edition)
       suggestion = describe(edition, stories, owned, gaps, planned)
       proof description_is_exact(
-        editions, edition, owned_books, wanted, books, owned, gaps, planned,
+        editions, suggestion, owned_books, wanted, books, owned, gaps, planned,
       )
       prove suggestion.fills.has(gap)
       prove suggestion.is_exact(editions, owned_books, wanted, books)
@@ -267,6 +267,8 @@ fn describe(
   gaps: Set<StoryId>,
   planned: Set<StoryId>,
 ) -> Suggestion {
+  claim result.edition == edition and result.splits(stories, owned, gaps, planned)
+
   Suggestion {
     edition,
     fills: stories.filter(story => gaps.has(story) and not planned.has(story)),

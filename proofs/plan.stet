@@ -2,9 +2,24 @@
 
 part of plan
 
+// Whether the book's lists are right, going by these three sets.
+spec fn Suggestion.splits(
+  self,
+  stories: [StoryId],
+  owned: Set<StoryId>,
+  gaps: Set<StoryId>,
+  planned: Set<StoryId>,
+) -> Bool {
+  @fills == stories.filter(story => gaps.has(story) and not planned.has(story))
+    and @extras
+      == stories.filter(story => not (owned.has(story) or gaps.has(story) or planned.has(story)))
+    and @repeats == stories.filter(story => owned.has(story))
+    and @repeats_in_plan == stories.filter(story => not owned.has(story) and planned.has(story))
+}
+
 proof fn description_is_exact(
   editions: Editions,
-  edition: EditionId,
+  book: Suggestion,
   owned_books: [EditionId],
   wanted: [StoryId],
   before: [Suggestion],
@@ -12,6 +27,7 @@ proof fn description_is_exact(
   gaps: Set<StoryId>,
   planned: Set<StoryId>,
 ) {
+  require book.splits(editions.stories_in(book.edition), owned, gaps, planned)
   require every story: StoryId { owned.has(story) == editions.is_in_any(story, owned_books) }
   require every story: StoryId {
     gaps.has(story) == (wanted.has(story) and not owned.has(story))
@@ -19,8 +35,25 @@ proof fn description_is_exact(
 
   require every story: StoryId { planned.has(story) == is_supplied(editions, before, story) }
 
-  claim describe(edition, editions.stories_in(edition), owned, gaps, planned)
-    .is_exact(editions, owned_books, wanted, before)
+  claim book.is_exact(editions, owned_books, wanted, before)
+
+  stories = editions.stories_in(book.edition)
+  filter_same(stories, story => owned.has(story), story => editions.is_in_any(story, owned_books))
+  filter_same(
+    stories,
+    story => not owned.has(story) and planned.has(story),
+    story => not editions.is_in_any(story, owned_books) and is_supplied(editions, before, story),
+  )
+  filter_same(
+    stories,
+    story => gaps.has(story) and not planned.has(story),
+    story => is_new(editions, owned_books, before, story) and wanted.has(story),
+  )
+  filter_same(
+    stories,
+    story => not (owned.has(story) or gaps.has(story) or planned.has(story)),
+    story => is_new(editions, owned_books, before, story) and not wanted.has(story),
+  )
 }
 
 proof fn stays_in_order(books: [Suggestion], next: Suggestion, wanted: [StoryId], done: Int) {
