@@ -4,13 +4,10 @@ part proofs/choose
 
 import ./catalog { EditionId, StoryId, Unknown }
 import ./cover {
-  Book, as_needed, fills_all, find_cover, has_story, is_ascending, is_cheapest, is_held,
-  one_more_book, repeats_in,
+  Book, as_needed, fills_all, find_cover, has_story, is_ascending, is_cheapest, is_held, repeats_in,
 }
 import ./editions { Editions }
-import ./repeats {
-  count_in_both, fewer_books_repeat_no_more, one_more_edition, repeat_count, repeats_of,
-}
+import ./repeats { count_in_both, fewer_books_repeat_no_more, repeat_count, repeats_of }
 
 // Enough for the search to carry about a thousand small partial answers from one gap to the next,
 // or fewer large ones. So its time grows with the number of gaps, and not exponentially.
@@ -30,6 +27,7 @@ pub spec fn is_complete(
   }
 }
 
+// Whether these books are complete, and no others that are have fewer repeats.
 pub spec fn is_best_choice(
   editions: Editions,
   books: [EditionId],
@@ -135,6 +133,7 @@ fn with_gaps_first(stories: Set<StoryId>, gaps: Set<StoryId>) -> (Set<StoryId>, 
   (ordered, gap_count)
 }
 
+// Returns the book with these stories as the search sees it.
 fn as_book(stories: [StoryId], owned: Set<StoryId>, numbered: Set<StoryId>) -> Book {
   claim result.owned_count == stories.count(story => owned.has(story))
   claim if stories.all_distinct(story => story) { is_ascending(result.unowned) }
@@ -214,6 +213,7 @@ fn in_clusters(books: [List<StoryId>], gaps: Set<StoryId>) -> Set<StoryId> {
   ordered
 }
 
+// For each story, the positions of the books that have it.
 fn books_by_story(books: [List<StoryId>]) -> Map<StoryId, List<Size>> {
   claim indexes(result, books, books.size)
 
@@ -263,21 +263,7 @@ fn open_books(
       })
   }
 
-  for done, book in positions {
-    invariant every each in 0..is_open.size {
-      is_open[each] == ((old is_open)[each] or positions[..done].has(each))
-    }
-
-    invariant every story: StoryId {
-      is_waiting(waiting, story)
-        == (is_waiting(old waiting, story) or any each in positions[..done] {
-          each < books.size
-            and each < is_open.size
-            and not (old is_open)[each]
-            and books[each].has(story)
-        })
-    }
-
+  for book in positions {
     if replace(edit is_open[book], true) { continue }
     spec before = waiting
     for at, story in books[book] {

@@ -117,15 +117,14 @@ pub fn find_cover(books: [Book], gap_count: Size, story_count: Size, room: Size)
     Basket { ahead: [], cost: Cost {}, step: Step { parent: 0, added: none } },
   ]
   var history = List<List<Step>>(), is_best = true
-  proof search_starts(baskets, Stage { books, last_use, gap: 0 }, gap_count)
   for gap in 0..gap_count {
-    invariant every basket in baskets { is_ascending(basket.ahead) }
     invariant if gap == 0 {
       baskets.size == 1
     } else {
       history.size > 0 and history[history.size - 1].size == baskets.size
     }
 
+    // Until one is dropped, each basket stands for real books, and no rival choice beats them all.
     invariant if is_best {
       are_real(baskets, history, Stage { books, last_use, gap })
         and miss_nothing(baskets, Stage { books, last_use, gap }, gap_count)
@@ -195,15 +194,7 @@ fn suppliers_by_story(books: [Book], story_count: Size) -> List<List<Size>> {
 
   var suppliers = List.filled(story_count, List<Size>())
   for position, book in books {
-    invariant suppliers.size == story_count
-    invariant every story in 0..story_count {
-      every other: Size {
-        suppliers[story].has(other) == (other < position and has_story(books, other, story))
-      }
-    }
-
     for done, story in book.unowned {
-      invariant suppliers.size == story_count
       invariant every each in 0..story_count {
         every other: Size {
           suppliers[each].has(other)
@@ -229,15 +220,10 @@ fn last_uses(books: [Book], suppliers: [List<Size>], gap_count: Size) -> List<Si
   claim are_last_uses(result, books, gap_count)
 
   last_gaps = books.map(book => last_gap(book, gap_count))
-  prove every at, last in last_gaps {
-    (last == 0 or last < gap_count)
-      and every gap in books[at].unowned { gap >= gap_count or gap <= last }
-  }
 
   var last_use = List<Size>()
   for story, with_story in suppliers {
     invariant last_use.size == story
-    invariant every each in 0..story { is_last_use(last_use[each], each, books, gap_count) }
 
     var last: Size = 0
     if story < gap_count {
@@ -251,7 +237,6 @@ fn last_uses(books: [Book], suppliers: [List<Size>], gap_count: Size) -> List<Si
       }
     }
 
-    prove is_last_use(last, story, books, gap_count)
     last_use.push(last)
   }
 
@@ -295,7 +280,6 @@ fn fill_gap(
       ahead = still_ahead(copy basket.ahead, last_use, gap)
       spec before = cheapest
       spec key = ahead
-      prove comes_from(ahead, basket.cost, Step { parent, added: none }, baskets, stage)
       keep_cheaper(edit cheapest, ahead, basket.cost, Step { parent, added: none })
       proof move_is_kept(
         before,
@@ -310,7 +294,6 @@ fn fill_gap(
     }
 
     for done, added in suppliers {
-      invariant entries_come_from(cheapest, baskets, stage)
       invariant are_matched(cheapest, baskets[..parent], stage)
       invariant every other in suppliers[..done] { is_matched(cheapest, basket, other, stage) }
 
@@ -319,16 +302,12 @@ fn fill_gap(
       ahead = still_ahead(merged, last_use, gap)
       spec before = cheapest
       spec key = ahead
-      prove comes_from(ahead, cost, Step { parent, added }, baskets, stage)
       keep_cheaper(edit cheapest, ahead, cost, Step { parent, added })
       proof move_is_kept(before, cheapest, key, cost, Step { parent, added }, baskets, stage)
     }
   }
 
-  spec entries = cheapest
-  filled = as_baskets(cheapest)
-  proof entries_are_baskets(entries, filled, baskets, stage)
-  filled
+  as_baskets(cheapest)
 }
 
 fn as_baskets(take cheapest: Cheapest) -> List<Basket> {
@@ -360,8 +339,6 @@ fn Basket.cost_with(self, book: Book, gap: Size, merged_size: Size) -> Cost {
   claim result.repeats == @repeats_with(book, gap)
 
   behind = book.unowned.partition_point(story => story < gap)
-  prove book.unowned[..behind].count(story => story < gap) == behind
-  prove book.unowned[behind..].count(story => story < gap) == 0
   in_both = @ahead.size + book.unowned.size - merged_size
   Cost {
     repeats: @cost.repeats + book.owned_count + behind + in_both,
@@ -398,16 +375,9 @@ fn merge(left: [Size], right: [Size]) -> List<Size> {
     invariant merged.size == done + at - right[..at].count(each => left.has(each))
 
     while at < right.size and right[at] <= story {
-      invariant 0 <= at <= right.size and is_ascending(merged)
-      invariant every each: Size {
-        merged.has(each) == (left[..done].has(each) or (right[..at].has(each) and each != story))
-      }
-
       invariant every each in merged { each < story and (at == right.size or each < right[at]) }
-      invariant done == 0 or at == right.size or right[at] > left[done - 1]
       invariant merged.size == done + at - right[..at].count(each => left.has(each))
 
-      prove left.has(right[at]) == (right[at] == story)
       if right[at] < story { merged.push(right[at]) }
       at += 1
     }

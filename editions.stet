@@ -50,7 +50,6 @@ fn first_repeat(stories: [StoryId]) -> StoryId? {
   var seen = Set<StoryId>()
   for at, story in stories {
     invariant every each: StoryId { seen.has(each) == stories[..at].has(each) }
-    invariant stories[..at].all_distinct(each => each)
 
     if not seen.add(story) { return story }
   }

@@ -67,18 +67,6 @@ pub proof fn Order.has_no_loop(self, chain: [StoryId]) {
   claim if chain.size >= 1 and every at in 1..chain.size { @has_link(chain[at - 1], chain[at]) } {
     not @has_link(chain[chain.size - 1], chain[0])
   }
-
-  if chain.size >= 1 and every at in 1..chain.size { @has_link(chain[at - 1], chain[at]) } {
-    @chain_rises(chain)
-  }
-}
-
-proof fn Order.chain_rises(self, chain: [StoryId]) {
-  require chain.size >= 1, every at in 1..chain.size { @has_link(chain[at - 1], chain[at]) }
-
-  claim @rank(chain[0]) <= @rank(chain[chain.size - 1])
-
-  if chain.size >= 2 { @chain_rises(chain[..chain.size - 1]) }
 }
 
 // Whether each of these stories is linked to the next, and the last to the first.

@@ -5,7 +5,7 @@ part proofs/plan
 import ./catalog { EditionId, StoryId, Unknown }
 import ./choose { choose_books, is_best_choice, is_complete }
 import ./editions { Editions }
-import ./repeats { fewer_books_repeat_no_more, one_more_edition, repeat_count, repeats_of }
+import ./repeats { fewer_books_repeat_no_more, repeat_count, repeats_of }
 
 // A book to buy. Each of its stories is in exactly one of these lists, in the book's own order.
 pub data Suggestion {
@@ -148,9 +148,6 @@ pub fn fill_gaps(
 
   owned = editions.stories_in_any(owned_books)
   gaps = Set.of(wanted.filter(story => not owned.has(story)))
-  prove every story: StoryId {
-    gaps.has(story) == (wanted.has(story) and not owned.has(story))
-  }
 
   choice = choose_books(editions, owned, gaps, in_stock, proof_only(owned_books))
   spec chosen = choice.books
@@ -160,9 +157,6 @@ pub fn fill_gaps(
   // taken adds something, and no gap is left that the stock could fill.
   offered = choice.books + in_stock
   sources = first_sources(editions, gaps, offered)
-  prove every story: StoryId {
-    sources.has(story) == (gaps.has(story) and editions.is_in_any(story, in_stock))
-  }
 
   prove if is_best {
     every _, source in sources { source < chosen.size }
@@ -173,20 +167,12 @@ pub fn fill_gaps(
   var books = List<Suggestion>(), planned = Set<StoryId>()
   for done, gap in wanted {
     invariant every story: StoryId { planned.has(story) == is_supplied(editions, books, story) }
-    invariant every at, book in books {
-      in_stock.has(book.edition)
-        and book.fills.size >= 1
-        and book.is_exact(editions, owned_books, wanted, books[..at])
-    }
-
     invariant every story in wanted[..done] { planned.has(story) or not sources.has(story) }
+
+    // Each book so far fills a story in the part that's done, and no later book can. That keeps the
+    // books in order.
     invariant every book in books {
       any first in book.fills { wanted[..done].has(first) }
-    }
-
-    invariant books_are_in_order(books, wanted)
-    invariant if is_best {
-      every book in books { chosen.has(book.edition) }
     }
 
     if not planned.has(gap) and sources.get(gap) is some(source) {
@@ -197,13 +183,8 @@ pub fn fill_gaps(
         editions, suggestion, owned_books, wanted, books, owned, gaps, planned,
       )
       prove suggestion.fills.has(gap)
-      prove suggestion.is_exact(editions, owned_books, wanted, books)
-      prove in_stock.has(edition)
-      prove every story in suggestion.fills { wanted.has(story) and not wanted[..done].has(story) }
       proof stays_in_order(books, suggestion, wanted, done)
-      spec before = books
       books.push(suggestion)
-      prove every at in 0..books.size { identical(books[..at], before[..at]) }
       planned.extend(stories)
     }
   }

@@ -21,18 +21,6 @@ pub spec fn repeats_of(
     .count(story => editions.is_in_any(story, owned) or editions.is_in_any(story, before))
 }
 
-pub proof fn one_more_edition(
-  editions: Editions,
-  owned: [EditionId],
-  before: [EditionId],
-  book: EditionId,
-) {
-  claim repeat_count(editions, owned, before + [book])
-    == repeat_count(editions, owned, before) + repeats_of(editions, owned, before, book)
-
-  prove identical((before + [book])[..before.size], before)
-}
-
 pub proof fn fewer_books_repeat_no_more(
   editions: Editions,
   owned: [EditionId],
@@ -47,22 +35,12 @@ pub proof fn fewer_books_repeat_no_more(
 
   if kept.last() is some(last) and all.find(last) is some(at) {
     before = kept[..kept.size - 1]
-    prove every book in before { book != last and all.without(at).has(book) }
     fewer_books_repeat_no_more(editions, owned, before, all.without(at))
     any_book_can_be_last(editions, owned, all, at)
     prove every story: StoryId {
       if editions.is_in_any(story, before) { editions.is_in_any(story, all.without(at)) }
     }
-
-    prove repeats_of(editions, owned, before, last)
-      <= repeats_of(editions, owned, all.without(at), last)
-  } else {
-    never_negative(editions, owned, all)
   }
-}
-
-proof fn never_negative(editions: Editions, owned: [EditionId], bought: [EditionId]) {
-  claim repeat_count(editions, owned, bought) >= 0
 }
 
 proof fn any_book_can_be_last(
@@ -81,19 +59,13 @@ proof fn any_book_can_be_last(
 
   before = bought[..bought.size - 1]
   last = bought[bought.size - 1]
-  if at == before.size {
-    prove identical(bought.without(at), before)
-  } else {
+  if at < before.size {
     others = before.without(at)
     any_book_can_be_last(editions, owned, before, at)
-    prove identical(bought.without(at), others + [last])
-    one_more_edition(editions, owned, others, last)
     prove every story: StoryId {
       editions.is_in_any(story, before) == editions.is_in_any(story, others + [bought[at]])
     }
 
-    prove repeats_of(editions, owned, before, last)
-      == repeats_of(editions, owned, others + [bought[at]], last)
     two_books_can_swap(editions, owned, others, bought[at], last)
   }
 }
@@ -109,9 +81,6 @@ proof fn two_books_can_swap(
     == repeats_of(editions, owned, before, b) + repeats_of(editions, owned, before + [b], a)
 
   shared_stories_are_added(editions, owned, before, a, b)
-  shared_stories_are_added(editions, owned, before, b, a)
-  editions.lists_once(a)
-  editions.lists_once(b)
   count_in_both(
     editions.stories_in(a),
     editions.stories_in(b),
@@ -131,11 +100,6 @@ proof fn shared_stories_are_added(
       story => editions.stories_in(a).has(story)
         and not (editions.is_in_any(story, owned) or editions.is_in_any(story, before))
     )
-
-  prove every story: StoryId {
-    editions.is_in_any(story, before + [a])
-      == (editions.is_in_any(story, before) or editions.stories_in(a).has(story))
-  }
 }
 
 // What two lists share can be counted in either of them.
@@ -151,17 +115,10 @@ pub proof fn count_in_both(a: [StoryId], b: [StoryId], is_counted: fn(StoryId) -
     before = a[..a.size - 1]
     count_in_both(before, b, is_counted)
     prove not before.has(last)
-    prove every story: StoryId { a.has(story) == (before.has(story) or story == last) }
     if b.find(last) is some(at) {
       count_differs_at(
         b,
         at,
-        story => a.has(story) and is_counted(story),
-        story => before.has(story) and is_counted(story),
-      )
-    } else {
-      count_same(
-        b,
         story => a.has(story) and is_counted(story),
         story => before.has(story) and is_counted(story),
       )

@@ -40,13 +40,13 @@ pub fn sort_by_needs(needs: [List<Size>]) -> List<Size> fails Cycle {
   var marks = List.filled(needs.size, Mark.unseen), met = List.filled(needs.size, Size(0))
   var sorted = List<Size>(), path = List<Size>(), start = 0
   while start < needs.size {
-    invariant 0 <= start <= needs.size and marks.size == needs.size and met.size == needs.size
+    // A node is only placed once all that it needs has been.
     invariant is_in_order(needs, sorted)
+
+    // A need that's already on the path closes a cycle.
     invariant is_path(needs, path) and path.all_distinct(node => node)
     invariant every node in 0..needs.size { (marks[node] is :placed) == sorted.has(node) }
     invariant every node in 0..needs.size { (marks[node] is :on_path) == path.has(node) }
-    invariant every node in 0..start { marks[node] is :placed }
-    invariant path.size == 0 or path[0] == start
     invariant every node in 0..needs.size {
       met[node] <= needs[node].size and every at in 0..met[node] { sorted.has(needs[node][at]) }
     }
@@ -69,7 +69,6 @@ pub fn sort_by_needs(needs: [List<Size>]) -> List<Size> fails Cycle {
         }
       } else {
         prove not sorted.has(node)
-        proof distinct_push(sorted, node, each => each)
         marks[node] = :placed
         sorted.push(node)
         _ = path.pop()

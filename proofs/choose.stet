@@ -85,11 +85,6 @@ proof fn Numbering.holds_the_same(self, picked: [Size]) {
       is_held(@books, picked, number) == @editions.is_in_any(@story(number), @ids(picked))
     }
   }
-
-  prove every at, book in picked {
-    @ids(picked)[at] == @useful[book]
-      and @stands_for(@books[book], @editions.stories_in(@useful[book]))
-  }
 }
 
 proof fn Numbering.book_repeats_the_same(self, before: [Size], book: Size) {
@@ -131,8 +126,6 @@ proof fn Numbering.repeats_the_same(self, picked: [Size]) {
     before = picked[..picked.size - 1]
     @repeats_the_same(before)
     @book_repeats_the_same(before, last)
-    prove identical(@ids(picked), @ids(before) + [@useful[last]])
-    one_more_edition(@editions, @owned, @ids(before), @useful[last])
   }
 }
 
@@ -151,7 +144,6 @@ proof fn Numbering.fills_the_same(
   claim fills_all(@books, picked, gap_count) == is_complete(@editions, @ids(picked), gaps, in_stock)
 
   @holds_the_same(picked)
-  prove every book in @ids(picked) { @useful.has(book) and in_stock.has(book) }
   prove every gap in gaps { @editions.is_in_any(gap, in_stock) == @numbered.has(gap) }
   if fills_all(@books, picked, gap_count) {
     prove every gap in gaps {
@@ -160,14 +152,6 @@ proof fn Numbering.fills_the_same(
       if @numbered.position(gap) is some(number) {
         prove number < gap_count and @story(number) == gap and is_held(@books, picked, number)
       }
-    }
-  }
-
-  if is_complete(@editions, @ids(picked), gaps, in_stock) {
-    prove every number: Size {
-      if number < gap_count { is_held(@books, picked, number) }
-    } by {
-      prove gaps.has(@story(number)) and @numbered.has(@story(number))
     }
   }
 }
@@ -185,7 +169,6 @@ proof fn Numbering.cheapest_is_best(
 
   claim is_best_choice(@editions, @ids(chosen), @owned, gaps, in_stock)
 
-  @fills_the_same(chosen, gap_count, gaps, in_stock)
   @repeats_the_same(chosen)
   prove every rival: List<EditionId> {
     if is_complete(@editions, rival, gaps, in_stock) {
@@ -194,16 +177,11 @@ proof fn Numbering.cheapest_is_best(
   } by {
     positions = @positions_of(rival, @useful.size)
     @positions_give_ids(rival, positions)
-    prove every book: EditionId {
-      @ids(positions).has(book) == (rival.has(book) and @useful.has(book))
-    }
 
     useful_part_is_complete(@editions, rival, @ids(positions), @useful, gaps, in_stock)
     @fills_the_same(positions, gap_count, gaps, in_stock)
     needed = as_needed(@books, positions, gap_count)
     prove repeats_in(@books, chosen) <= repeats_in(@books, needed)
-    @repeats_the_same(needed)
-    prove @ids(needed).all_distinct(book => book)
     fewer_books_repeat_no_more(@editions, @owned, @ids(needed), rival)
   }
 }
@@ -220,15 +198,6 @@ proof fn useful_part_is_complete(
   require every book: EditionId { kept.has(book) == (all.has(book) and useful.has(book)) }
 
   claim is_complete(editions, kept, gaps, in_stock)
-
-  prove every book in kept { all.has(book) and in_stock.has(book) }
-  prove every gap in gaps {
-    editions.is_in_any(gap, kept) == editions.is_in_any(gap, all)
-  } by {
-    if all.first_where(book => editions.stories_in(book).has(gap)) is some(book) {
-      prove useful.has(book) and kept.has(book)
-    }
-  }
 }
 
 proof fn Numbering.positions_give_ids(self, ids: [EditionId], positions: [Size]) {
@@ -239,16 +208,6 @@ proof fn Numbering.positions_give_ids(self, ids: [EditionId], positions: [Size])
 
   claim every book: EditionId {
     @ids(positions).has(book) == (ids.has(book) and @useful.has(book))
-  }
-
-  prove every at, position in positions {
-    positions.has(position) and @ids(positions)[at] == @useful[position]
-  }
-
-  prove every book in ids {
-    if @useful.has(book) { @ids(positions).has(book) }
-  } by {
-    if @useful.find(book) is some(at) { prove positions.has(at) }
   }
 }
 
@@ -284,7 +243,5 @@ proof fn Numbering.order_is_ignored(
 
   claim is_best_choice(@editions, ids, @owned, gaps, in_stock)
 
-  permutation_distinct(sorted, chosen, book => book)
-  prove every book: EditionId { ids.has(book) == @ids(chosen).has(book) }
   fewer_books_repeat_no_more(@editions, @owned, ids, @ids(chosen))
 }

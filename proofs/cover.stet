@@ -170,15 +170,7 @@ spec fn lists_entries(baskets: [Basket], cheapest: Cheapest) -> Bool {
   }
 }
 
-proof fn entries_are_baskets(cheapest: Cheapest, after: [Basket], before: [Basket], stage: Stage) {
-  require lists_entries(after, cheapest), entries_come_from(cheapest, before, stage)
-  require are_matched(cheapest, before, stage)
-
-  claim all_come_from(after, before, stage)
-  claim all_moves_are_in(after, before, stage)
-}
-
-// Whether the picked books fill the first `done` gaps, and leave just these stories ahead.
+// Whether the picked books fill the gaps before the stage's, and leave just these stories ahead.
 spec fn stands_for(ahead: [Size], picked: [Size], stage: Stage) -> Bool {
   every book in picked { book < stage.books.size }
     and picked.all_distinct(book => book)
@@ -232,12 +224,6 @@ proof fn first_is_the_gap(ahead: [Size], picked: [Size], stage: Stage, gap_count
 
   claim every story in ahead { story >= stage.gap }
   claim (ahead.first() == stage.gap) == is_held(stage.books, picked, stage.gap)
-
-  prove every story in ahead {
-    matters(story, stage.last_use, stage.gap) and story >= stage.gap
-  }
-
-  prove ahead.has(stage.gap) == is_held(stage.books, picked, stage.gap)
 }
 
 // What's ahead is all that's needed to count a new book's repeats.
@@ -250,21 +236,12 @@ proof fn ahead_is_enough(ahead: [Size], picked: [Size], book: Size, stage: Stage
     == stage.books[book].unowned.count(story => story < stage.gap)
       + stage.books[book].unowned.count(story => ahead.has(story))
 
-  first_is_the_gap(ahead, picked, stage, gap_count)
   prove every story in stage.books[book].unowned {
     if is_held(stage.books, picked, story) and story >= stage.gap {
       matters(story, stage.last_use, stage.gap)
     }
   } by {
     prove is_last_use(stage.last_use[story], story, stage.books, gap_count)
-    prove has_story(stage.books, book, story)
-    if picked.find_where(other => has_story(stage.books, other, story)) is some(at) {
-      prove picked[at] != book
-    }
-  }
-
-  prove every story in stage.books[book].unowned {
-    Int(is_held(stage.books, picked, story)) == Int(story < stage.gap) + Int(ahead.has(story))
   }
 }
 
@@ -285,37 +262,9 @@ proof fn move_is_right(
   claim parent.repeats_after(added, stage) - parent.cost.repeats
     == repeats_in(stage.books, with_added(picked, added)) - repeats_in(stage.books, picked)
 
-  first_is_the_gap(parent.ahead, picked, stage, gap_count)
   if added is some(book) {
     ahead_is_enough(parent.ahead, picked, book, stage, gap_count)
-    one_more_book(stage.books, picked, book)
   }
-}
-
-pub proof fn one_more_book(books: [Book], picked: [Size], book: Size) {
-  require book < books.size
-
-  claim every story: Size {
-    is_held(books, picked + [book], story)
-      == (is_held(books, picked, story) or has_story(books, book, story))
-  }
-
-  claim repeats_in(books, picked + [book])
-    == repeats_in(books, picked)
-      + books[book].owned_count
-      + books[book].unowned.count(story => is_held(books, picked, story))
-
-  prove identical((picked + [book])[..picked.size], picked)
-}
-
-proof fn search_starts(baskets: [Basket], stage: Stage, gap_count: Size) {
-  require stage.gap == 0,
-    baskets.size == 1,
-    baskets[0].ahead.size == 0,
-    baskets[0].cost.repeats == 0
-
-  claim are_real(baskets, [], stage)
-  claim miss_nothing(baskets, stage, gap_count)
 }
 
 proof fn still_real(
@@ -332,7 +281,6 @@ proof fn still_real(
 
   claim are_real(after, history + [steps], stage.next())
 
-  prove identical((history + [steps])[..history.size], history)
   prove every at: Size {
     if at < after.size {
       stands_for(after[at].ahead, traced(history + [steps], at), stage.next())
@@ -340,11 +288,6 @@ proof fn still_real(
     }
   } by {
     step = after[at].step
-    prove comes_from(after[at].ahead, after[at].cost, step, before, stage)
-    prove identical(
-      traced(history + [steps], at),
-      with_added(traced(history, step.parent), step.added),
-    )
     move_is_right(
       before[step.parent],
       traced(history, step.parent),
@@ -368,11 +311,9 @@ proof fn still_miss_nothing(before: [Basket], after: [Basket], stage: Stage, gap
     }
   } by {
     picked = as_needed(stage.books, rival, stage.gap)
-    prove is_held(stage.books, rival, stage.gap)
     if is_held(stage.books, picked, stage.gap) {
       move_is_matched(before, after, picked, none, stage, gap_count)
     } else if rival.find_where(book => has_story(stage.books, book, stage.gap)) is some(at) {
-      prove identical(as_needed(stage.books, rival, stage.gap + 1), with_added(picked, rival[at]))
       move_is_matched(before, after, picked, rival[at], stage, gap_count)
     }
   }
@@ -398,7 +339,6 @@ proof fn move_is_matched(
       and basket.cost.repeats <= repeats_in(stage.books, picked)
   ) is some(parent) {
     first_is_the_gap(parent.ahead, picked, stage, gap_count)
-    prove parent.may_add(added, stage)
     if after.first_where(
       basket => parent.leads_to(basket.ahead, added, stage)
         and basket.cost.repeats <= parent.repeats_after(added, stage)
@@ -417,14 +357,9 @@ proof fn search_ends(baskets: [Basket], history: [List<Step>], stage: Stage) {
 
   claim is_cheapest(stage.books, traced(history, 0), stage.gap)
 
+  // Two baskets would both have nothing ahead, but no two have the same.
   if baskets.size >= 2 {
-    prove every story: Size { not matters(story, stage.last_use, stage.gap) }
-    prove stands_for(baskets[0].ahead, traced(history, 0), stage)
-    prove stands_for(baskets[1].ahead, traced(history, 1), stage)
     prove if baskets[0].ahead.size > 0 { baskets[0].ahead.has(baskets[0].ahead[0]) }
     prove if baskets[1].ahead.size > 0 { baskets[1].ahead.has(baskets[1].ahead[0]) }
-    prove baskets[0].ahead == baskets[1].ahead
   }
-
-  prove baskets.size == 1
 }

@@ -65,10 +65,6 @@ proof fn stays_in_order(books: [Suggestion], next: Suggestion, wanted: [StoryId]
   require every story in next.fills { wanted.has(story) and not wanted[..done].has(story) }
 
   claim books_are_in_order(books + [next], wanted)
-
-  prove every first in wanted[..done] {
-    every story in next.fills { is_asked_before(wanted, first, story) }
-  }
 }
 
 spec fn are_first_sources(
@@ -95,13 +91,6 @@ proof fn chosen_come_first(
   require every story, _ in sources { gaps.has(story) and editions.is_in_any(story, in_stock) }
 
   claim every _, source in sources { source < chosen.size }
-
-  prove every story, source in sources { source < chosen.size } by {
-    prove editions.is_in_any(story, chosen)
-    if chosen.find_where(book => editions.stories_in(book).has(story)) is some(at) and at < source {
-      prove (chosen + in_stock)[..source][at] == chosen[at]
-    }
-  }
 }
 
 proof fn listed_repeats_add_up(
@@ -122,12 +111,8 @@ proof fn listed_repeats_add_up(
 
   if books.last() is some(last) {
     before = books[..books.size - 1]
-    ids = before.map(book => book.edition)
-    prove every at in 0..before.size { identical(before[..at], books[..at]) }
     listed_repeats_add_up(editions, before, owned, wanted)
     book_lists_its_repeats(editions, last, before, owned, wanted)
-    prove identical(books.map(book => book.edition), ids + [last.edition])
-    one_more_edition(editions, owned, ids, last.edition)
   }
 }
 
