@@ -160,18 +160,18 @@ pub fn find_cover(books: [Book], gap_count: Size, story_count: Size, room: Size)
   // The more was dropped, the likelier it is that a greedy choice does better.
   searched = without_needless(trace_back(history), books, gap_count)
   greedy = without_needless(choose_greedily(books, gap_count, story_count), books, gap_count)
-  is_greedy_cheaper = cost_of(greedy, books) < cost_of(searched, books)
+  is_greedy_cheaper = cost_of(greedy, books, story_count) < cost_of(searched, books, story_count)
   Cover { chosen: if is_greedy_cheaper { greedy } else { searched }, is_best }
 }
 
-fn cost_of(chosen: [Size], books: [Book]) -> Cost {
-  var added = Set<Size>(), stories = 0
+fn cost_of(chosen: [Size], books: [Book], story_count: Size) -> Cost {
+  var is_added = List.filled(story_count, false), stories = 0
   for book in chosen {
-    added.extend(books[book].unowned)
+    for story in books[book].unowned { is_added[story] = true }
     stories += books[book].owned_count + books[book].unowned.size
   }
 
-  Cost { repeats: stories - added.size, books: chosen.size, stories }
+  Cost { repeats: stories - is_added.count(flag => flag), books: chosen.size, stories }
 }
 
 // Of two baskets with as many repeats, the one that has more of what's ahead has less left to buy.
@@ -274,7 +274,6 @@ fn fill_gap(
   var cheapest = Cheapest()
   for parent, basket in baskets {
     invariant entries_come_from(cheapest, baskets, stage)
-    invariant are_matched(cheapest, baskets[..parent], stage)
 
     if basket.ahead.first() == gap {
       ahead = still_ahead(copy basket.ahead, last_use, gap)
@@ -365,7 +364,6 @@ fn merge(left: [Size], right: [Size]) -> List<Size> {
   var merged = List<Size>(), at = 0
   merged.reserve(left.size + right.size)
   for done, story in left {
-    invariant 0 <= at <= right.size and is_ascending(merged)
     invariant every each: Size {
       merged.has(each) == (left[..done].has(each) or right[..at].has(each))
     }

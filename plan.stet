@@ -159,15 +159,17 @@ pub fn fill_gaps(
   sources = first_sources(editions, gaps, offered)
 
   prove if is_best {
-    every _, source in sources { source < chosen.size }
-  } by {
-    chosen_come_first(editions, sources, chosen, gaps, in_stock)
+    every story: StoryId {
+      if source_of(story, gaps, sources) is some(source) { source < chosen.size }
+    }
   }
 
   var books = List<Suggestion>(), planned = Set<StoryId>()
   for done, gap in wanted {
     invariant every story: StoryId { planned.has(story) == is_supplied(editions, books, story) }
-    invariant every story in wanted[..done] { planned.has(story) or not sources.has(story) }
+    invariant every story in wanted[..done] {
+      planned.has(story) or source_of(story, gaps, sources) is none
+    }
 
     // Each book so far fills a story in the part that's done, and no later book can. That keeps the
     // books in order.
@@ -175,7 +177,7 @@ pub fn fill_gaps(
       any first in book.fills { wanted[..done].has(first) }
     }
 
-    if not planned.has(gap) and sources.get(gap) is some(source) {
+    if not planned.has(gap) and source_of(gap, gaps, sources) is some(source) {
       edition = offered[source]
       stories = editions.look_up(edition)
       suggestion = describe(edition, stories, owned, gaps, planned)
@@ -198,31 +200,54 @@ pub fn fill_gaps(
   Plan { books, unavailable: unfilled(wanted, gaps, sources), is_best: choice.is_best }
 }
 
-// For each gap that these books have, returns the position of the first one that has it.
-fn first_sources(editions: Editions, gaps: Set<StoryId>, books: [EditionId]) -> Map<StoryId, Size>
+// For each gap, the position of the first book that has it.
+type Sources = List<Size?>
+
+fn source_of(story: StoryId, gaps: Set<StoryId>, sources: Sources) -> Size? {
+  try sources.get(try gaps.position(story))
+}
+
+fn first_sources(editions: Editions, gaps: Set<StoryId>, books: [EditionId]) -> Sources
     fails Unknown {
   claim succeeds == every book in books { editions.has(book) }
   claim if succeeds {
     every story: StoryId {
-      result.has(story) == (gaps.has(story) and editions.is_in_any(story, books))
+      (source_of(story, gaps, result) is not none)
+        == (gaps.has(story) and editions.is_in_any(story, books))
     }
   }
 
-  claim if succeeds { are_first_sources(editions, result, books) }
+  claim if succeeds {
+    result.size == gaps.size and are_first_sources(editions, gaps, result, books)
+  }
 
-  var sources = Map<StoryId, Size>()
+  var sources: Sources = List.filled(gaps.size, none)
   for at, book in books {
-    for story in editions.look_up(book) {
-      if gaps.has(story) and not sources.has(story) { sources[story] = at }
+    spec before = sources
+    stories = editions.look_up(book)
+    for done, story in stories {
+      invariant every gap, source in sources {
+        source
+          == if before[gap] is none and stories[..done].has(gaps.key_at(gap)) {
+            some(at)
+          } else {
+            before[gap]
+          }
+      }
+
+      if gaps.position(story) is some(gap) and sources[gap] is none { sources[gap] = at }
     }
   }
 
   sources
 }
 
-fn unfilled(wanted: [StoryId], gaps: Set<StoryId>, sources: Map<StoryId, Size>) -> List<StoryId> {
+fn unfilled(wanted: [StoryId], gaps: Set<StoryId>, sources: Sources) -> List<StoryId> {
+  proved require sources.size == gaps.size
+
   claim every story: StoryId {
-    result.has(story) == (wanted.has(story) and gaps.has(story) and not sources.has(story))
+    result.has(story)
+      == (wanted.has(story) and gaps.has(story) and source_of(story, gaps, sources) is none)
   }
 
   claim stories_are_in_order(result, wanted)
@@ -230,12 +255,13 @@ fn unfilled(wanted: [StoryId], gaps: Set<StoryId>, sources: Map<StoryId, Size>) 
   var stories = Set<StoryId>()
   for done, story in wanted {
     invariant every each: StoryId {
-      stories.has(each) == (wanted[..done].has(each) and gaps.has(each) and not sources.has(each))
+      stories.has(each)
+        == (wanted[..done].has(each) and gaps.has(each) and source_of(each, gaps, sources) is none)
     }
 
     invariant stories_are_in_order(stories.keys(), wanted)
 
-    if gaps.has(story) and not sources.has(story) { stories.add(story) }
+    if gaps.position(story) is some(gap) and sources[gap] is none { stories.add(story) }
   }
 
   stories.keys()

@@ -115,13 +115,5 @@ pub proof fn count_in_both(a: [StoryId], b: [StoryId], is_counted: fn(StoryId) -
     before = a[..a.size - 1]
     count_in_both(before, b, is_counted)
     prove not before.has(last)
-    if b.find(last) is some(at) {
-      count_differs_at(
-        b,
-        at,
-        story => a.has(story) and is_counted(story),
-        story => before.has(story) and is_counted(story),
-      )
-    }
   }
 }

@@ -181,7 +181,6 @@ proof fn Numbering.cheapest_is_best(
     useful_part_is_complete(@editions, rival, @ids(positions), @useful, gaps, in_stock)
     @fills_the_same(positions, gap_count, gaps, in_stock)
     needed = as_needed(@books, positions, gap_count)
-    prove repeats_in(@books, chosen) <= repeats_in(@books, needed)
     fewer_books_repeat_no_more(@editions, @owned, @ids(needed), rival)
   }
 }

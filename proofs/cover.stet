@@ -240,8 +240,6 @@ proof fn ahead_is_enough(ahead: [Size], picked: [Size], book: Size, stage: Stage
     if is_held(stage.books, picked, story) and story >= stage.gap {
       matters(story, stage.last_use, stage.gap)
     }
-  } by {
-    prove is_last_use(stage.last_use[story], story, stage.books, gap_count)
   }
 }
 

@@ -69,28 +69,17 @@ proof fn stays_in_order(books: [Suggestion], next: Suggestion, wanted: [StoryId]
 
 spec fn are_first_sources(
   editions: Editions,
-  sources: Map<StoryId, Size>,
+  gaps: Set<StoryId>,
+  sources: Sources,
   books: [EditionId],
 ) -> Bool {
-  every story, at in sources {
-    at < books.size
-      and editions.stories_in(books[at]).has(story)
-      and not editions.is_in_any(story, books[..at])
+  every story: StoryId {
+    if source_of(story, gaps, sources) is some(at) {
+      at < books.size
+        and editions.stories_in(books[at]).has(story)
+        and not editions.is_in_any(story, books[..at])
+    }
   }
-}
-
-proof fn chosen_come_first(
-  editions: Editions,
-  sources: Map<StoryId, Size>,
-  chosen: [EditionId],
-  gaps: Set<StoryId>,
-  in_stock: [EditionId],
-) {
-  require are_first_sources(editions, sources, chosen + in_stock),
-    is_complete(editions, chosen, gaps, in_stock)
-  require every story, _ in sources { gaps.has(story) and editions.is_in_any(story, in_stock) }
-
-  claim every _, source in sources { source < chosen.size }
 }
 
 proof fn listed_repeats_add_up(
