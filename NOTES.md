@@ -31,6 +31,7 @@ SPEC.md is a short brief. These are the answers that were chosen, for the owner 
 - Ids are compared exactly, byte for byte.
 - A catalog is refused if it mentions a story that it doesn't declare, declares an id twice, or lists a
   story twice in one edition. A story that's twice in one series' order is a contradiction.
+  If a catalog has several mistakes or loops, the error names one of them.
 - A question is refused if an id that it needs isn't in the catalog, so the shop leaves its cookbooks
   out of `owned` and `in_stock`. `next_stories` doesn't look at `owned`, and no other call looks at
   `finished`.
@@ -38,6 +39,7 @@ SPEC.md is a short brief. These are the answers that were chosen, for the owner 
 - A plan's books, and its unavailable stories, come in the order that the stories were asked for. A
   book is placed by the first story that it fills, and not by one that it repeats.
 - If the search can't try everything, a plan still has no more repeats than taking, again and again,
-  the book with the fewest repeats for each gap that it fills.
+  the book with the fewest repeats for each gap that it fills. A tie there goes to the book that fills
+  more, and then to the one that's first in `in_stock`.
 - Suggesting books takes no account of reading order, so a book may bring stories that the regular
   isn't ready for.

@@ -69,7 +69,8 @@ declared, no edition lists a story twice, and its orders have no loop. A refusal
 the catalog really has, and a shelf knows exactly its catalog's stories, editions and series. Making
 one always ends, and never panics.
 
-The rest hold for every call that returns.
+The rest hold for every call that returns. The proofs stop at the library's calls, so they don't cover
+the Rust bindings, or running out of memory.
 
 - A story is never next while one that should precede it is unread, through any number of steps and
   series. An unread story of a series is next as soon as all of those are read.
@@ -88,14 +89,16 @@ The rest hold for every call that returns.
 - Every question but `suggest_books` ends, and never panics.
 
 ## What's only tested
-- That `is_best` is true when the stock is simple enough, and that among the plans with the fewest
-  repeats, this one has the fewest books and then extras. Those are compared with exact answers, on
-  catalogs of up to 12 stories.
-- How good a plan is when `is_best` is false. Just past the search's limit, on 20 stories, it's compared
-  with an exact answer. On up to 1,000 stories, it has to be no worse than a greedy choice.
-- That duplicates in a question don't change which books are chosen.
-- That `suggest_books` ends, and doesn't panic. Its indexes are checked at run time, and a failed check would reach
-  Rust as an error.
+- That `is_best` is ever true. The proof would hold of a search that never set it.
+- That of the plans with the fewest repeats, this one has the fewest books, and then extras. That's
+  compared with exact answers, on up to 12 stories.
+- How good a plan is when `is_best` is false. Just past the search's limit, on 20 stories, it has to
+  match an exact answer. On up to 100, it has to find a hidden set of books with no repeats in most
+  tries, and on up to 1,000, to be no worse than a greedy choice. It can be far from the best: among
+  200 tangled stories, it missed that hidden set in all ten tries.
+- That duplicates in a question don't change which books are chosen, and the wording of errors.
+- That `suggest_books` ends, and doesn't panic. Its indexes are checked at run time, and a failed check
+  would reach Rust as an error.
 - The Rust caller, the example above, and catalogs of up to 100,000 stories.
 
 ## The files
@@ -106,7 +109,7 @@ The rest hold for every call that returns.
 | editions.stet | What contains what |
 | plan.stet | The account of each suggested book |
 | choose.stet, cover.stet, greedy.stet | The search for few repeats |
-| laws.stet | The proofs about what's next, stated on the catalog itself |
+| laws.stet | The proofs about what's next and what's refused, stated on the catalog itself |
 | repeats.stet | What the proofs mean by a purchase's repeats |
 | proofs/ | The lemmas behind plan.stet, choose.stet and cover.stet |
 | NOTES.md | The rules, and the choices that SPEC.md left open |
