@@ -138,3 +138,22 @@ fn however_tangled_the_stock_a_plan_is_no_worse_than_a_greedy_choice() {
         }
     }
 }
+
+#[test]
+fn two_authors_cost_no_more_repeats_together_than_apart() {
+    let mut rng = Rng(7);
+    let mut question = Question::tangled(200, 200, 200, 8, &mut rng);
+    let first = question.wanted.clone();
+    let second: Vec<_> = (0..200).map(|n| story(1, n)).collect();
+    question.catalog.stories.extend(second.clone());
+    for _ in 0..200 {
+        publish(&mut question.catalog, (0..4).map(|_| story(1, rng.below(200))).collect());
+    }
+    let mut repeats_for = |wanted: &[StoryId]| {
+        question.wanted = wanted.to_vec();
+        repeat_count(&question.plan())
+    };
+
+    let apart = repeats_for(&first) + repeats_for(&second);
+    assert_eq!(repeats_for(&[first, second].concat()), apart);
+}
