@@ -59,9 +59,9 @@ fn least_paid(books: [Book]) -> (Int, Int, Int)? {
   cheapest.filter_map((held, paid) => if held % 512 == 511 { paid } else { none }).min()
 }
 
-fn paid_for(books: [Book], cover: Cover) -> (Int, Int, Int) {
+fn paid_for(books: [Book], chosen: [Size]) -> (Int, Int, Int) {
   var basket = (0, (0, 0, 0))
-  for at in cover.chosen { basket = after_buying(books[at], basket.0, basket.1) }
+  for at in chosen { basket = after_buying(books[at], basket.0, basket.1) }
   expect basket.0 % 512 == 511
   basket.1
 }
@@ -77,7 +77,7 @@ test "whatever the room, is_best is only set on the cheapest books" (seed: u64) 
   while enough - too_little > 1 {
     room = (too_little + enough) / 2
     cover = find_cover(books, 9, 12, room)
-    paid = paid_for(books, cover)
+    paid = paid_for(books, cover.chosen)
     expect not cover.is_best or paid == least
     if cover.is_best { enough = room } else { too_little = room }
   }
@@ -85,8 +85,33 @@ test "whatever the room, is_best is only set on the cheapest books" (seed: u64) 
   for room in [0, 80, 120, 200, 400] {
     cover = find_cover(books, 9, 12, room)
     expect cover.is_best == (room >= enough)
-    expect not cover.is_best or paid_for(books, cover) == least
+    expect not cover.is_best or paid_for(books, cover.chosen) == least
   }
+}
+
+// Renumbers tangled books, so that their gaps and their other stories start at these numbers.
+fn moved(books: [Book], first_gap: Size, first_other: Size) -> List<Book> {
+  books.map(
+    each => book(
+      each.owned_count,
+      each.unowned.map(
+        story => Size(if story < 9 { first_gap + story } else { first_other + story - 9 })
+      ),
+    )
+  )
+}
+
+test "whatever the room, books that share no story don't affect each other's choice" (seed: u64) {
+  var rng = random.new(seed)
+  first = tangled_books(edit rng)
+  second = tangled_books(edit rng)
+  room = each(0, 80, 200)
+
+  together = find_cover(moved(first, 0, 18) + moved(second, 9, 21), 18, 24, room).chosen
+  of_first = together.filter(at => at < first.size)
+  of_second = together.filter(at => at >= first.size).map(at => Size(at - first.size))
+  expect paid_for(first, of_first) == paid_for(first, find_cover(first, 9, 12, room).chosen)
+  expect paid_for(second, of_second) == paid_for(second, find_cover(second, 9, 12, room).chosen)
 }
 
 test "is_best is cleared as soon as one basket is dropped" {
