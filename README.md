@@ -96,6 +96,7 @@ the Rust bindings, or running out of memory.
   match an exact answer. On up to 100, it has to find a hidden set of books with no repeats in most
   tries, and on up to 1,000, to be no worse than a greedy choice. It can be far from the best: among
   200 tangled stories, it missed that hidden set in all ten tries.
+- That unrelated series cost as many repeats in one question as in separate ones.
 - That duplicates in a question don't change which books are chosen, and the wording of errors.
 - That `suggest_books` ends, and doesn't panic. Its indexes are checked at run time, and a failed check
   would reach Rust as an error.
@@ -108,7 +109,8 @@ the Rust bindings, or running out of memory.
 | order.stet, sorting.stet | What precedes what |
 | editions.stet | What contains what |
 | plan.stet | The account of each suggested book |
-| choose.stet, cover.stet, greedy.stet | The search for few repeats |
+| choose.stet, cover.stet | The search for few repeats |
+| improve.stet, greedy.stet | Other ways to choose, for when the search can't try everything |
 | laws.stet | The proofs about what's next and what's refused, stated on the catalog itself |
 | repeats.stet | What the proofs mean by a purchase's repeats |
 | proofs/ | The lemmas behind plan.stet, choose.stet and cover.stet |

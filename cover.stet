@@ -4,7 +4,7 @@
 
 part proofs/cover
 
-import ./greedy { choose_greedily }
+import ./improve { improve }
 
 // A book in stock. The stories that the customer doesn't own are numbered, and the gaps come first.
 pub data Book {
@@ -21,7 +21,7 @@ pub data Cover {
 }
 
 // The fields are compared in this order.
-data Cost { repeats: Int = 0, books: Int = 0, stories: Int = 0 }
+pub data Cost { repeats: Int = 0, books: Int = 0, stories: Int = 0 }
 
 Cost is Ordered
 
@@ -157,21 +157,7 @@ pub fn find_cover(books: [Book], gap_count: Size, story_count: Size, room: Size)
     return Cover { chosen, is_best }
   }
 
-  // The more was dropped, the likelier it is that a greedy choice does better.
-  searched = without_needless(trace_back(history), books, gap_count)
-  greedy = without_needless(choose_greedily(books, gap_count, story_count), books, gap_count)
-  is_greedy_cheaper = cost_of(greedy, books, story_count) < cost_of(searched, books, story_count)
-  Cover { chosen: if is_greedy_cheaper { greedy } else { searched }, is_best }
-}
-
-fn cost_of(chosen: [Size], books: [Book], story_count: Size) -> Cost {
-  var is_added = List.filled(story_count, false), stories = 0
-  for book in chosen {
-    for story in books[book].unowned { is_added[story] = true }
-    stories += books[book].owned_count + books[book].unowned.size
-  }
-
-  Cost { repeats: stories - is_added.count(flag => flag), books: chosen.size, stories }
+  Cover { chosen: improve(trace_back(history), books, gap_count, story_count), is_best }
 }
 
 // Of two baskets with as many repeats, the one that has more of what's ahead has less left to buy.
@@ -402,20 +388,4 @@ fn trace_back(history: [List<Step>]) -> List<Size> {
   }
 
   chosen.reversed()
-}
-
-// When baskets were dropped, a later book may have all the gaps that an earlier one was chosen for.
-fn without_needless(chosen: [Size], books: [Book], gap_count: Size) -> List<Size> {
-  var copies = List.filled(gap_count, 0), needed = List<Size>()
-  gaps = chosen.map(book => books[book].unowned.filter(story => story < gap_count))
-  for gap in gaps.flat_map(each => each) { copies[gap] += 1 }
-  for at, book in chosen {
-    if gaps[at].any(gap => copies[gap] == 1) {
-      needed.push(book)
-    } else {
-      for gap in gaps[at] { copies[gap] -= 1 }
-    }
-  }
-
-  needed
 }

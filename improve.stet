@@ -1,0 +1,62 @@
+// Makes up for a search that had to drop baskets, by setting its books against other choices.
+
+import graph { UnionFind }
+import ./cover { Book, Cost }
+import ./greedy { choose_greedily }
+
+// Returns books that fill every gap, and cost no more than the `searched` ones or a greedy choice.
+pub fn improve(searched: [Size], books: [Book], gap_count: Size, story_count: Size) -> List<Size> {
+  greedy = choose_greedily(books, gap_count, story_count)
+  best_of_both(
+    without_needless(searched, books, gap_count),
+    without_needless(greedy, books, gap_count),
+    books,
+    story_count,
+  )
+}
+
+// Splits the books of two choices into groups that share no story, and takes each group from the
+// choice that's cheaper there. One way of choosing may suit one series, and another the next.
+fn best_of_both(first: [Size], second: [Size], books: [Book], story_count: Size) -> List<Size> {
+  var bound = UnionFind.new()
+  for book in first + second {
+    for story in books[book].unowned { _ = bound.union(books[book].unowned[0], story) }
+  }
+
+  groups = books.map(book => bound.find(book.unowned[0]))
+  first_costs = costs_by_group(first, books, groups, story_count)
+  second_costs = costs_by_group(second, books, groups, story_count)
+  first.filter(book => first_costs[groups[book]] <= second_costs[groups[book]])
+    + second.filter(book => first_costs[groups[book]] > second_costs[groups[book]])
+}
+
+// `groups` has each book's group, which is numbered by one of its stories.
+fn costs_by_group(chosen: [Size], books: [Book], groups: [Size], story_count: Size) -> List<Cost> {
+  var costs = List.filled(story_count, Cost {}), is_held = List.filled(story_count, false)
+  for at in chosen {
+    book = books[at]
+    edit cost = costs[groups[at]]
+    cost.repeats += book.owned_count + book.unowned.count(story => is_held[story])
+    cost.books += 1
+    cost.stories += book.owned_count + book.unowned.size
+    for story in book.unowned { is_held[story] = true }
+  }
+
+  costs
+}
+
+// Later books may have all the gaps that an earlier one was chosen for.
+fn without_needless(chosen: [Size], books: [Book], gap_count: Size) -> List<Size> {
+  var copies = List.filled(gap_count, 0), needed = List<Size>()
+  gaps = chosen.map(book => books[book].unowned.filter(story => story < gap_count))
+  for gap in gaps.flat_map(each => each) { copies[gap] += 1 }
+  for at, book in chosen {
+    if gaps[at].any(gap => copies[gap] == 1) {
+      needed.push(book)
+    } else {
+      for gap in gaps[at] { copies[gap] -= 1 }
+    }
+  }
+
+  needed
+}
