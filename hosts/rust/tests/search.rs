@@ -24,8 +24,8 @@ impl Question {
         Question { catalog, regular: Regular::default(), wanted }
     }
 
-    fn owning_one_story(mut self) -> Self {
-        publish(&mut self.catalog, vec![story(0, 0)]);
+    fn owning(mut self, stories: usize) -> Self {
+        publish(&mut self.catalog, (0..stories).map(|n| story(0, n)).collect());
         self.regular.owned.push(self.catalog.editions.last().unwrap().id.clone());
         self
     }
@@ -93,7 +93,7 @@ fn around_the_first_dropped_basket_a_plan_has_the_fewest_repeats() {
     let mut rng = Rng(3);
     let (mut sure, mut unsure) = (0, 0);
     for case in 0..100 {
-        let question = Question::tangled(20, 18, 26 + case / 4, 4, &mut rng).owning_one_story();
+        let question = Question::tangled(20, 18, 26 + case / 4, 4, &mut rng).owning(1);
         let plan = question.plan();
         // Only is_best promises this, but so near to the limit, nothing good should be dropped.
         assert_eq!(repeat_count(&plan), question.fewest_repeats(), "case {case}");
@@ -129,8 +129,7 @@ fn however_tangled_the_stock_a_plan_is_no_worse_than_a_greedy_choice() {
     let mut rng = Rng(5);
     for (stories, wanted, size) in [(60, 60, 5), (200, 200, 8), (500, 500, 10), (1000, 100, 10)] {
         for _ in 0..3 {
-            let question =
-                Question::tangled(stories, wanted, stories, size, &mut rng).owning_one_story();
+            let question = Question::tangled(stories, wanted, stories, size, &mut rng).owning(1);
             let plan = question.plan();
             let (found, greedy) = (repeat_count(&plan), question.greedy_repeats());
             assert!(!plan.is_best, "this test is for stock that's too tangled to search");
@@ -156,4 +155,12 @@ fn two_authors_cost_no_more_repeats_together_than_apart() {
 
     let apart = repeats_for(&first) + repeats_for(&second);
     assert_eq!(repeats_for(&[first, second].concat()), apart);
+}
+
+#[test]
+fn the_complete_stories_are_not_passed_over_for_a_pile_of_anthologies() {
+    let mut question = Question::tangled(200, 200, 200, 8, &mut Rng(8)).owning(5);
+    publish(&mut question.catalog, question.wanted.clone());
+    let plan = question.plan();
+    assert_eq!((plan.books.len(), repeat_count(&plan)), (1, 5));
 }
