@@ -89,6 +89,20 @@ test "whatever the room, is_best is only set on the cheapest books" (seed: u64) 
   }
 }
 
+test "whatever the room, no one book with every gap has fewer repeats" (seed: u64) {
+  var rng = random.new(seed)
+  var books = tangled_books(edit rng)
+  for _ in 0..rng.between(1, 3) {
+    stories = List.filled_by(12, story => Size(story)).filter(story => story < 9 or rng.chance(0.5))
+    books.insert(rng.below(books.size), book(rng.below(4), stories))
+  }
+
+  (repeats, _, _) = paid_for(books, find_cover(books, 9, 12, each(0, 80, 200)).chosen)
+  for complete in books {
+    expect as_bits(complete) % 512 != 511 or repeats <= complete.owned_count
+  }
+}
+
 // Renumbers tangled books, so that their gaps and their other stories start at these numbers.
 fn moved(books: [Book], first_gap: Size, first_other: Size) -> List<Book> {
   books.map(

@@ -30,6 +30,17 @@ impl Question {
         self
     }
 
+    /// Adds volumes that have each wanted story once. They only repeat what the regular owns.
+    fn collected_in(mut self, size: usize, rng: &mut Rng) -> Self {
+        let mut left = self.wanted.clone();
+        while !left.is_empty() {
+            let count = size.min(left.len());
+            let volume = (0..count).map(|_| left.swap_remove(rng.below(left.len()))).collect();
+            publish(&mut self.catalog, volume);
+        }
+        self
+    }
+
     fn plan(&self) -> Plan {
         let in_stock = sample(&self.catalog.editions, 100, &mut Rng(0));
         checked_plan(&self.catalog, &self.regular, &self.wanted, &in_stock)
@@ -110,12 +121,8 @@ fn a_plan_that_misses_a_hidden_set_of_books_without_repeats_is_not_called_best()
     for (stories, least_found) in [(40, 10), (60, 10), (100, 8), (200, 0)] {
         let mut found = 0;
         for _ in 0..10 {
-            let mut question = Question::tangled(stories, stories, stories, 5, &mut rng);
-            let mut left = question.wanted.clone();
-            while !left.is_empty() {
-                let volume = (0..5).map(|_| left.swap_remove(rng.below(left.len()))).collect();
-                publish(&mut question.catalog, volume);
-            }
+            let question =
+                Question::tangled(stories, stories, stories, 5, &mut rng).collected_in(5, &mut rng);
             let plan = question.plan();
             assert!(repeat_count(&plan) == 0 || !plan.is_best);
             found += usize::from(repeat_count(&plan) == 0);
@@ -163,4 +170,23 @@ fn the_complete_stories_are_not_passed_over_for_a_pile_of_anthologies() {
     publish(&mut question.catalog, question.wanted.clone());
     let plan = question.plan();
     assert_eq!((plan.books.len(), repeat_count(&plan)), (1, 5));
+}
+
+#[test]
+fn a_plan_has_no_more_repeats_than_a_collected_edition() {
+    let mut rng = Rng(9);
+    for (stories, anthologies) in [(60, 100), (60, 300), (200, 200)] {
+        for size in [stories, stories / 3, stories / 5] {
+            for owned in [1, 5, 15] {
+                let question = Question::tangled(stories, stories, anthologies, 8, &mut rng)
+                    .collected_in(size, &mut rng)
+                    .owning(owned);
+                let found = repeat_count(&question.plan());
+                assert!(
+                    found <= owned,
+                    "{stories} in volumes of {size}: {found} repeats, not {owned}"
+                );
+            }
+        }
+    }
 }
