@@ -40,7 +40,8 @@ SPEC.md is a short brief. These are the answers that were chosen, for the owner 
   book is placed by the first story that it fills, and not by one that it repeats.
 - If the search can't try everything, a plan still has no more repeats than taking, again and again,
   the book with the fewest repeats for each gap that it fills. A tie there goes to the book that fills
-  more, and then to the one that's first in `in_stock`.
+  more, and then to the one that's first in `in_stock`. Nor has it more than any one book in
+  stock that fills all of its gaps.
 - Stories that no books in stock connect cost as many repeats in one question as in separate ones.
 - Suggesting books takes no account of reading order, so a book may bring stories that the regular
   isn't ready for.

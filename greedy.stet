@@ -3,10 +3,16 @@
 import ./cover { Book }
 
 // What a book would bring, if it were taken next.
-data Offer { book: Size, repeats: Int, fills: Int }
+pub data Offer { book: Size, repeats: Int, fills: Int }
 
-// Keeps taking the book with the fewest repeats for each gap that it fills.
-pub fn choose_greedily(books: [Book], gap_count: Size, story_count: Size) -> List<Size> {
+// Keeps taking the book whose offer is best. `is_better` mustn't like an offer more for having more
+// repeats or fewer fills.
+pub fn choose_greedily(
+  books: [Book],
+  gap_count: Size,
+  story_count: Size,
+  is_better: fn(Offer, Offer) -> Bool,
+) -> List<Size> {
   var is_held = List.filled(story_count, false), chosen = List<Size>()
   offers = List.filled_by(books.size, book => offer_for(book, books, is_held, gap_count))
   var waiting = Heap.of(offers.filter(offer => offer.fills > 0), is_better)
@@ -34,6 +40,11 @@ fn offer_for(book: Size, books: [Book], is_held: [Bool], gap_count: Size) -> Off
 }
 
 // At the same rate of repeats, the book that fills more comes first, and then the earlier one.
-fn is_better(a: Offer, b: Offer) -> Bool {
+pub fn repeats_less_per_gap(a: Offer, b: Offer) -> Bool {
   (a.repeats * b.fills, b.fills, a.book) < (b.repeats * a.fills, a.fills, b.book)
+}
+
+// This accepts a few repeats in a large book, which may save many among the small ones.
+pub fn fills_more(a: Offer, b: Offer) -> Bool {
+  (b.fills, a.repeats, a.book) < (a.fills, b.repeats, b.book)
 }

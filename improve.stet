@@ -2,17 +2,21 @@
 
 import graph { UnionFind }
 import ./cover { Book, Cost }
-import ./greedy { choose_greedily }
+import ./greedy { choose_greedily, fills_more, repeats_less_per_gap }
 
-// Returns books that fill every gap, and cost no more than the `searched` ones or a greedy choice.
+// Returns books that fill every gap, and cost no more than the `searched` ones or any rival choice.
 pub fn improve(searched: [Size], books: [Book], gap_count: Size, story_count: Size) -> List<Size> {
-  greedy = choose_greedily(books, gap_count, story_count)
-  best_of_both(
-    without_needless(searched, books, gap_count),
-    without_needless(greedy, books, gap_count),
-    books,
-    story_count,
-  )
+  rivals = [
+    choose_greedily(books, gap_count, story_count, repeats_less_per_gap),
+    choose_greedily(books, gap_count, story_count, fills_more),
+  ]
+
+  var best = without_needless(searched, books, gap_count)
+  for rival in rivals {
+    best = best_of_both(best, without_needless(rival, books, gap_count), books, story_count)
+  }
+
+  best
 }
 
 // Splits the books of two choices into groups that share no story, and takes each group from the
