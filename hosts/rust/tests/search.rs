@@ -115,19 +115,14 @@ fn around_the_first_dropped_basket_a_plan_has_the_fewest_repeats() {
 }
 
 #[test]
-fn a_plan_that_misses_a_hidden_set_of_books_without_repeats_is_not_called_best() {
+fn a_hidden_set_of_books_without_repeats_is_found() {
     let mut rng = Rng(4);
-    // The second number is how often the search finds that set today. It shouldn't get worse.
-    for (stories, least_found) in [(40, 10), (60, 10), (100, 8), (200, 0)] {
-        let mut found = 0;
-        for _ in 0..10 {
+    for stories in [40, 60, 100, 200] {
+        for case in 0..10 {
             let question =
                 Question::tangled(stories, stories, stories, 5, &mut rng).collected_in(5, &mut rng);
-            let plan = question.plan();
-            assert!(repeat_count(&plan) == 0 || !plan.is_best);
-            found += usize::from(repeat_count(&plan) == 0);
+            assert_eq!(repeat_count(&question.plan()), 0, "case {case} among {stories} stories");
         }
-        assert!(found >= least_found, "among {stories} stories, it was found {found} times in 10");
     }
 }
 
