@@ -167,21 +167,33 @@ fn the_complete_stories_are_not_passed_over_for_a_pile_of_anthologies() {
     assert_eq!((plan.books.len(), repeat_count(&plan)), (1, 5));
 }
 
+/// Hides a collected edition in volumes of `size` among anthologies, and expects as good a plan.
+fn check_collected(stories: usize, anthologies: usize, size: usize, rng: &mut Rng) {
+    for owned in [1, 5, 15] {
+        let question = Question::tangled(stories, stories, anthologies, 8, rng)
+            .collected_in(size, rng)
+            .owning(owned);
+        let found = repeat_count(&question.plan());
+        assert!(found <= owned, "{stories} in volumes of {size}: {found} repeats, not {owned}");
+    }
+}
+
 #[test]
 fn a_plan_has_no_more_repeats_than_a_collected_edition() {
     let mut rng = Rng(9);
     for (stories, anthologies) in [(60, 100), (60, 300), (200, 200)] {
         for size in [stories, stories / 3, stories / 5] {
-            for owned in [1, 5, 15] {
-                let question = Question::tangled(stories, stories, anthologies, 8, &mut rng)
-                    .collected_in(size, &mut rng)
-                    .owning(owned);
-                let found = repeat_count(&question.plan());
-                assert!(
-                    found <= owned,
-                    "{stories} in volumes of {size}: {found} repeats, not {owned}"
-                );
-            }
+            check_collected(stories, anthologies, size, &mut rng);
+        }
+    }
+}
+
+#[test]
+fn nor_than_one_whose_volumes_are_as_short_as_the_anthologies() {
+    let mut rng = Rng(10);
+    for stories in [100, 300, 1000] {
+        for size in [3, 6, 9] {
+            check_collected(stories, stories, size, &mut rng);
         }
     }
 }
