@@ -110,7 +110,7 @@ the Rust bindings, or running out of memory.
 | editions.stet | What contains what |
 | plan.stet | The account of each suggested book |
 | choose.stet, cover.stet | The search for few repeats |
-| improve.stet, greedy.stet | Other ways to choose, for when the search can't try everything |
+| improve.stet, greedy.stet, shares.stet | Other ways to choose, for when the search can't try everything |
 | laws.stet | The proofs about what's next and what's refused, stated on the catalog itself |
 | repeats.stet | What the proofs mean by a purchase's repeats |
 | proofs/ | The lemmas behind plan.stet, choose.stet and cover.stet |

@@ -104,8 +104,8 @@ pub spec fn is_cheapest(books: [Book], chosen: [Size], gap_count: Size) -> Bool 
     }
 }
 
-// Each gap has to be in at least one book. `room` is the total weight of the baskets that are kept
-// from one gap to the next, though one is always kept.
+// Each gap has to be in some book, and each book has to have an unowned story. `room` is the total
+// weight of the baskets that are kept from one gap to the next, though one is always kept.
 pub fn find_cover(books: [Book], gap_count: Size, story_count: Size, room: Size) -> Cover {
   proved require gap_count <= story_count and are_numbered(books, story_count)
 

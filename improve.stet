@@ -3,12 +3,14 @@
 import graph { UnionFind }
 import ./cover { Book, Cost }
 import ./greedy { choose_greedily, fills_more, repeats_less_per_gap }
+import ./shares { rank_by_share }
 
 // Returns books that fill every gap, and cost no more than the `searched` ones or any rival choice.
 pub fn improve(searched: [Size], books: [Book], gap_count: Size, story_count: Size) -> List<Size> {
   rivals = [
     choose_greedily(books, gap_count, story_count, repeats_less_per_gap),
     choose_greedily(books, gap_count, story_count, fills_more),
+    rank_by_share(books, gap_count, story_count),
   ]
 
   var best = without_needless(searched, books, gap_count)
@@ -49,7 +51,7 @@ fn costs_by_group(chosen: [Size], books: [Book], groups: [Size], story_count: Si
   costs
 }
 
-// Later books may have all the gaps that an earlier one was chosen for.
+// Goes through the books in order, and drops each one whose gaps are all in others that are left.
 fn without_needless(chosen: [Size], books: [Book], gap_count: Size) -> List<Size> {
   var copies = List.filled(gap_count, 0), needed = List<Size>()
   gaps = chosen.map(book => books[book].unowned.filter(story => story < gap_count))
