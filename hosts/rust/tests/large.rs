@@ -3,7 +3,7 @@ mod common;
 
 use bookshop::id;
 use common::{checked_plan, publish, repeat_count, sample, story, Rng};
-use stet_shelf::{Catalog, Regular, Series, SeriesId, Shelf};
+use stet_shelf::{stet::Limits, Catalog, Regular, Series, SeriesId, Shelf};
 
 const NOVELS: usize = 15;
 const SIDE_STORIES: usize = 5;
@@ -101,4 +101,27 @@ fn complete_works_beside_single_volumes() {
     let in_stock: Vec<_> = catalog.editions.iter().map(|book| book.id.clone()).collect();
     let plan = checked_plan(&catalog, &Regular::default(), &stories, &in_stock);
     assert!(plan.is_best && plan.books.len() == 1);
+}
+
+/// Each edition has one of the first ten stories, and 30 others.
+fn reprinted_classics(editions: usize, rng: &mut Rng) -> Catalog {
+    let mut catalog = Catalog::with_defaults((0..2000).map(|n| story(0, n)).collect());
+    for edition in 0..editions {
+        let padding = (0..30).map(|_| story(0, rng.below(2000)));
+        publish(&mut catalog, padding.chain([story(0, edition % 10)]).collect());
+    }
+    catalog
+}
+
+/// Asks for the first `wanted` stories, and fails if that takes more than 64 MB.
+fn plan_in_little_memory(catalog: &Catalog, wanted: usize) {
+    let shelf = Shelf::new(catalog).unwrap();
+    let in_stock: Vec<_> = catalog.editions.iter().map(|book| book.id.clone()).collect();
+    let ask = || shelf.suggest_books(&Regular::default(), &catalog.stories[..wanted], &in_stock);
+    assert!(Limits::new().memory(64 << 20).run(ask).unwrap().unavailable.is_empty());
+}
+
+#[test]
+fn a_short_wish_list_of_much_reprinted_stories_takes_little_memory() {
+    plan_in_little_memory(&reprinted_classics(5000, &mut Rng(3)), 10);
 }
