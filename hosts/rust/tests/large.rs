@@ -125,3 +125,18 @@ fn plan_in_little_memory(catalog: &Catalog, wanted: usize) {
 fn a_short_wish_list_of_much_reprinted_stories_takes_little_memory() {
     plan_in_little_memory(&reprinted_classics(5000, &mut Rng(3)), 10);
 }
+
+#[test]
+fn memory_stays_small_whether_the_books_are_many_or_long() {
+    let mut rng = Rng(4);
+    for (stories, editions, size) in [(60, 3000, 12), (500, 3000, 30), (3000, 600, 600)] {
+        let mut catalog = Catalog::with_defaults((0..stories).map(|n| story(0, n)).collect());
+        for _ in 0..editions {
+            publish(&mut catalog, (0..size).map(|_| story(0, rng.below(stories))).collect());
+        }
+        for wanted in [3, 30] {
+            println!("{wanted} of {stories} stories, in {editions} editions of {size}");
+            plan_in_little_memory(&catalog, wanted);
+        }
+    }
+}
