@@ -40,7 +40,7 @@ data Basket {
 type Cheapest = Map<List<Size>, (Cost, Step)>
 
 // Roughly the time and memory that a basket takes, in units of one story.
-fn Basket.weight(self) -> Int { 32 + @ahead.size }
+fn weight_of(ahead: [Size]) -> Int { 32 + ahead.size }
 
 pub spec fn is_ascending(stories: [Size]) -> Bool {
   every j in 0..stories.size {
@@ -133,15 +133,14 @@ pub fn find_cover(books: [Book], gap_count: Size, story_count: Size, room: Size)
 
     spec stage = Stage { books, last_use, gap }
     spec before = baskets
-    baskets = fill_gap(baskets, gap, books, suppliers[gap], last_use)
+    (extended, is_whole) = fill_gap(baskets, gap, books, suppliers[gap], last_use, room)
+    baskets = extended
+    is_best = is_best and is_whole
     prove if is_best { miss_nothing(baskets, stage.next(), gap_count) } by {
       still_miss_nothing(before, baskets, stage, gap_count)
     }
 
-    if baskets.size > 1 and baskets.sum(basket => basket.weight()) > room {
-      keep_most_promising(edit baskets, room)
-      is_best = false
-    }
+    if drop_least_promising(edit baskets, room) { is_best = false }
 
     steps = baskets.map(basket => basket.step)
     prove if is_best { are_real(baskets, history + [steps], stage.next()) } by {
@@ -160,18 +159,23 @@ pub fn find_cover(books: [Book], gap_count: Size, story_count: Size, room: Size)
   Cover { chosen: improve(trace_back(history), books, gap_count, story_count), is_best }
 }
 
-// Of two baskets with as many repeats, the one that has more of what's ahead has less left to buy.
-fn keep_most_promising(edit baskets: List<Basket>, room: Size) {
+// Makes the baskets fit in the room, and returns whether any had to go.
+fn drop_least_promising(edit baskets: List<Basket>, room: Size) -> Bool {
   claim every basket in baskets { (old baskets).has(basket) }
+  claim result or identical(baskets, old baskets)
 
+  if baskets.size <= 1 or baskets.sum(basket => weight_of(basket.ahead)) <= room { return false }
+
+  // Of two with as many repeats, the one that has more of what's ahead has less left to buy.
   baskets.sort_by(basket => (basket.cost.repeats, -basket.ahead.size, basket.cost.books))
-  var kept = 1, weight = baskets[0].weight()
-  while kept < baskets.size and weight + baskets[kept].weight() <= room {
-    weight += baskets[kept].weight()
+  var kept = 1, weight = weight_of(baskets[0].ahead)
+  while kept < baskets.size and weight + weight_of(baskets[kept].ahead) <= room {
+    weight += weight_of(baskets[kept].ahead)
     kept += 1
   }
 
   baskets.truncate(kept)
+  true
 }
 
 // For each story, the books that have it.
@@ -238,28 +242,37 @@ fn last_gap(book: Book, gap_count: Size) -> Size {
   book.unowned.last_where(story => story < gap_count) else 0
 }
 
-// Extends each basket in every way that fills this gap.
+// Extends each basket in every way that fills this gap. A story may be in thousands of books, so
+// the new baskets are thinned as they're made. The Bool says whether all of them were kept.
 fn fill_gap(
   baskets: [Basket],
   gap: Size,
   books: [Book],
   suppliers: [Size],
   last_use: [Size],
-) -> List<Basket> {
+  room: Size,
+) -> (List<Basket>, Bool) {
   spec stage = Stage { books, last_use, gap }
 
   proved require are_numbered(books, last_use.size)
   proved require every basket in baskets { is_ascending(basket.ahead) }
   proved require every book: Size { suppliers.has(book) == has_story(books, book, gap) }
 
-  claim result.all_distinct(basket => basket.ahead)
-  claim every basket in result { is_ascending(basket.ahead) }
-  claim all_come_from(result, baskets, stage)
-  claim all_moves_are_in(result, baskets, stage)
+  claim result.0.all_distinct(basket => basket.ahead)
+  claim every basket in result.0 { is_ascending(basket.ahead) }
+  claim all_come_from(result.0, baskets, stage)
+  claim if result.1 { all_moves_are_in(result.0, baskets, stage) }
 
-  var cheapest = Cheapest()
+  var cheapest = Cheapest(), is_whole = true, weight_made = 0
   for parent, basket in baskets {
     invariant entries_come_from(cheapest, baskets, stage)
+    invariant if is_whole { are_matched(cheapest, baskets[..parent], stage) }
+
+    // Thinning takes a sort, so it waits until several rooms' worth has been made.
+    if weight_made > 8 * room {
+      if thin(edit cheapest, room) { is_whole = false }
+      weight_made = 0
+    }
 
     if basket.ahead.first() == gap {
       ahead = still_ahead(copy basket.ahead, last_use, gap)
@@ -279,11 +292,12 @@ fn fill_gap(
     }
 
     for done, added in suppliers {
-      invariant are_matched(cheapest, baskets[..parent], stage)
+      invariant if is_whole { are_matched(cheapest, baskets[..parent], stage) }
       invariant every other in suppliers[..done] { is_matched(cheapest, basket, other, stage) }
 
       merged = merge(basket.ahead, books[added].unowned)
       cost = basket.cost_with(books[added], gap, merged.size)
+      weight_made += weight_of(merged)
       ahead = still_ahead(merged, last_use, gap)
       spec before = cheapest
       spec key = ahead
@@ -292,7 +306,21 @@ fn fill_gap(
     }
   }
 
-  as_baskets(cheapest)
+  (as_baskets(cheapest), is_whole)
+}
+
+// Makes the entries fit in the room, and returns whether any had to go.
+fn thin(edit cheapest: Cheapest, room: Size) -> Bool {
+  claim result or identical(cheapest, old cheapest)
+  claim every ahead, best in cheapest {
+    any other, was in old cheapest { identical(ahead, other) and identical(best, was) }
+  }
+
+  var baskets = as_baskets(copy cheapest)
+  if not drop_least_promising(edit baskets, room) { return false }
+  kept = Set.of(baskets.map(basket => basket.ahead))
+  cheapest.retain((ahead, _) => kept.has(ahead))
+  true
 }
 
 fn as_baskets(take cheapest: Cheapest) -> List<Basket> {
