@@ -197,3 +197,32 @@ fn nor_than_one_whose_volumes_are_as_short_as_the_anthologies() {
         }
     }
 }
+
+/// Adds an edition that lacks five stories. Returns the repeats for someone who buys it, and then
+/// chooses greedily.
+fn add_nearly_complete(question: &mut Question, rng: &mut Rng) -> usize {
+    let mut stories = question.wanted.clone();
+    for _ in 0..5 {
+        stories.swap_remove(rng.below(stories.len()));
+    }
+    let repeats = question.owned().iter().filter(|id| stories.contains(id)).count();
+    publish(&mut question.catalog, stories);
+    question.regular.owned.push(question.catalog.editions.last().unwrap().id.clone());
+    let for_the_rest = question.greedy_repeats();
+    question.regular.owned.pop();
+    repeats + for_the_rest
+}
+
+#[test]
+fn a_plan_is_no_worse_than_starting_from_one_of_several_nearly_complete_editions() {
+    let mut rng = Rng(11);
+    for (stories, editions) in [(100, 2), (200, 2), (200, 4), (400, 10)] {
+        for _ in 0..3 {
+            let mut question = Question::tangled(stories, stories, stories, 8, &mut rng).owning(5);
+            let known =
+                (0..editions).map(|_| add_nearly_complete(&mut question, &mut rng)).max().unwrap();
+            let found = repeat_count(&question.plan());
+            assert!(found <= known, "{stories} stories: {found} repeats, not {known}");
+        }
+    }
+}
