@@ -2,6 +2,8 @@
 
 import ./cover { Book }
 
+const charge_per_book = 4
+
 // What a book would bring, if it were taken next.
 pub data Offer { book: Size, repeats: Int, fills: Int }
 
@@ -47,4 +49,13 @@ pub fn repeats_less_per_gap(a: Offer, b: Offer) -> Bool {
 // This accepts a few repeats in a large book, which may save many among the small ones.
 pub fn fills_more(a: Offer, b: Offer) -> Bool {
   (b.fills, a.repeats, a.book) < (a.fills, b.repeats, b.book)
+}
+
+// Counts each book as a few more repeats. So this takes a nearly complete edition, as `fills_more`
+// does, but then small books for the rest, and not a second such edition.
+pub fn costs_less_per_gap(a: Offer, b: Offer) -> Bool {
+  repeats_less_per_gap(
+    Offer { ..a, repeats: a.repeats + charge_per_book },
+    Offer { ..b, repeats: b.repeats + charge_per_book },
+  )
 }

@@ -2,7 +2,7 @@
 
 import graph { UnionFind }
 import ./cover { Book, Cost }
-import ./greedy { choose_greedily, fills_more, repeats_less_per_gap }
+import ./greedy { choose_greedily, costs_less_per_gap, fills_more, repeats_less_per_gap }
 import ./shares { rank_by_share }
 
 // Returns books that fill every gap, and cost no more than the `searched` ones or any rival choice.
@@ -10,6 +10,7 @@ pub fn improve(searched: [Size], books: [Book], gap_count: Size, story_count: Si
   rivals = [
     choose_greedily(books, gap_count, story_count, repeats_less_per_gap),
     choose_greedily(books, gap_count, story_count, fills_more),
+    choose_greedily(books, gap_count, story_count, costs_less_per_gap),
     rank_by_share(books, gap_count, story_count),
   ]
 
