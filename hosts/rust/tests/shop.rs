@@ -87,3 +87,14 @@ fn the_demo_prints_its_advice() {
     assert!(run.status.success());
     assert_eq!(String::from_utf8(run.stdout).unwrap(), include_str!("demo.txt"));
 }
+
+#[test]
+fn a_cookbook_or_a_misspelled_story_does_not_stop_the_advice() {
+    let mut shop = shop();
+    let _ = shop.receive("Cookery", 1);
+    assert_eq!(shop.suggest_books("Ann", "Tide").unwrap().books.len(), 2);
+    let _ = shop.sell("Ann", "Cookery");
+    assert_eq!(shop.gaps("Ann", "Tide").unwrap().in_series.len(), 3);
+    let _ = shop.finish("Ann", "Low Waters");
+    assert_eq!(shop.next_stories("Ann", "Tide").unwrap(), ids(&["Low Water"]));
+}
