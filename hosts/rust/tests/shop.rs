@@ -98,3 +98,26 @@ fn a_cookbook_or_a_misspelled_story_does_not_stop_the_advice() {
     let _ = shop.finish("Ann", "Low Waters");
     assert_eq!(shop.next_stories("Ann", "Tide").unwrap(), ids(&["Low Water"]));
 }
+
+#[test]
+fn whatever_is_typed_at_the_till_every_question_still_has_an_answer() {
+    let catalog = sample::catalog();
+    let editions = catalog.editions.iter().map(|edition| edition.id.0.as_str());
+    let stories = catalog.stories.iter().map(|story| story.0.as_str());
+    let names: Vec<_> = editions.chain(stories).chain(["Tide", "Cookery", ""]).collect();
+    let entries: Vec<_> =
+        names.iter().flat_map(|name| (0..3).map(move |kind| (kind, name))).collect();
+    for pair in entries.iter().flat_map(|first| entries.iter().map(move |second| [first, second])) {
+        let mut shop = shop();
+        for (kind, name) in pair {
+            match kind {
+                0 => _ = shop.receive(name, 1),
+                1 => _ = shop.sell("Ann", name),
+                _ => _ = shop.finish("Ann", name),
+            }
+        }
+        assert!(shop.next_stories("Ann", "Tide").is_ok(), "after {pair:?}");
+        assert!(shop.suggest_books("Ann", "Tide").is_ok(), "after {pair:?}");
+        assert!(shop.overlap("Ann", "The Tide Trilogy").is_ok(), "after {pair:?}");
+    }
+}
