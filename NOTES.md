@@ -34,7 +34,7 @@ SPEC.md is a short brief. These are the answers that were chosen, for the owner 
   If a catalog has several mistakes or loops, the error names one of them.
 - A question is refused if an id that it needs isn't in the catalog, so the shop leaves its cookbooks
   out of `owned` and `in_stock`. `next_stories` doesn't look at `owned`, and no other call looks at
-  `finished`.
+  `finished`. The sample shop refuses to record an id that isn't in its catalog.
 - Duplicates in a question's lists change nothing.
 - A plan's books, and its unavailable stories, come in the order that the stories were asked for. A
   book is placed by the first story that it fills, and not by one that it repeats.

@@ -1,7 +1,7 @@
 //! A small bookshop, which keeps its own records and asks the library about its regulars.
-use std::collections::BTreeMap;
+use std::collections::{BTreeMap, BTreeSet};
 use std::error::Error;
-use stet_shelf::{Catalog, EditionId, Gaps, Overlap, Plan, Regular, Shelf, StoryId};
+use stet_shelf::{Catalog, EditionId, Gaps, Overlap, Plan, Regular, Shelf, StoryId, Unknown};
 
 pub mod sample;
 
@@ -16,20 +16,28 @@ pub fn ids<Id: From<String>>(names: &[&str]) -> Vec<Id> {
     names.iter().map(|name| id(name)).collect()
 }
 
+/// Only records ids that are in the catalog. The shelf would refuse every question that had another.
 pub struct Shop {
     shelf: Shelf,
-    /// The number of copies of each edition.
+    stories: BTreeSet<StoryId>,
+    /// The number of copies of each edition in the catalog.
     stock: BTreeMap<EditionId, u32>,
     regulars: BTreeMap<String, Regular>,
 }
 
 impl Shop {
     pub fn new(catalog: &Catalog) -> Result<Shop> {
-        Ok(Shop { shelf: Shelf::new(catalog)?, stock: BTreeMap::new(), regulars: BTreeMap::new() })
+        Ok(Shop {
+            shelf: Shelf::new(catalog)?,
+            stories: catalog.stories.iter().cloned().collect(),
+            stock: catalog.editions.iter().map(|edition| (edition.id.clone(), 0)).collect(),
+            regulars: BTreeMap::new(),
+        })
     }
 
-    pub fn receive(&mut self, edition: &str, copies: u32) {
-        *self.stock.entry(id(edition)).or_default() += copies;
+    pub fn receive(&mut self, edition: &str, copies: u32) -> Result<()> {
+        *self.stock.get_mut(&id(edition)).ok_or(Unknown::Edition(id(edition)))? += copies;
+        Ok(())
     }
 
     pub fn sell(&mut self, name: &str, edition: &str) -> Result<()> {
@@ -41,8 +49,10 @@ impl Shop {
         Ok(())
     }
 
-    pub fn finish(&mut self, name: &str, story: &str) {
-        self.enroll(name).finished.push(id(story));
+    pub fn finish(&mut self, name: &str, story: &str) -> Result<()> {
+        let story = self.stories.get(&id(story)).ok_or(Unknown::Story(id(story)))?.clone();
+        self.enroll(name).finished.push(story);
+        Ok(())
     }
 
     pub fn next_stories(&self, name: &str, series: &str) -> Result<Vec<StoryId>> {

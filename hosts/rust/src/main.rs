@@ -6,12 +6,12 @@ fn main() -> Result<()> {
     let catalog = sample::catalog();
     let mut shop = Shop::new(&catalog)?;
     for edition in &catalog.editions {
-        shop.receive(&edition.id.0, 1);
+        shop.receive(&edition.id.0, 1)?;
     }
 
     println!("Ann buys and reads The Drowned Road.");
     shop.sell("Ann", "The Drowned Road")?;
-    shop.finish("Ann", "Low Water");
+    shop.finish("Ann", "Low Water")?;
     print_stories("In The Tide Trilogy she has", &shop.overlap("Ann", "The Tide Trilogy")?.repeats);
     advise(&shop, "Ann", "Tide")?;
 

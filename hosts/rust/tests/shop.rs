@@ -6,7 +6,7 @@ fn shop() -> Shop {
     let catalog = sample::catalog();
     let mut shop = Shop::new(&catalog).unwrap();
     for edition in &catalog.editions {
-        shop.receive(&edition.id.0, 1);
+        shop.receive(&edition.id.0, 1).unwrap();
     }
     shop.sell("Ann", "Low Water (1988)").unwrap();
     shop
@@ -24,7 +24,7 @@ fn what_is_next_crosses_from_one_series_to_another() {
     let mut shop = shop();
     for story in ["Low Water", "Slack Tide", "Gull Light", "Kindling", "Ashfall"] {
         assert_eq!(shop.next_stories("Ann", "Ember").unwrap(), ids(&[story]));
-        shop.finish("Ann", story);
+        shop.finish("Ann", story).unwrap();
     }
     assert!(shop.next_stories("Ann", "Ember").unwrap().is_empty());
 }
@@ -91,11 +91,12 @@ fn the_demo_prints_its_advice() {
 #[test]
 fn a_cookbook_or_a_misspelled_story_does_not_stop_the_advice() {
     let mut shop = shop();
-    let _ = shop.receive("Cookery", 1);
+    let refusal = shop.receive("Cookery", 1).unwrap_err();
+    assert_eq!(refusal.to_string(), "the catalog has no edition Cookery");
     assert_eq!(shop.suggest_books("Ann", "Tide").unwrap().books.len(), 2);
-    let _ = shop.sell("Ann", "Cookery");
+    assert!(shop.sell("Ann", "Cookery").is_err());
     assert_eq!(shop.gaps("Ann", "Tide").unwrap().in_series.len(), 3);
-    let _ = shop.finish("Ann", "Low Waters");
+    assert!(shop.finish("Ann", "Low Waters").is_err());
     assert_eq!(shop.next_stories("Ann", "Tide").unwrap(), ids(&["Low Water"]));
 }
 
