@@ -55,7 +55,10 @@ pub fn choose_books(
   proved require every gap in gaps { not owned.has(gap) }
 
   claim succeeds == every book in in_stock { editions.has(book) }
-  claim if fails { fails :edition(id) and not editions.has(id) }
+  claim if fails {
+    fails :edition(id) and not editions.has(id) and in_stock.has(id)
+  }
+
   claim if succeeds {
     every book in result.books { in_stock.has(book) }
   }
@@ -105,7 +108,10 @@ pub fn choose_books(
 fn with_any_gap(editions: Editions, books: [EditionId], gaps: Set<StoryId>) -> List<EditionId>
     fails Unknown {
   claim succeeds == every book in books { editions.has(book) }
-  claim if fails { fails :edition(id) and not editions.has(id) }
+  claim if fails {
+    fails :edition(id) and not editions.has(id) and books.has(id)
+  }
+
   claim if succeeds { are_useful(editions, result, gaps, books) }
 
   var useful = Set<EditionId>()

@@ -84,7 +84,7 @@ pub fn Editions.look_up(self, edition: EditionId) -> [StoryId] fails Unknown {
 // Returns every story that's in at least one of these books.
 pub fn Editions.stories_in_any(self, books: [EditionId]) -> Set<StoryId> fails Unknown {
   claim succeeds == every book in books { @has(book) }
-  claim if fails { fails :edition(id) and not @has(id) }
+  claim if fails { fails :edition(id) and not @has(id) and books.has(id) }
   claim if succeeds {
     every story: StoryId { result.has(story) == @is_in_any(story, books) }
   }

@@ -114,7 +114,10 @@ pub fn fill_gaps(
   claim succeeds
     == (every book in owned_books { editions.has(book) }
       and every book in in_stock { editions.has(book) })
-  claim if fails { fails :edition(id) and not editions.has(id) }
+  claim if fails {
+    fails :edition(id) and not editions.has(id) and (owned_books + in_stock).has(id)
+  }
+
   claim if succeeds {
     every at, book in result.books {
       in_stock.has(book.edition)

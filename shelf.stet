@@ -140,6 +140,20 @@ spec fn Shelf.knows(self, id: Unknown) -> Bool {
   }
 }
 
+// Whether a refused id is one that the question gave.
+spec fn is_among(
+  id: Unknown,
+  stories: [StoryId],
+  editions: [EditionId],
+  series: [SeriesId],
+) -> Bool {
+  match id {
+    :story(story) => stories.has(story)
+    :edition(edition) => editions.has(edition)
+    :series(name) => series.has(name)
+  }
+}
+
 // Owning a story in any edition counts as owning it.
 spec fn Shelf.owns(self, regular: Regular, story: StoryId) -> Bool {
   @editions.is_in_any(story, regular.owned)
@@ -154,7 +168,10 @@ export fn Shelf.overlap(self, regular: Regular, edition: EditionId) -> Overlap f
 
   claim never panics
   claim terminates
-  claim if fails Unknown(id) { not @knows(id) }
+  claim if fails Unknown(id) {
+    not @knows(id) and is_among(id, [], regular.owned + [edition], [])
+  }
+
   claim succeeds == (@editions.has(edition) and every book in regular.owned { @editions.has(book) })
   claim if succeeds {
     result.repeats == contents.filter(story => @owns(regular, story))
@@ -185,7 +202,7 @@ spec fn Shelf.is_member(self, story: StoryId, series: [SeriesId]) -> Bool {
 export fn Shelf.reading_list(self, series: [SeriesId]) -> List<StoryId> fails Unknown {
   claim never panics
   claim terminates
-  claim if fails Unknown(id) { not @knows(id) }
+  claim if fails Unknown(id) { not @knows(id) and is_among(id, [], [], series) }
   claim succeeds == @has_series(series)
   claim if succeeds {
     every story: StoryId {
@@ -211,7 +228,10 @@ export fn Shelf.next_stories(self, regular: Regular, series: [SeriesId]) -> List
     fails Unknown {
   claim never panics
   claim terminates
-  claim if fails Unknown(id) { not @knows(id) }
+  claim if fails Unknown(id) {
+    not @knows(id) and is_among(id, regular.finished, [], series)
+  }
+
   claim succeeds == (@has_series(series) and every story in regular.finished { @order.has(story) })
   claim if succeeds {
     result == @reading_list(series).filter(
@@ -234,7 +254,7 @@ pub data Gaps {
 export fn Shelf.gaps(self, regular: Regular, series: [SeriesId]) -> Gaps fails Unknown {
   claim never panics
   claim terminates
-  claim if fails Unknown(id) { not @knows(id) }
+  claim if fails Unknown(id) { not @knows(id) and is_among(id, [], regular.owned, series) }
   claim succeeds == (@has_series(series) and every book in regular.owned { @editions.has(book) })
   claim if succeeds {
     result.in_series == @reading_list(series)
@@ -277,7 +297,10 @@ export fn Shelf.suggest_books(
   wanted: [StoryId],
   in_stock: [EditionId],
 ) -> Plan fails Unknown {
-  claim if fails Unknown(id) { not @knows(id) }
+  claim if fails Unknown(id) {
+    not @knows(id) and is_among(id, wanted, regular.owned + in_stock, [])
+  }
+
   claim succeeds
     == (every story in wanted { @order.has(story) }
       and every book in regular.owned + in_stock { @editions.has(book) })
