@@ -10,6 +10,10 @@ SPEC.md is a short brief. These are the answers that were chosen, for the owner 
   They're listed apart, so that a shop can leave them out.
 - **What is "little duplication"?** The fewest repeated stories among the ways to fill every gap that
   the stock can fill. Prices play no part, so three single volumes win over an omnibus with one repeat.
+- **Is a quick plan good enough when the best can't be found in time?** Yes, and `is_best` is then
+  false. Where an author's stories are spread over hundreds of anthologies, it may have many more
+  repeats than it needs (README.md has a case). The alternatives are to let the shop ask for a longer
+  search, or to suggest nothing.
 
 ## Rules that must always hold
 1. I'm never told to read a story while one that should precede it is unread, however many steps back

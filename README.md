@@ -61,7 +61,8 @@ of both kinds, then the fewest books, then the fewest extras. If the books overl
 to try, `is_best` is false, and the plan is the best that was found.
 
 A catalog of 100,000 stories and 235,000 editions loads in about 0.2 s. What's next then takes about
-1 ms. With 140,000 editions in stock, a plan takes about 50 ms for one series, and 0.5 s for all 5,000.
+1 ms. With 140,000 editions in stock, a plan takes about 50 ms for one series, and 1 s for all 5,000.
+Tangled stock is slower: 200 stories that are spread over 2,000 anthologies take about 3 s.
 
 ## What's proved
 A catalog is accepted exactly when it's sound: no id is declared twice, every story that it mentions is
@@ -93,14 +94,16 @@ the Rust bindings, or running out of memory.
 - That of the plans with the fewest repeats, this one has the fewest books, and then extras. That's
   compared with exact answers, on up to 12 stories.
 - How good a plan is when `is_best` is false. Just past the search's limit, on 20 stories, it has to
-  match an exact answer. On up to 100, it has to find a hidden set of books with no repeats in most
-  tries, and on up to 1,000, to be no worse than a greedy choice. It can be far from the best: among
-  200 tangled stories, it missed that hidden set in all ten tries.
+  match an exact answer. On up to 1,000, it has to be no worse than a greedy choice, or than a complete
+  or collected edition that's hidden among anthologies. It can still be far from the best if that
+  edition's volumes are no longer than the anthologies, and those far outnumber the stories. With 200
+  stories in 400 anthologies, nine plans in ten had about 100 repeats where 10 would do.
 - That unrelated series cost as many repeats in one question as in separate ones.
 - That duplicates in a question don't change which books are chosen, and the wording of errors.
 - That `suggest_books` ends, and doesn't panic. Its indexes are checked at run time, and a failed check
   would reach Rust as an error.
-- The Rust caller, the example above, and catalogs of up to 100,000 stories.
+- The Rust caller, the example above, catalogs of up to 100,000 stories, and that a plan for a few
+  much reprinted stories fits in 64 MB.
 
 ## The files
 | File | What it has |

@@ -7,6 +7,7 @@ import ./shares { rank_by_share }
 
 // Returns books that fill every gap, and cost no more than the `searched` ones or any rival choice.
 pub fn improve(searched: [Size], books: [Book], gap_count: Size, story_count: Size) -> List<Size> {
+  // Each rival fills every gap. The last has every book, so just those with large shares are kept.
   rivals = [
     choose_greedily(books, gap_count, story_count, repeats_less_per_gap),
     choose_greedily(books, gap_count, story_count, fills_more),
