@@ -387,6 +387,7 @@ fn merge(left: [Size], right: [Size]) -> List<Size> {
     invariant merged.size == done + at - right[..at].count(each => left.has(each))
 
     while at < right.size and right[at] <= story {
+      // Whichever story is pushed next, the list stays in ascending order.
       invariant every each in merged { each < story and (at == right.size or each < right[at]) }
       invariant merged.size == done + at - right[..at].count(each => left.has(each))
 
