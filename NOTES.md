@@ -1,19 +1,7 @@
 # Notes
 
 ## Open questions
-SPEC.md is a short brief. These are the answers that were chosen, for the owner to confirm.
-
-- **What if two reading orders disagree,** as publication order and story order often do? The catalog
-  is refused, and the error names the stories in the loop. A shop that offers both orders builds a
-  shelf for each.
-- **Does a gap include stories from another series?** Yes, if they should precede one in this series.
-  They're listed apart, so that a shop can leave them out.
-- **What is "little duplication"?** The fewest repeated stories among the ways to fill every gap that
-  the stock can fill. Prices play no part, so three single volumes win over an omnibus with one repeat.
-- **Is a quick plan good enough when the best can't be found in time?** Yes, and `is_best` is then
-  false. Where an author's stories are spread over hundreds of anthologies, it may have many more
-  repeats than it needs (README.md has a case). The alternatives are to let the shop ask for a longer
-  search, or to suggest nothing.
+None. The owner has settled the four earlier ones, and their answers are among the rules below.
 
 ## Rules that must always hold
 1. I'm never told to read a story while one that should precede it is unread, however many steps back
@@ -24,12 +12,22 @@ SPEC.md is a short brief. These are the answers that were chosen, for the owner 
 4. Each book that's suggested to me is in stock, and adds at least one story that I'm missing, even
    after I've bought the ones listed before it.
 5. A book's repeats are listed exactly: none is left out, and none is made up.
-6. A gap is left unfilled only if no book in stock has it.
+6. A plan for my gaps leaves one unfilled only if no book in stock has it.
 7. If I'm told that a plan is the best, no books in stock fill those gaps with fewer repeats.
 8. The shop's catalog is refused only for a mistake that it really has, and a question only for an id
    that isn't in the catalog.
+9. I never pay more than my budget, and my total is exactly the sum of my books' prices.
+10. I can read every story that I'm promised, in the order given, from my own books and these, and
+    never while one that should precede it is unread.
+11. If I'm told that a purchase is the best, none within my budget gets me further, or as far for
+    less.
 
 ## Other rules
+- If two reading orders disagree, the catalog is refused, and the error names the stories in the loop.
+  A shop that offers both orders builds a shelf for each.
+- Stories from another series are gaps if they should precede one in this series. They're listed apart.
+- `suggest_books` ignores prices, so three single volumes win over an omnibus with one repeat.
+- If the best can't be found in time, the answer is a quick one that says it's unsure.
 - Owning and reading are separate. A borrowed story that was read is still a gap, and a story can be
   next without being owned.
 - Ids are compared exactly, byte for byte.
@@ -37,8 +35,8 @@ SPEC.md is a short brief. These are the answers that were chosen, for the owner 
   story twice in one edition. A story that's twice in one series' order is a contradiction.
   If a catalog has several mistakes or loops, the error names one of them.
 - A question is refused if an id that it needs isn't in the catalog, so the shop leaves its cookbooks
-  out of `owned` and `in_stock`. `next_stories` doesn't look at `owned`, and no other call looks at
-  `finished`. The sample shop refuses to record an id that isn't in its catalog.
+  out of `owned`, `in_stock` and `offers`. `next_stories` doesn't look at `owned`, and only it and
+  `read_on` look at `finished`. The sample shop refuses to record an id that isn't in its catalog.
 - Duplicates in a question's lists change nothing.
 - A plan's books, and its unavailable stories, come in the order that the stories were asked for. A
   book is placed by the first story that it fills, and not by one that it repeats.
@@ -47,5 +45,27 @@ SPEC.md is a short brief. These are the answers that were chosen, for the owner 
   more, and then to the one that's first in `in_stock`. Nor has it more than any one book in
   stock that fills all of its gaps.
 - Stories that no books in stock connect cost as many repeats in one question as in separate ones.
-- Suggesting books takes no account of reading order, so a book may bring stories that the regular
+- `suggest_books` takes no account of reading order, so a book may bring stories that the regular
   isn't ready for.
+
+### Reading on within a budget
+- A story on the reading list is within reach if it's unread, it's owned or bought, and all that should
+  precede it is read or within reach.
+- The best purchase within the budget has the most stories within reach from the asked series' own
+  reading orders, then the most in all, then the lowest total, then the fewest repeats of both kinds,
+  and then the fewest books. It may be no books. The same question gets the same answer.
+- A story that's in an asked series' reading order counts once as such, even if it's also a side story
+  or in a second series.
+- An edition that's offered twice counts at its lower price.
+- A book fills the unowned stories within reach that no earlier book has, so a borrowed story that was
+  read is an extra. Books come in the reading order of the first story that they fill. Without any one
+  of them, fewer stories would be within reach.
+- The stops are the stories that would be next once those within reach are read. Each has the lowest
+  price of any offer that contains it, even one that's over the budget, or none.
+- The answer is sure if at most 16 offered editions have a story on the list. It's also sure for up to
+  five unconnected series of 40 novels, sold singly and in omnibuses of consecutive novels, with each
+  novel in up to six editions.
+- An unsure answer keeps every other rule, and is no worse than buying any one book. With no budget, it
+  still reaches every story that the offers allow.
+- One ordinary series among 100,000 stories and 140,000 offers takes under a second, and tangled stock
+  a few seconds.
