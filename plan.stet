@@ -85,6 +85,20 @@ pub spec fn stories_are_in_order(stories: [StoryId], wanted: [StoryId]) -> Bool 
   }
 }
 
+// Whether this is the first of the books that has the story.
+pub spec fn is_first_with(
+  editions: Editions,
+  book: EditionId,
+  story: StoryId,
+  books: [EditionId],
+) -> Bool {
+  any at in 0..books.size {
+    books[at] == book
+      and editions.stories_in(book).has(story)
+      and not editions.is_in_any(story, books[..at])
+  }
+}
+
 // Whether these books list no more repeats than any books in stock that supply as much of `wanted`.
 pub spec fn has_fewest_repeats(
   editions: Editions,
@@ -158,15 +172,60 @@ pub fn fill_gaps(
 
   // The search only says which books are considered first. So whatever it chooses, each book that's
   // taken adds something, and no gap is left that the stock could fill.
-  offered = choice.books + in_stock
-  sources = first_sources(editions, gaps, offered)
-
+  (books, unavailable) =
+    list_books(editions, owned, gaps, wanted, choice.books + in_stock, proof_only(owned_books))
   prove if is_best {
-    every story: StoryId {
-      if source_of(story, gaps, sources) is some(source) { source < chosen.size }
+    has_fewest_repeats(editions, books, owned_books, wanted, in_stock)
+  } by {
+    part_of_best_is_best(editions, books, chosen, owned_books, wanted, gaps, in_stock)
+  }
+
+  Plan { books, unavailable, is_best: choice.is_best }
+}
+
+// Goes through the wanted stories, and takes the first offered book for each that's still missing.
+// Returns those books, and the gaps that none has.
+pub fn list_books(
+  editions: Editions,
+  owned: Set<StoryId>,
+  gaps: Set<StoryId>,
+  wanted: [StoryId],
+  offered: [EditionId],
+  owned_books: ProofOnly<List<EditionId>>,
+) -> (List<Suggestion>, List<StoryId>) fails Unknown {
+  proved require every story: StoryId { owned.has(story) == editions.is_in_any(story, owned_books) }
+  proved require every story: StoryId {
+    gaps.has(story) == (wanted.has(story) and not owned.has(story))
+  }
+
+  claim succeeds == every book in offered { editions.has(book) }
+  claim if succeeds {
+    every at, book in result.0 {
+      book.fills.size >= 1 and book.is_exact(editions, owned_books, wanted, result.0[..at])
     }
   }
 
+  claim if succeeds {
+    every book in result.0 {
+      any gap in gaps { is_first_with(editions, book.edition, gap, offered) }
+    }
+  }
+
+  claim if succeeds {
+    every story: StoryId {
+      result.1.has(story) == (gaps.has(story) and not editions.is_in_any(story, offered))
+    }
+  }
+
+  claim if succeeds {
+    every gap in gaps { is_supplied(editions, result.0, gap) or result.1.has(gap) }
+  }
+
+  claim if succeeds {
+    books_are_in_order(result.0, wanted) and stories_are_in_order(result.1, wanted)
+  }
+
+  sources = first_sources(editions, gaps, offered)
   var books = List<Suggestion>(), planned = Set<StoryId>()
   for done, gap in wanted {
     invariant every story: StoryId { planned.has(story) == is_supplied(editions, books, story) }
@@ -194,13 +253,7 @@ pub fn fill_gaps(
     }
   }
 
-  prove if is_best {
-    has_fewest_repeats(editions, books, owned_books, wanted, in_stock)
-  } by {
-    part_of_best_is_best(editions, books, chosen, owned_books, wanted, gaps, in_stock)
-  }
-
-  Plan { books, unavailable: unfilled(wanted, gaps, sources), is_best: choice.is_best }
+  (books, unfilled(wanted, gaps, sources))
 }
 
 // For each gap, the position of the first book that has it.

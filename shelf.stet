@@ -15,9 +15,9 @@ import ./plan {
 
 // A catalog that has been checked and indexed. It never changes, and keeps nothing about customers
 // or stock. When the catalog changes, make another.
-pub type Shelf { editions: Editions, order: Order, members: Map<SeriesId, List<StoryId>> }
-  claim every _, stories in @members {
-    every story in stories { @order.has(story) }
+pub type Shelf { editions: Editions, order: Order, series: Map<SeriesId, Series> }
+  claim every _, series in @series {
+    every story in series.stories + series.side_stories { @order.has(story) }
   }
 
 // Checks a catalog, and makes it ready for questions.
@@ -40,7 +40,7 @@ export fn Shelf.new(catalog: Catalog) -> Shelf fails CatalogError {
 
   claim if succeeds {
     every id: SeriesId {
-      result.members.has(id) == any series in catalog.series { series.id == id }
+      result.series.has(id) == any series in catalog.series { series.id == id }
     }
   }
 
@@ -55,23 +55,19 @@ export fn Shelf.new(catalog: Catalog) -> Shelf fails CatalogError {
   }
 
   claim if succeeds {
-    every series in catalog.series {
-      result.members.get(series.id) == series.stories + series.side_stories
-    }
+    every series in catalog.series { result.series.get(series.id) == series }
   }
 
   stories = check_stories(catalog)
   editions = Editions.new(catalog.editions)
   order = Order.new(stories, catalog.links())
   prove every ring: List<StoryId> { not catalog.has_loop(ring) } by { order.has_no_loop(ring) }
-  Shelf { editions, order, members: index_members(catalog.series) }
+  Shelf { editions, order, series: index_series(catalog.series) }
 }
 
-fn index_members(all_series: [Series]) -> Map<SeriesId, List<StoryId>> fails CatalogError {
+fn index_series(all_series: [Series]) -> Map<SeriesId, Series> fails CatalogError {
   claim if succeeds {
-    every series in all_series {
-      result.get(series.id) == series.stories + series.side_stories
-    }
+    every series in all_series { result.get(series.id) == series }
   }
 
   claim if succeeds {
@@ -85,13 +81,13 @@ fn index_members(all_series: [Series]) -> Map<SeriesId, List<StoryId>> fails Cat
     fails :duplicate_series(id) and is_twice_in(all_series.map(series => series.id), id)
   }
 
-  var members = Map<SeriesId, List<StoryId>>()
+  var by_id = Map<SeriesId, Series>()
   for series in all_series {
-    if members.has(series.id) { fail :duplicate_series(series.id) }
-    members[series.id] = series.stories + series.side_stories
+    if by_id.has(series.id) { fail :duplicate_series(series.id) }
+    by_id[series.id] = series
   }
 
-  members
+  by_id
 }
 
 // A misspelled id would otherwise become a story of its own, which nobody seems to own.
@@ -136,7 +132,7 @@ spec fn Shelf.knows(self, id: Unknown) -> Bool {
   match id {
     :story(story) => @order.has(story)
     :edition(edition) => @editions.has(edition)
-    :series(series) => @members.has(series)
+    :series(series) => @series.has(series)
   }
 }
 
@@ -190,11 +186,13 @@ export fn Shelf.overlap(self, regular: Regular, edition: EditionId) -> Overlap f
 }
 
 spec fn Shelf.has_series(self, series: [SeriesId]) -> Bool {
-  every id in series { @members.has(id) }
+  every id in series { @series.has(id) }
 }
 
 spec fn Shelf.is_member(self, story: StoryId, series: [SeriesId]) -> Bool {
-  any id in series { @members.get(id) is some(stories) and stories.has(story) }
+  any id in series {
+    @series.get(id) is some(each) and (each.stories.has(story) or each.side_stories.has(story))
+  }
 }
 
 // Lists the stories of these series, and those from anywhere else that should precede them. Each
@@ -284,7 +282,12 @@ fn Shelf.members_of(self, series: [SeriesId]) -> List<StoryId> fails Unknown {
   }
 
   var stories = List<StoryId>()
-  for id in series { stories.extend(@members.get(id) else fail :series(id)) }
+  for id in series {
+    each = @series.get(id) else fail :series(id)
+    stories.extend(each.stories)
+    stories.extend(each.side_stories)
+  }
+
   stories
 }
 
