@@ -1,4 +1,4 @@
-// What the shop tells the library. Titles, prices and names stay with the shop, under these ids.
+// What the shop tells the library. Titles and names stay with the shop, under these ids.
 
 // A story keeps its id whatever title it's reissued under.
 pub type StoryId = distinct Text
@@ -109,6 +109,9 @@ fn Series.links(self) -> List<Precedence> {
 
 // What one customer owns and has read. Neither list's order matters, and nor do duplicates.
 pub data Regular { owned: List<EditionId> = [], finished: List<StoryId> = [] }
+
+// An edition that's in stock, and its price in cents.
+pub data Offer { edition: EditionId, price: u32 }
 
 // Why a catalog was refused.
 pub type CatalogError =

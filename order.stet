@@ -280,6 +280,30 @@ pub fn Order.ready_among(self, candidates: [StoryId], finished: [StoryId]) -> Li
     == candidates.filter(story => not finished.has(story) and @is_caught_up(story, finished))
 
   is_finished = @flags_for(finished)
+  is_blocked = @blocked_flags(is_finished, proof_only(finished))
+  candidates.filter(story => not is_finished[@place_of(story)] and not is_blocked[@place_of(story)])
+}
+
+// Returns the candidates that are at hand, as is all that should precede them.
+pub fn Order.readable_among(self, candidates: [StoryId], at_hand: [StoryId]) -> List<StoryId> {
+  claim result == candidates.filter(story => at_hand.has(story) and @is_caught_up(story, at_hand))
+
+  is_at_hand = @flags_for(at_hand)
+  is_blocked = @blocked_flags(is_at_hand, proof_only(at_hand))
+  candidates.filter(story => is_at_hand[@place_of(story)] and not is_blocked[@place_of(story)])
+}
+
+// Flags each place that an unfinished one should precede.
+fn Order.blocked_flags(
+  self,
+  is_finished: [Bool],
+  finished: ProofOnly<List<StoryId>>,
+) -> List<Bool> {
+  proved require is_finished.size == @stories.size
+  proved require every place, flag in is_finished { flag == finished.has(@stories.key_at(place)) }
+
+  claim result.size == @stories.size
+  claim every place, flag in result { flag == not @is_caught_up_at(place, finished) }
 
   // A story that was read out of turn passes the block on, so that it doesn't unlock its sequel.
   var is_blocked = List<Bool>()
@@ -290,5 +314,5 @@ pub fn Order.ready_among(self, candidates: [StoryId], finished: [StoryId]) -> Li
     is_blocked.push(places.any(place => not is_finished[place] or is_blocked[place]))
   }
 
-  candidates.filter(story => not is_finished[@place_of(story)] and not is_blocked[@place_of(story)])
+  is_blocked
 }

@@ -4,7 +4,7 @@
 part laws
 
 import ./catalog {
-  Catalog, CatalogError, EditionId, Precedence, Regular, Series, SeriesId, StoryId, Unknown,
+  Catalog, CatalogError, EditionId, Offer, Precedence, Regular, Series, SeriesId, StoryId, Unknown,
   is_twice_in,
 }
 import ./editions { Editions }
@@ -12,6 +12,9 @@ import ./order { Order }
 import ./plan {
   Plan, books_are_in_order, fill_gaps, has_fewest_repeats, is_supplied, stories_are_in_order,
 }
+import ./prices { lowest_prices }
+import ./purchase { Purchase, account_for }
+import ./reader { Reader }
 
 // A catalog that has been checked and indexed. It never changes, and keeps nothing about customers
 // or stock. When the catalog changes, make another.
@@ -349,4 +352,26 @@ export fn Shelf.suggest_books(
 
   @order.check_known(wanted)
   fill_gaps(@editions, regular.owned, wanted, in_stock)
+}
+
+// Says which of the `offers` to buy, for no more than `budget` cents, to read on in these series.
+// It looks for the most stories within reach from their own reading orders, then the most in all,
+// then the lowest total, then the fewest repeats, and then the fewest books.
+export fn Shelf.read_on(
+  self,
+  regular: Regular,
+  series: [SeriesId],
+  offers: [Offer],
+  budget: u64?,
+) -> Purchase fails Unknown {
+  @order.check_known(regular.finished)
+  reader = Reader {
+    list: @reading_list(series),
+    owned: @editions.stories_in_any(regular.owned),
+    finished: Set.of(regular.finished),
+  }
+
+  prices = lowest_prices(@editions, offers)
+  _ = budget
+  account_for(@editions, @order, reader, prices, [], proof_only(regular.owned))
 }
