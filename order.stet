@@ -177,7 +177,7 @@ fn needs_of(stories: Set<StoryId>, links: [Precedence]) -> List<List<Size>> {
   needs
 }
 
-fn position_in(stories: Set<StoryId>, story: StoryId) -> Size {
+pub fn position_in(stories: Set<StoryId>, story: StoryId) -> Size {
   stories.position(story) else panic("stories are checked where they come in")
 }
 
@@ -272,6 +272,16 @@ fn Order.flagged(self, flags: [Bool]) -> List<StoryId> {
   }
 
   stories
+}
+
+// For each of these stories, returns the positions of those among them that come directly before
+// it.
+pub fn Order.earlier_among(self, stories: Set<StoryId>) -> List<List<Size>> {
+  stories.keys().map(
+    story => @earlier[@place_of(story)].filter_map(
+      place => stories.position(@stories.key_at(place))
+    )
+  )
 }
 
 // Returns the candidates that are unread, and that no unread story should precede.

@@ -6,6 +6,7 @@ import ./order { Order }
 import ./plan { Suggestion, list_books }
 import ./prices { Prices, story_prices }
 import ./reader { Reader }
+import ./survey { Choice }
 
 // The book's `fills` are the unowned stories within reach that no earlier book has.
 pub data PricedBook { book: Suggestion, price: u32 }
@@ -31,16 +32,21 @@ pub fn account_for(
   order: Order,
   reader: Reader,
   prices: Prices,
-  chosen: [EditionId],
+  choice: Choice,
   owned_books: ProofOnly<List<EditionId>>,
 ) -> Purchase fails Unknown {
-  within_reach = reader.within_reach(order, editions.stories_in_any(chosen))
+  within_reach = reader.within_reach(order, editions.stories_in_any(choice.books))
   gaps = Set.of(within_reach.filter(story => not reader.owned.has(story)))
-  (listed, _) = list_books(editions, reader.owned, gaps, within_reach, chosen, owned_books)
+  (listed, _) = list_books(editions, reader.owned, gaps, within_reach, choice.books, owned_books)
   books = listed.map(book => PricedBook { book, price: prices[book.edition] })
+  total = books.sum(each => u64(each.price))
 
   next = order.ready_among(reader.list, reader.finished.keys() + within_reach)
   lowest = story_prices(editions, prices, Set.of(next))
   stops = next.map(story => Stop { story, price: lowest.get(story) })
-  Purchase { books, total: books.sum(book => u64(book.price)), within_reach, stops, is_best: false }
+
+  is_best = choice.limit is some(limit)
+    and limit.reach == reader.measure(within_reach)
+    and limit.cost.total == total
+  Purchase { books, total, within_reach, stops, is_best }
 }

@@ -15,6 +15,7 @@ import ./plan {
 import ./prices { lowest_prices }
 import ./purchase { Purchase, account_for }
 import ./reader { Reader }
+import ./survey { choose_purchase }
 
 // A catalog that has been checked and indexed. It never changes, and keeps nothing about customers
 // or stock. When the catalog changes, make another.
@@ -367,11 +368,12 @@ export fn Shelf.read_on(
   @order.check_known(regular.finished)
   reader = Reader {
     list: @reading_list(series),
+    main: Set.of(series.flat_map(id => @series[id].stories)),
     owned: @editions.stories_in_any(regular.owned),
     finished: Set.of(regular.finished),
   }
 
   prices = lowest_prices(@editions, offers)
-  _ = budget
-  account_for(@editions, @order, reader, prices, [], proof_only(regular.owned))
+  choice = choose_purchase(@editions, @order, reader, prices, budget)
+  account_for(@editions, @order, reader, prices, choice, proof_only(regular.owned))
 }

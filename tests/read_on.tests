@@ -2,6 +2,7 @@
 // its stories, so that "bc" has B and C.
 
 import ../catalog { Catalog, Edition, EditionId, Offer, Precedence, Regular, Series, StoryId }
+import ../plan { Suggestion }
 import ../purchase { Purchase }
 import ../shelf { Shelf }
 
@@ -42,7 +43,9 @@ fn ask(
   Shelf.new(catalog).read_on(who, ["Tide"], offers(offered), budget)
 }
 
+// Each of these examples is small enough that its answer has to be sure.
 fn summary(purchase: Purchase) -> Text {
+  expect purchase.is_best
   books = purchase.books.map(each => "{each.book.edition}={each.price}").join(" ")
   reach = purchase.within_reach.map(story => Text(story)).join("")
   stops = purchase.stops
@@ -75,4 +78,87 @@ test "an unknown id is refused, wherever it is in the question" {
   expect ask(0, who: regular("typo", "")) fails :edition("typo")
   expect ask(0, who: regular("", "Q")) fails :story("Q")
   expect Shelf.new(tide()).read_on(Regular {}, ["typo"], [], none) fails :series("typo")
+}
+
+test "an omnibus is bought if it costs less than the single volumes" {
+  purchase = ask(each(none, 2500))
+  expect summary(purchase) == "buy [abcd=2500] for 2500, read [BCD], stop at []"
+  expect purchase.books[0].book == Suggestion {
+    edition: "abcd",
+    fills: stories("BCD"),
+    extras: [],
+    repeats: ["A"],
+    repeats_in_plan: [],
+  }
+}
+
+test "a smaller budget buys as many of the next novels as it can" {
+  expect summary(ask(1800)) == "buy [b=900 c=900] for 1800, read [BC], stop at [D=900]"
+  expect summary(ask(1799)) == "buy [b=900] for 900, read [B], stop at [C=900]"
+}
+
+test "one cheap book can open up several that are at home" {
+  purchase = ask(5000, who: regular("a c d", "A"))
+  expect summary(purchase) == "buy [b=900] for 900, read [BCD], stop at []"
+  expect purchase.books[0].book.fills == ["B"]
+}
+
+test "a story that was borrowed and read needn't be bought" {
+  (offered, ben) = ("a=900 b=900 c=500 d=500", regular("", "B"))
+  expect summary(ask(1000, offered, ben)) == "buy [a=900] for 900, read [A], stop at [C=500]"
+  expect summary(ask(1400, offered, ben))
+    == "buy [a=900 c=500] for 1400, read [AC], stop at [D=500]"
+}
+
+test "a book's stories that are read, or out of reach, are extras" {
+  book = ask(none, "abc=1", regular("", "B")).books[0].book
+  expect book.fills == stories("AC") and book.extras == ["B"]
+  expect ask(300, "m=300 abcd=1", regular("", ""), crossover()).books[0].book.extras
+    == stories("CD")
+}
+
+test "side stories never displace the next novel" {
+  var catalog = tide()
+  catalog.series[0].side_stories = stories("XYZ")
+  offered = "{usual_offers} xyz=600"
+  expect summary(ask(899, offered, catalog: catalog))
+    == "buy [xyz=600] for 600, read [XYZ], stop at [B=900]"
+  expect summary(ask(900, offered, catalog: catalog))
+    == "buy [b=900] for 900, read [B], stop at [C=900 X=600 Y=600 Z=600]"
+  expect summary(ask(1500, offered, catalog: catalog))
+    == "buy [b=900 xyz=600] for 1500, read [BXYZ], stop at [C=900]"
+}
+
+fn crossover() -> Catalog {
+  var catalog = tide()
+  catalog.series.push(Series { id: "Moor", stories: stories("MN") })
+  catalog.precedences.push(Precedence { earlier: "N", later: "C" })
+  catalog
+}
+
+test "stories that lead in from another series are bought first" {
+  offered = "{usual_offers} m=300 n=300"
+  expect summary(ask(each(2400, 2500), offered, catalog: crossover()))
+    == "buy [b=900 m=300 n=300 c=900] for 2400, read [BMNC], stop at [D=900]"
+  expect summary(ask(2399, offered, catalog: crossover()))
+    == "buy [b=900 m=300 n=300] for 1500, read [BMN], stop at [C=900]"
+}
+
+test "an edition counts at its lower price, and ties go to fewer repeats and then fewer books" {
+  offered = "a=0 b=900 b=400 c=900 abc=1300"
+  expect summary(ask(1300, offered)) == "buy [b=400 c=900] for 1300, read [BC], stop at [D]"
+  expect summary(ask(1300, "{offered} bc=1300")) == "buy [bc=1300] for 1300, read [BC], stop at [D]"
+  expect ask(1300, "{offered} typo=100") fails :edition("typo")
+}
+
+test "totals are exact at the highest prices" {
+  offered = "b=4294967295 c=4294967295 d=4294967295"
+  expect ask(each(none, 12_884_901_885, u64.max_value()), offered).total == 12_884_901_885
+  expect ask(12_884_901_884, offered).total == 8_589_934_590
+}
+
+test "with no series or no offers, nothing is bought" {
+  purchase = Shelf.new(tide()).read_on(Regular {}, [], offers(usual_offers), none)
+  expect summary(purchase) == "buy [] for 0, read [], stop at []"
+  expect summary(ask(none, "")) == "buy [] for 0, read [], stop at [B]"
 }

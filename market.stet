@@ -1,0 +1,61 @@
+// A question about reading on, in the form that the searches need. Stories and books are numbered.
+
+pub data Story {
+  // The stories that come directly after it. Their numbers are higher.
+  later: List<Size>,
+  // It's owned or read, so no book is needed for it.
+  is_at_hand: Bool,
+  is_unread: Bool,
+  // It's unread, and in an asked series' own reading order.
+  is_main: Bool,
+}
+
+pub data Book {
+  price: u32,
+  owned_count: Size,
+  // In ascending order.
+  unowned: List<Size>,
+}
+
+pub data Market {
+  // The stories on the reading list that the books could put within reach, and those that are read.
+  stories: List<Story>,
+  // This also counts the books' other unowned stories, which come last. They only matter as
+  // repeats.
+  story_count: Size,
+  books: List<Book>,
+  budget: u64?,
+}
+
+// How many stories are within reach. The fields are compared in this order.
+pub data Reach { main: Int = 0, all: Int = 0 }
+
+Reach is Ordered
+
+// The fields are compared in this order.
+pub data Cost { total: Int = 0, repeats: Int = 0, books: Int = 0 }
+
+Cost is Ordered
+
+pub data Score { reach: Reach = Reach {}, cost: Cost = Cost {} }
+
+pub fn Score.beats(self, other: Score) -> Bool {
+  @reach > other.reach or (@reach == other.reach and @cost < other.cost)
+}
+
+pub fn is_within(total: Int, budget: u64?) -> Bool { budget is not some(most) or total <= most }
+
+// Whether it takes a book to read this story.
+pub fn Market.lacks(self, story: Size) -> Bool {
+  story < @stories.size and not @stories[story].is_at_hand
+}
+
+// For each number below `count`, returns the positions of the lists that have it.
+pub fn inverted(lists: [List<Size>], count: Size) -> List<List<Size>> {
+  var found = List.filled(count, List<Size>())
+  for position, list in lists {
+    for number in list { found[number].push(position) }
+  }
+
+  found
+}
