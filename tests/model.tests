@@ -1,7 +1,9 @@
 // Compares the library with slow, plain answers that are worked out from the catalog alone.
 
 import random
-import ../catalog { Catalog, Edition, EditionId, Precedence, Regular, Series, SeriesId, StoryId }
+import ../catalog {
+  Catalog, Edition, EditionId, Offer, Precedence, Regular, Series, SeriesId, StoryId,
+}
 import ../shelf { Shelf }
 
 const story_ids: List<StoryId> = ["a", "b", "c", "d", "e", "f", "g", "h", "i"]
@@ -198,4 +200,112 @@ fn cost_of(catalog: Catalog, regular: Regular, books: [EditionId]) -> (Int, Int,
   stories = books.flat_map(book => stories_in(catalog, book))
   added = Set.of(stories.filter(story => not is_in_any(catalog, regular.owned, story)))
   (stories.size - added.size, books.size, stories.size)
+}
+
+// A question about reading on, with what the model needs to answer it.
+data Visit {
+  catalog: Catalog,
+  precedes: Set<(StoryId, StoryId)>,
+  regular: Regular,
+  followed: List<Series>,
+  list: List<StoryId>,
+  offers: List<Offer>,
+}
+
+// Whether all that should precede the story is read, or is in `also`.
+fn Visit.is_ready(self, story: StoryId, also: [StoryId]) -> Bool {
+  story_ids.all(
+    each => not @precedes.has((each, story)) or @regular.finished.has(each) or also.has(each)
+  )
+}
+
+fn Visit.within_reach(self, books: [EditionId]) -> List<StoryId> {
+  var reached = List<StoryId>()
+  for story in @list {
+    if not @regular.finished.has(story)
+        and is_in_any(@catalog, @regular.owned + books, story)
+        and @is_ready(story, reached) {
+      reached.push(story)
+    }
+  }
+
+  reached
+}
+
+fn Visit.lowest_price(self, is_wanted: fn(EditionId) -> Bool) -> u32? {
+  @offers.filter(offer => is_wanted(offer.edition)).map(offer => offer.price).min()
+}
+
+fn Visit.total(self, books: [EditionId]) -> Int {
+  books.sum(book => Int(@lowest_price(each => each == book) else panic("it's offered")))
+}
+
+// The best purchase has the least rank.
+fn Visit.rank(self, books: [EditionId]) -> (Int, Int, Int, Int, Int) {
+  reached = @within_reach(books)
+  main = reached.count(story => @followed.any(series => series.stories.has(story)))
+  (-main, -reached.size, @total(books), cost_of(@catalog, @regular, books).0, books.size)
+}
+
+test "a purchase is accounted for exactly, and none within the budget is better" (seed: u64) {
+  var rng = random.new(seed)
+  catalog = random_catalog(edit rng)
+  shelf = Shelf.new(catalog) catch :contradiction(_) { return }
+  editions = catalog.editions.map(edition => edition.id)
+  regular = Regular {
+    owned: some_of(edit rng, editions, 2),
+    finished: some_of(edit rng, story_ids, 3),
+  }
+
+  followed = rng.sample(catalog.series, 1) + some_of(edit rng, catalog.series, 2)
+  series = followed.map(each => each.id)
+  in_stock = rng.sample(editions, 8)
+  offers =
+    with_duplicates(edit rng, in_stock).map(edition => Offer { edition, price: u32(rng.below(5)) })
+  budget: u64? = if rng.chance(0.2) { none } else { u64(rng.below(7)) }
+
+  list = shelf.reading_list(series)
+  visit = Visit { catalog, precedes: all_precedences(catalog), regular, followed, list, offers }
+  purchase = shelf.read_on(regular, series, offers, budget)
+  books = purchase.books.map(each => each.book.edition)
+  reached = visit.within_reach(books)
+  expect purchase.within_reach == reached and purchase.total == visit.total(books)
+
+  var held = copy regular.owned
+  for at, each in purchase.books {
+    book = each.book
+    stories = stories_in(catalog, book.edition)
+    added = stories.filter(story => not is_in_any(catalog, held, story))
+    expect each.price == visit.total([book.edition])
+    expect reached.first_where(story => not is_in_any(catalog, held, story)) is some(first)
+      and book.fills.has(first)
+    expect book.fills == added.filter(story => reached.has(story))
+    expect book.extras == added.filter(story => not reached.has(story))
+    expect book.repeats == stories.filter(story => is_in_any(catalog, regular.owned, story))
+    expect book.repeats_in_plan
+      == stories.filter(story => not added.has(story) and not book.repeats.has(story))
+    expect visit.within_reach(books[..at] + books[at + 1..]).size < reached.size
+
+    held.push(book.edition)
+  }
+
+  expect purchase.stops.map(stop => stop.story) == list.filter(
+    story => not (regular.finished + reached).has(story) and visit.is_ready(story, reached)
+  )
+  for stop in purchase.stops {
+    expect stop.price == visit.lowest_price(book => is_in_any(catalog, [book], stop.story))
+  }
+
+  best = subsets(in_stock)
+    .filter(rival => budget is not some(most) or visit.total(rival) <= most)
+    .map(rival => visit.rank(rival))
+    .min()
+  expect purchase.is_best and best == visit.rank(books)
+
+  doubled = Regular {
+    owned: regular.owned + regular.owned,
+    finished: regular.finished + regular.finished,
+  }
+
+  expect shelf.read_on(doubled, series + series, offers + offers, budget) == purchase
 }
