@@ -368,7 +368,7 @@ fn keep_cheaper(edit cheapest: Cheapest, take ahead: List<Size>, cost: Cost, ste
 }
 
 // Returns the union of two ascending lists.
-fn merge(left: [Size], right: [Size]) -> List<Size> {
+pub fn merge(left: [Size], right: [Size]) -> List<Size> {
   proved require is_ascending(left) and is_ascending(right)
 
   claim is_ascending(result)

@@ -1,7 +1,7 @@
 // A question about reading on, in the form that the searches need. Stories and books are numbered.
 
 pub data Story {
-  // The stories that come directly after it. Their numbers are higher.
+  // The stories that come directly after it. Their numbers are higher, and in ascending order.
   later: List<Size>,
   // It's owned or read, so no book is needed for it.
   is_at_hand: Bool,
@@ -50,11 +50,13 @@ pub fn Market.lacks(self, story: Size) -> Bool {
   story < @stories.size and not @stories[story].is_at_hand
 }
 
-// For each number below `count`, returns the positions of the lists that have it.
+// For each number below `count`, returns the positions of the lists that have it, in order.
 pub fn inverted(lists: [List<Size>], count: Size) -> List<List<Size>> {
   var found = List.filled(count, List<Size>())
   for position, list in lists {
-    for number in list { found[number].push(position) }
+    for number in list {
+      if found[number].last() != position { found[number].push(position) }
+    }
   }
 
   found

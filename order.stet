@@ -274,6 +274,13 @@ fn Order.flagged(self, flags: [Bool]) -> List<StoryId> {
   stories
 }
 
+// Puts these stories in an order that they can be read in. It keeps to theirs where it can, and
+// puts what a story needs just before it.
+pub fn Order.one_by_one(self, stories: Set<StoryId>) -> List<StoryId> {
+  numbers = sort_by_needs(@earlier_among(stories)) catch _ { panic("links only lead back") }
+  numbers.map(number => copy stories.key_at(number))
+}
+
 // For each of these stories, returns the positions of those among them that come directly before
 // it.
 pub fn Order.earlier_among(self, stories: Set<StoryId>) -> List<List<Size>> {

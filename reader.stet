@@ -6,6 +6,8 @@ import ./order { Order }
 
 pub data Reader {
   list: List<StoryId>,
+  // The asked series' stories, one series after another.
+  members: List<StoryId>,
   // The stories in the asked series' own reading orders.
   main: Set<StoryId>,
   owned: Set<StoryId>,

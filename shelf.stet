@@ -368,6 +368,7 @@ export fn Shelf.read_on(
   @order.check_known(regular.finished)
   reader = Reader {
     list: @reading_list(series),
+    members: @members_of(series),
     main: Set.of(series.flat_map(id => @series[id].stories)),
     owned: @editions.stories_in_any(regular.owned),
     finished: Set.of(regular.finished),

@@ -20,10 +20,15 @@ pub fn choose_purchase(
 ) -> Choice fails Unknown {
   // The search needn't know of a story that no purchase could reach, or of a book with only those.
   affordable = prices.keys().filter(book => is_within(prices[book], budget))
-  listed = Set.of(reader.readable(order, editions.stories_in_any(affordable)))
-  useful = affordable.filter(
-    book => editions.look_up(book).any(story => listed.has(story) and not reader.has_at_hand(story))
-  )
+  readable = Set.of(reader.readable(order, editions.stories_in_any(affordable)))
+
+  // A reading list may interleave its series. The search has to finish one before it starts
+  // another, or it would try each choice for the first with each choice for the second.
+  by_series = order.one_by_one(Set.of(reader.members + reader.list))
+  listed = Set.of(by_series.filter(story => readable.has(story)))
+  useful = affordable
+    .filter(book => first_needed(editions.look_up(book), reader, listed) < listed.size)
+    .sorted_by(book => first_needed(editions.look_up(book), reader, listed))
 
   // A story's number is its position here.
   var numbered = copy listed
@@ -39,6 +44,15 @@ pub fn choose_purchase(
   })
 
   Choice { books: found.books.map(book => useful[book]), limit: found.limit }
+}
+
+// Returns the number of the first listed story that the reader would need this book for. If
+// there's none, that's the number after the last.
+fn first_needed(stories: [StoryId], reader: Reader, listed: Set<StoryId>) -> Int {
+  stories
+      .filter_map(story => if reader.has_at_hand(story) { none } else { listed.position(story) })
+      .min()
+    else listed.size
 }
 
 fn as_stories(order: Order, reader: Reader, listed: Set<StoryId>) -> List<Story> {

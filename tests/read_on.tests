@@ -1,7 +1,9 @@
 // Examples of reading on within a budget. A story is a capital letter, and an edition is named for
 // its stories, so that "bc" has B and C.
 
-import ../catalog { Catalog, Edition, EditionId, Offer, Precedence, Regular, Series, StoryId }
+import ../catalog {
+  Catalog, Edition, EditionId, Offer, Precedence, Regular, Series, SeriesId, StoryId,
+}
 import ../plan { Suggestion }
 import ../purchase { Purchase }
 import ../shelf { Shelf }
@@ -161,4 +163,26 @@ test "with no series or no offers, nothing is bought" {
   purchase = Shelf.new(tide()).read_on(Regular {}, [], offers(usual_offers), none)
   expect summary(purchase) == "buy [] for 0, read [], stop at []"
   expect summary(ask(none, "")) == "buy [] for 0, read [], stop at [B]"
+}
+
+test "two long series that were published in turn share a budget" {
+  // Each has 20 novels, which are sold singly and in fours. The second's are each a cent dearer.
+  novels = List.filled_by(40, at => StoryId("{at % 2}.{at / 2}"))
+  var catalog = Catalog { stories: novels }, offered = List<Offer>()
+  for number in 0..2 {
+    own = novels.filter(story => Text(story).starts_with("{number}."))
+    catalog.series.push(Series { id: SeriesId("{number}"), stories: own })
+    for (size, price) in [(1, 900), (4, 2500)] {
+      for stories in own.chunks(size) {
+        edition = EditionId("{stories[0]}x{size}")
+        catalog.editions.push(Edition { id: edition, stories })
+        offered.push(Offer { edition, price: u32(price + number * size) })
+      }
+    }
+  }
+
+  purchase = Shelf.new(catalog).read_on(Regular {}, ["0", "1"], offered, 16_000)
+  expect purchase.is_best and purchase.within_reach.size == 25 and purchase.total == 15_905
+  expect purchase.books.map(each => each.book.edition)
+    == ["0.0x4", "1.0x4", "0.4x4", "1.4x1", "0.8x4", "0.12x4", "0.16x4"]
 }

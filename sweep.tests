@@ -1,0 +1,19 @@
+import random
+import ./markets { random_market }
+import ./scores { all_purchases, best_among }
+
+test "a sweep finds a purchase that's as good as trying them all" (seed: u64) {
+  var rng = random.new(seed)
+  count = rng.below(11)
+  market = random_market(edit rng, count)
+  found = sweep(market, Effort { room: 1 << 20, work: 1 << 20 }) else panic("that's enough")
+  expect found.score == best_among(market, all_purchases(count)).score
+  expect best_among(market, [found.books]) == found
+}
+
+test "a sweep gives up when it's out of room, or of time" {
+  var rng = random.new(1)
+  market = Market { ..random_market(edit rng, 10), budget: none }
+  expect sweep(market, Effort { room: 100, work: 1 << 20 }) is none
+  expect sweep(market, Effort { room: 1 << 20, work: 100 }) is none
+}
