@@ -50,6 +50,37 @@ pub fn Market.lacks(self, story: Size) -> Bool {
   story < @stories.size and not @stories[story].is_at_hand
 }
 
+// Returns the market as it would be if there were only the main stories, and those that lead to
+// them. Its books are those that have such a story, and the list has their positions here.
+pub fn Market.without_padding(self) -> (Market, List<Size>) {
+  var stories = copy @stories, is_wanted = List.filled(@stories.size, false)
+  for at, story in reverse @stories {
+    is_wanted[at] = story.is_main or story.later.any(later => is_wanted[later])
+    if not is_wanted[at] {
+      stories[at] = Story { later: [], is_at_hand: true, is_unread: false, is_main: false }
+    }
+  }
+
+  books = @books.map(book => Book {
+    ..book,
+    unowned: book.unowned.filter(story => @lacks(story) and is_wanted[story]),
+  })
+
+  kept = List
+    .filled_by(books.size, at => Size(at))
+    .filter(at => not books[at].unowned.is_empty())
+    .sorted_by(at => books[at].unowned[0])
+  (
+    Market {
+      stories,
+      story_count: stories.size,
+      books: kept.map(at => books[at]),
+      budget: @budget,
+    },
+    kept,
+  )
+}
+
 // For each number below `count`, returns the positions of the lists that have it, in order.
 pub fn inverted(lists: [List<Size>], count: Size) -> List<List<Size>> {
   var found = List.filled(count, List<Size>())

@@ -35,6 +35,11 @@ pub fn all_purchases(count: Size) -> List<List<Size>> {
   purchases
 }
 
+// Flags each story that's read or within reach with these books, as is all before it.
+pub fn readable_with(market: Market, books: [Size]) -> List<Bool> {
+  readable_lanes(market, held_lanes(market, [books])).map(lanes => (lanes & 1) == 1)
+}
+
 fn scores_of(market: Market, batch: [List<Size>]) -> List<Score> {
   held = held_lanes(market, batch)
   readable = readable_lanes(market, held)

@@ -1,0 +1,40 @@
+import random
+import ./markets { random_market }
+import ./market { is_within }
+import ./scores { readable_with }
+
+fn count_readable(market: Market, books: [Size]) -> Int {
+  readable_with(market, books).count(is_readable => is_readable)
+}
+
+const no_effort = Effort { room: 0, work: 0 }
+
+test "a quick purchase is within the budget, needs each book, and beats any one book" (seed: u64) {
+  var rng = random.new(seed)
+  market = random_market(edit rng, 20)
+  books = quick_purchase(market, each(no_effort, effort))
+  expect is_within(books.sum(book => Int(market.books[book].price)), market.budget)
+  for at in 0..books.size {
+    expect count_readable(market, books[..at] + books[at + 1..]) < count_readable(market, books)
+  }
+
+  score = best_among(market, [books]).score
+  for book in 0..20 { expect not best_among(market, [[book]]).score.beats(score) }
+}
+
+test "with no budget, a quick purchase reaches all that the books allow" (seed: u64) {
+  var rng = random.new(seed)
+  count = rng.below(20)
+  market = Market { ..random_market(edit rng, count), budget: none }
+  expect readable_with(market, quick_purchase(market, each(no_effort, effort)))
+    == readable_with(market, List.filled_by(count, book => Size(book)))
+}
+
+test "if the main stories can be searched alone, a quick purchase has the most of them" (
+  seed: u64,
+) {
+  var rng = random.new(seed)
+  market = random_market(edit rng, 9)
+  expect best_among(market, [quick_purchase(market, effort)]).score.reach.main
+    == best_among(market, all_purchases(9)).score.reach.main
+}

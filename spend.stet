@@ -1,0 +1,136 @@
+// A quick purchase, for stock that's too tangled to search.
+
+import ./market { Market, inverted, is_within }
+import ./scores { readable_with }
+
+// Adds to a purchase while it can, and leaves out the books that turn out not to be needed.
+pub fn top_up(market: Market, start: [Size]) -> List<Size> {
+  // The second round spends what the first one's needless books would have cost.
+  first = needed_among(market, spend(market, start))
+  needed_among(market, spend(market, first))
+}
+
+// What a book would cost, and how many stories that the reader lacks it would bring.
+data Deal { book: Size, price: Int, stories: Int }
+
+fn is_better(a: Deal, b: Deal) -> Bool {
+  (a.price * b.stories, b.stories, a.book) < (b.price * a.stories, a.stories, b.book)
+}
+
+// Keeps taking the book that costs the least for each story, of those that have a next story and
+// are within the budget. So without a budget, it only stops when no book has a next story.
+fn spend(market: Market, start: [Size]) -> List<Size> {
+  suppliers = inverted(market.books.map(book => book.unowned), market.story_count)
+  var progress = Progress.new(market, start), bought = copy start
+  var total = start.sum(book => Int(market.books[book].price))
+  var waiting = Heap<Deal>(), was_queued = List.filled(market.books.size, false)
+  loop {
+    for story in progress.read_on(market, suppliers) {
+      for book in suppliers[story] {
+        if replace(edit was_queued[book], true) { continue }
+        waiting.push(progress.deal(market, book), is_better)
+      }
+    }
+
+    // A deal can only get worse, so it needn't be updated until it seems to be the best.
+    deal = waiting.pop(is_better) else return bought
+    current = progress.deal(market, deal.book)
+    if current.stories == 0 or not is_within(total + deal.price, market.budget) { continue }
+    if current != deal {
+      waiting.push(current, is_better)
+    } else if progress.nexts[deal.book] > 0 {
+      bought.push(deal.book)
+      total += deal.price
+      progress.add(market, deal.book, suppliers)
+    } else {
+      // Another book has brought its next stories. It waits until it has a new one.
+      was_queued[deal.book] = false
+    }
+  }
+}
+
+// How far a reader has got, as books are added.
+type Progress {
+  // For each story, whether it still takes a book.
+  is_lacking: List<Bool>,
+  // For each story, how many of those directly before it haven't been got past.
+  blockers: List<Int>,
+  // For each book, how many of its stories are lacking, and how many of those are next.
+  brings: List<Int>,
+  nexts: List<Int>,
+  // Stories with no blockers, which `read_on` has yet to look at.
+  ready: List<Size>,
+}
+
+fn Progress.new(market: Market, start: [Size]) -> Progress {
+  var is_lacking = List.filled_by(market.story_count, story => market.lacks(story))
+  for story in start.flat_map(book => market.books[book].unowned) { is_lacking[story] = false }
+
+  var blockers = List.filled(market.stories.size, 0)
+  for later in market.stories.flat_map(story => story.later) { blockers[later] += 1 }
+  Progress {
+    brings: market.books.map(book => book.unowned.count(story => is_lacking[story])),
+    nexts: List.filled(market.books.size, 0),
+    ready: List
+      .filled_by(blockers.size, story => Size(story))
+      .filter(story => blockers[story] == 0),
+    is_lacking,
+    blockers,
+  }
+}
+
+fn Progress.deal(self, market: Market, book: Size) -> Deal {
+  Deal { book, price: market.books[book].price, stories: @brings[book] }
+}
+
+fn Progress.add(edit self, market: Market, book: Size, suppliers: [List<Size>]) {
+  for story in market.books[book].unowned {
+    if not @is_lacking[story] { continue }
+    @is_lacking[story] = false
+    for other in suppliers[story] { @brings[other] -= 1 }
+    if @blockers[story] == 0 {
+      @ready.push(story)
+      for other in suppliers[story] { @nexts[other] -= 1 }
+    }
+  }
+}
+
+// Gets past all that it can, and returns the stories that have become next.
+fn Progress.read_on(edit self, market: Market, suppliers: [List<Size>]) -> List<Size> {
+  var next = List<Size>()
+  while @ready.pop() is some(story) {
+    if @is_lacking[story] {
+      next.push(story)
+      for book in suppliers[story] { @nexts[book] += 1 }
+      continue
+    }
+
+    for later in market.stories[story].later {
+      @blockers[later] -= 1
+      if @blockers[later] == 0 { @ready.push(later) }
+    }
+  }
+
+  next
+}
+
+// Drops each book whose stories within reach are all in others that are left, the dearest first.
+fn needed_among(market: Market, books: [Size]) -> List<Size> {
+  is_readable = readable_with(market, books)
+  by_price = books.sorted_by(book => -Int(market.books[book].price))
+  fills = by_price.map(
+    book => market.books[book].unowned.filter(story => market.lacks(story) and is_readable[story])
+  )
+
+  var copies = List.filled(market.stories.size, 0), needed = List<Size>()
+  for story in fills.flat_map(each => each) { copies[story] += 1 }
+  for at, book in by_price {
+    if fills[at].any(story => copies[story] == 1) {
+      needed.push(book)
+    } else {
+      for story in fills[at] { copies[story] -= 1 }
+    }
+  }
+
+  needed
+}
