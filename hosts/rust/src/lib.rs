@@ -1,7 +1,9 @@
 //! A small bookshop, which keeps its own records and asks the library about its regulars.
 use std::collections::{BTreeMap, BTreeSet};
 use std::error::Error;
-use stet_shelf::{Catalog, EditionId, Gaps, Overlap, Plan, Regular, Shelf, StoryId, Unknown};
+use stet_shelf::{
+    Catalog, EditionId, Gaps, Offer, Overlap, Plan, Purchase, Regular, Shelf, StoryId, Unknown,
+};
 
 pub mod sample;
 
@@ -22,6 +24,8 @@ pub struct Shop {
     stories: BTreeSet<StoryId>,
     /// The number of copies of each edition in the catalog.
     stock: BTreeMap<EditionId, u32>,
+    /// In cents. An edition isn't offered within a budget until it has a price.
+    prices: BTreeMap<EditionId, u32>,
     regulars: BTreeMap<String, Regular>,
 }
 
@@ -31,12 +35,21 @@ impl Shop {
             shelf: Shelf::new(catalog)?,
             stories: catalog.stories.iter().cloned().collect(),
             stock: catalog.editions.iter().map(|edition| (edition.id.clone(), 0)).collect(),
+            prices: BTreeMap::new(),
             regulars: BTreeMap::new(),
         })
     }
 
     pub fn receive(&mut self, edition: &str, copies: u32) -> Result<()> {
         *self.stock.get_mut(&id(edition)).ok_or(Unknown::Edition(id(edition)))? += copies;
+        Ok(())
+    }
+
+    pub fn set_price(&mut self, edition: &str, cents: u32) -> Result<()> {
+        if !self.stock.contains_key(&id(edition)) {
+            return Err(Unknown::Edition(id(edition)).into());
+        }
+        self.prices.insert(id(edition), cents);
         Ok(())
     }
 
@@ -69,6 +82,14 @@ impl Shop {
         let on_hand = self.stock.iter().filter(|(_, copies)| **copies > 0);
         let in_stock: Vec<EditionId> = on_hand.map(|(edition, _)| edition.clone()).collect();
         Ok(self.shelf.suggest_books(self.regular(name)?, &wanted, &in_stock)?)
+    }
+
+    /// Says which books on the shelves get a regular furthest in one series, for this many cents.
+    pub fn read_on(&self, name: &str, series: &str, budget: Option<u64>) -> Result<Purchase> {
+        let on_hand = self.prices.iter().filter(|(edition, _)| self.stock[*edition] > 0);
+        let offers: Vec<Offer> =
+            on_hand.map(|(edition, &price)| Offer { edition: edition.clone(), price }).collect();
+        Ok(self.shelf.read_on(self.regular(name)?, &[id(series)], &offers, budget)?)
     }
 
     pub fn overlap(&self, name: &str, edition: &str) -> Result<Overlap> {

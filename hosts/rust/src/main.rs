@@ -1,6 +1,6 @@
 //! Follows one regular through two visits to the sample shop.
 use bookshop::{sample, Result, Shop};
-use stet_shelf::StoryId;
+use stet_shelf::{StoryId, Suggestion};
 
 fn main() -> Result<()> {
     let catalog = sample::catalog();
@@ -8,18 +8,24 @@ fn main() -> Result<()> {
     for edition in &catalog.editions {
         shop.receive(&edition.id.0, 1)?;
     }
+    for (edition, cents) in sample::PRICES {
+        shop.set_price(edition, cents)?;
+    }
 
     println!("Ann buys and reads The Drowned Road.");
     shop.sell("Ann", "The Drowned Road")?;
     shop.finish("Ann", "Low Water")?;
     print_stories("In The Tide Trilogy she has", &shop.overlap("Ann", "The Tide Trilogy")?.repeats);
     advise(&shop, "Ann", "Tide")?;
+    read_on(&shop, "Ann", "Tide", Some(1000))?;
+    read_on(&shop, "Ann", "Tide", Some(1500))?;
 
     println!("\nBo buys the last copies of Flood and Ashfall.");
     shop.sell("Bo", "Flood (1993)")?;
     shop.sell("Bo", "Ashfall (2012)")?;
     advise(&shop, "Ann", "Tide")?;
-    advise(&shop, "Ann", "Ember")
+    advise(&shop, "Ann", "Ember")?;
+    read_on(&shop, "Ann", "Ember", None)
 }
 
 fn advise(shop: &Shop, name: &str, series: &str) -> Result<()> {
@@ -31,13 +37,41 @@ fn advise(shop: &Shop, name: &str, series: &str) -> Result<()> {
 
     let plan = shop.suggest_books(name, series)?;
     for book in &plan.books {
-        print_stories(&format!("  Buy {} for", book.edition.0), &book.fills);
-        print_stories("    It also adds", &book.extras);
-        print_stories("    Already owned", &book.repeats);
-        print_stories("    Also in a book above", &book.repeats_in_plan);
+        print_book(&book.edition.0, book);
     }
     print_stories("  Not in stock", &plan.unavailable);
     Ok(())
+}
+
+fn read_on(shop: &Shop, name: &str, series: &str, budget: Option<u64>) -> Result<()> {
+    let limit = budget.map_or("no limit".into(), dollars);
+    println!("{name} wants to read on in {series}, with {limit}.");
+    let purchase = shop.read_on(name, series, budget)?;
+    for each in &purchase.books {
+        let label = format!("{} at {}", each.book.edition.0, dollars(each.price.into()));
+        print_book(&label, &each.book);
+    }
+    let verdict = if purchase.is_best { "the best there is" } else { "the best that was found" };
+    println!("  Total: {}, {verdict}", dollars(purchase.total));
+    print_stories("  Within reach", &purchase.within_reach);
+    for stop in &purchase.stops {
+        match stop.price {
+            Some(price) => println!("  Stops at {}, from {}", stop.story.0, dollars(price.into())),
+            None => println!("  Stops at {}, which has to be ordered in", stop.story.0),
+        }
+    }
+    Ok(())
+}
+
+fn dollars(cents: u64) -> String {
+    format!("${}.{:02}", cents / 100, cents % 100)
+}
+
+fn print_book(label: &str, book: &Suggestion) {
+    print_stories(&format!("  Buy {label} for"), &book.fills);
+    print_stories("    It also adds", &book.extras);
+    print_stories("    Already owned", &book.repeats);
+    print_stories("    Also in a book above", &book.repeats_in_plan);
 }
 
 fn print_stories(label: &str, stories: &[StoryId]) {

@@ -29,3 +29,14 @@ pub fn catalog() -> Catalog {
         precedences: vec![Precedence { earlier: id("Slack Tide"), later: id("Gull Light") }],
     }
 }
+
+/// The price of each edition, in cents.
+pub const PRICES: [(&str, u32); 7] = [
+    ("Low Water (1988)", 800),
+    ("The Drowned Road", 900),
+    ("Slack Tide (2004)", 950),
+    ("Flood (1993)", 900),
+    ("The Tide Trilogy", 1500),
+    ("Kindling (2010)", 700),
+    ("Ashfall (2012)", 1200),
+];

@@ -8,6 +8,9 @@ fn shop() -> Shop {
     for edition in &catalog.editions {
         shop.receive(&edition.id.0, 1).unwrap();
     }
+    for (edition, cents) in sample::PRICES {
+        shop.set_price(edition, cents).unwrap();
+    }
     shop.sell("Ann", "Low Water (1988)").unwrap();
     shop
 }
@@ -49,6 +52,17 @@ fn a_book_that_sells_out_is_no_longer_suggested() {
 }
 
 #[test]
+fn reading_on_follows_the_stock_and_the_prices() {
+    let mut shop = shop();
+    let total = |shop: &Shop| shop.read_on("Ann", "Tide", Some(2000)).unwrap().total;
+    assert_eq!(total(&shop), 950 + 900);
+    shop.set_price("Flood (1993)", 100).unwrap();
+    assert_eq!(total(&shop), 950 + 100);
+    shop.sell("Bo", "Flood (1993)").unwrap();
+    assert_eq!(total(&shop), 1500);
+}
+
+#[test]
 fn a_bad_catalog_arrives_as_its_own_error() {
     let mut catalog = sample::catalog();
     catalog.editions[0].stories.push(id("Low Waters"));
@@ -70,11 +84,13 @@ fn a_shelf_still_answers_after_a_refused_question() {
 fn several_tills_can_ask_at_once() {
     let shop = shop();
     let expected = shop.suggest_books("Ann", "Tide").unwrap();
+    let purchase = shop.read_on("Ann", "Tide", Some(1500)).unwrap();
     std::thread::scope(|scope| {
         for _ in 0..4 {
             scope.spawn(|| {
                 for _ in 0..200 {
                     assert_eq!(shop.suggest_books("Ann", "Tide").unwrap(), expected);
+                    assert_eq!(shop.read_on("Ann", "Tide", Some(1500)).unwrap(), purchase);
                 }
             });
         }
@@ -107,18 +123,20 @@ fn whatever_is_typed_at_the_till_every_question_still_has_an_answer() {
     let stories = catalog.stories.iter().map(|story| story.0.as_str());
     let names: Vec<_> = editions.chain(stories).chain(["Tide", "Cookery", ""]).collect();
     let entries: Vec<_> =
-        names.iter().flat_map(|name| (0..3).map(move |kind| (kind, name))).collect();
+        names.iter().flat_map(|name| (0..4).map(move |kind| (kind, name))).collect();
     for pair in entries.iter().flat_map(|first| entries.iter().map(move |second| [first, second])) {
         let mut shop = shop();
         for (kind, name) in pair {
             match kind {
                 0 => _ = shop.receive(name, 1),
                 1 => _ = shop.sell("Ann", name),
+                2 => _ = shop.set_price(name, 1),
                 _ => _ = shop.finish("Ann", name),
             }
         }
         assert!(shop.next_stories("Ann", "Tide").is_ok(), "after {pair:?}");
         assert!(shop.suggest_books("Ann", "Tide").is_ok(), "after {pair:?}");
+        assert!(shop.read_on("Ann", "Tide", None).is_ok(), "after {pair:?}");
         assert!(shop.overlap("Ann", "The Tide Trilogy").is_ok(), "after {pair:?}");
     }
 }
