@@ -10,6 +10,18 @@ pub fn top_up(market: Market, start: [Size]) -> List<Size> {
   needed_among(market, spend(market, first))
 }
 
+// Returns the books that have a next story. No other gets the reader any further by itself.
+pub fn opening_books(market: Market) -> List<Size> {
+  var progress = Progress.new(market, [])
+  suppliers = suppliers_in(market)
+  Set.of(progress.read_on(market, suppliers).flat_map(story => suppliers[story])).into_list()
+}
+
+// For each story, the books that have it.
+fn suppliers_in(market: Market) -> List<List<Size>> {
+  inverted(market.books.map(book => book.unowned), market.story_count)
+}
+
 // What a book would cost, and how many stories that the reader lacks it would bring.
 data Deal { book: Size, price: Int, stories: Int }
 
@@ -20,7 +32,7 @@ fn is_better(a: Deal, b: Deal) -> Bool {
 // Keeps taking the book that costs the least for each story, of those that have a next story and
 // are within the budget. So without a budget, it only stops when no book has a next story.
 fn spend(market: Market, start: [Size]) -> List<Size> {
-  suppliers = inverted(market.books.map(book => book.unowned), market.story_count)
+  suppliers = suppliers_in(market)
   var progress = Progress.new(market, start), bought = copy start
   var total = start.sum(book => Int(market.books[book].price))
   var waiting = Heap<Deal>(), was_queued = List.filled(market.books.size, false)

@@ -1,8 +1,9 @@
 //! Helpers for the tests that generate a catalog.
+#![allow(dead_code)] // Each file of tests uses only some of them.
 use bookshop::id;
 use std::collections::{HashMap, HashSet};
 use std::time::Instant;
-use stet_shelf::{Catalog, Edition, EditionId, Plan, Regular, Shelf, StoryId};
+use stet_shelf::{Catalog, Edition, EditionId, Plan, Regular, Series, Shelf, StoryId};
 
 pub struct Rng(pub u64);
 
@@ -22,6 +23,39 @@ pub fn publish(catalog: &mut Catalog, mut stories: Vec<StoryId>) {
     stories.dedup();
     let id = id(&format!("edition {}", catalog.editions.len()));
     catalog.editions.push(Edition { id, stories });
+}
+
+const NOVELS: usize = 15;
+pub const SIDE_STORIES: usize = 5;
+
+/// Each novel has a plain edition and a padded one, and is in omnibuses. Anthologies mix the side
+/// stories of five series. The stories are listed as if by date, so the series are interleaved.
+pub fn bookshop(series_count: usize, rng: &mut Rng) -> Catalog {
+    let by_date =
+        (0..NOVELS + SIDE_STORIES).flat_map(|n| (0..series_count).map(move |s| story(s, n)));
+    let mut catalog = Catalog::with_defaults(by_date.collect());
+    for series in 0..series_count {
+        let novels: Vec<_> = (0..NOVELS).map(|n| story(series, n)).collect();
+        let side_stories: Vec<_> = (0..SIDE_STORIES).map(|n| story(series, NOVELS + n)).collect();
+        for novel in &novels {
+            publish(&mut catalog, vec![novel.clone()]);
+            publish(
+                &mut catalog,
+                vec![novel.clone(), side_stories[rng.below(SIDE_STORIES)].clone()],
+            );
+        }
+        for omnibus in novels.chunks(2).chain(novels.chunks(3)).chain(novels.chunks(5)) {
+            publish(&mut catalog, omnibus.to_vec());
+        }
+        let neighbor = |_| story(series / 5 * 5 + rng.below(5), NOVELS + rng.below(SIDE_STORIES));
+        publish(&mut catalog, (0..6).map(neighbor).collect());
+        catalog.series.push(Series {
+            id: id(&format!("series {series}")),
+            stories: novels,
+            side_stories,
+        });
+    }
+    catalog
 }
 
 pub fn sample(editions: &[Edition], percent: usize, rng: &mut Rng) -> Vec<EditionId> {
