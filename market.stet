@@ -1,8 +1,10 @@
 // A question about reading on, in the form that the searches need. Stories and books are numbered.
 
+pub type Ascending = List<Size> where every at in 1..it.size { it[at - 1] < it[at] }
+
 pub data Story {
-  // The stories that come directly after it. Their numbers are higher, and in ascending order.
-  later: List<Size>,
+  // The stories that come directly after it. Their numbers are higher.
+  later: Ascending,
   // It's owned or read, so no book is needed for it.
   is_at_hand: Bool,
   is_unread: Bool,
@@ -10,12 +12,7 @@ pub data Story {
   is_main: Bool,
 }
 
-pub data Book {
-  price: u32,
-  owned_count: Size,
-  // In ascending order.
-  unowned: List<Size>,
-}
+pub data Book { price: u32, owned_count: Size, unowned: Ascending }
 
 pub data Market {
   // The stories on the reading list that the books could put within reach, and those that are read.

@@ -62,6 +62,48 @@ pub proof fn Order.basis_is_enough(self, story: StoryId, basis: [StoryId], finis
   }
 }
 
+// Whether no link enters these stories from outside, and none leads to `story` from outside either.
+pub spec fn Order.has_all_before(self, stories: [StoryId], story: StoryId) -> Bool {
+  every link: Precedence {
+    if @has_link(link.earlier, link.later) and (link.later == story or stories.has(link.later)) {
+      stories.has(link.earlier)
+    }
+  }
+}
+
+// Whether these stories come once each, and after all that should precede them.
+pub spec fn Order.is_reading_list(self, list: [StoryId]) -> Bool {
+  list.all_distinct(story => story)
+    and every at, story in list { @has(story) and @has_all_before(list[..at], story) }
+}
+
+// Someone who's caught up by reading `was` is also caught up by reading `now`, if that has all that
+// they could get to in `scope`.
+pub proof fn Order.stays_caught_up(
+  self,
+  story: StoryId,
+  scope: [StoryId],
+  was: [StoryId],
+  now: [StoryId],
+) {
+  require @is_caught_up(story, was), @has_all_before(scope, story)
+  require every each in scope {
+    if was.has(each) and @is_caught_up(each, was) { now.has(each) }
+  }
+
+  decreases @rank(story)
+
+  claim @is_caught_up(story, now)
+
+  prove every place in @earlier[@rank(story)] {
+    now.has(@stories.key_at(place)) and @is_caught_up_at(place, now)
+  } by {
+    link = Precedence { earlier: @stories.key_at(place), later: story }
+    prove @has_link(link.earlier, link.later)
+    @stays_caught_up(link.earlier, scope, was, now)
+  }
+}
+
 // Links only lead one way, so a chain of them never comes back to its start.
 pub proof fn Order.has_no_loop(self, chain: [StoryId]) {
   claim if chain.size >= 1 and every at in 1..chain.size { @has_link(chain[at - 1], chain[at]) } {
@@ -217,6 +259,7 @@ pub fn Order.leading_to(self, goals: [StoryId]) -> List<StoryId> {
   }
 
   claim every story in result { @has(story) }
+  claim @is_reading_list(result)
 
   @flagged(@with_earlier(@flags_for(goals)))
 }

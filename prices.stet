@@ -6,9 +6,29 @@ import ./editions { Editions }
 // The lowest price of each edition that's offered, in the order that they were first offered.
 pub type Prices = Map<EditionId, u32>
 
+// Whether the edition is offered at this price, and at none lower.
+pub spec fn is_lowest_price(offers: [Offer], edition: EditionId, price: u32) -> Bool {
+  offers.has(Offer { edition, price })
+    and every offer in offers { offer.edition != edition or price <= offer.price }
+}
+
+pub spec fn are_lowest(prices: Prices, offers: [Offer]) -> Bool {
+  every offer in offers { prices.has(offer.edition) }
+    and every edition, price in prices { is_lowest_price(offers, edition, price) }
+}
+
 pub fn lowest_prices(editions: Editions, offers: [Offer]) -> Prices fails Unknown {
+  claim succeeds == every offer in offers { editions.has(offer.edition) }
+  claim if fails {
+    fails :edition(id) and not editions.has(id) and any offer in offers { offer.edition == id }
+  }
+
+  claim if succeeds { are_lowest(result, offers) }
+
   var prices = Prices()
-  for offer in offers {
+  for done, offer in offers {
+    invariant are_lowest(prices, offers[..done])
+
     _ = editions.look_up(offer.edition)
     prices[offer.edition] = min(offer.price, prices.get(offer.edition) else offer.price)
   }
@@ -19,6 +39,21 @@ pub fn lowest_prices(editions: Editions, offers: [Offer]) -> Prices fails Unknow
 // Returns the lowest price at which each of these stories can be had, if any offer has it.
 pub fn story_prices(editions: Editions, prices: Prices, stories: Set<StoryId>) -> Map<StoryId, u32>
     fails Unknown {
+  claim succeeds == every edition, _ in prices { editions.has(edition) }
+  claim if succeeds {
+    every edition, price in prices {
+      every story in editions.stories_in(edition) {
+        if stories.has(story) { result.get(story) is some(lowest) and lowest <= price }
+      }
+    }
+  }
+
+  claim if succeeds {
+    every story, lowest in result {
+      any edition, price in prices { price == lowest and editions.stories_in(edition).has(story) }
+    }
+  }
+
   var lowest = Map<StoryId, u32>()
   for edition, price in prices {
     for story in editions.look_up(edition) {

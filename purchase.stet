@@ -1,11 +1,11 @@
 // The account of a purchase: what it costs, how far it gets a regular, and where they would stop.
 
-import ./catalog { EditionId, StoryId, Unknown }
+import ./catalog { EditionId, Offer, StoryId, Unknown }
 import ./editions { Editions }
 import ./order { Order }
-import ./plan { Suggestion, list_books }
-import ./prices { Prices, story_prices }
-import ./reader { Reader }
+import ./plan { Suggestion, books_are_in_order, list_books }
+import ./prices { Prices, are_lowest, is_lowest_price, story_prices }
+import ./reader { Reader, can_be_read_in_turn, is_within_reach }
 import ./survey { Choice }
 
 // The book's `fills` are the unowned stories within reach that no earlier book has.
@@ -27,26 +27,172 @@ pub data Purchase {
   is_best: Bool,
 }
 
+pub spec fn Purchase.suggestions(self) -> [Suggestion] { @books.map(each => each.book) }
+
+pub spec fn Purchase.editions(self) -> [EditionId] { @books.map(each => each.book.edition) }
+
+// Whether its price is the lowest of any offer that has the story, or none if no offer has it.
+pub spec fn Stop.has_lowest_price(self, editions: Editions, offers: [Offer]) -> Bool {
+  every offer in offers {
+    if editions.stories_in(offer.edition).has(@story) {
+      @price is some(price) and price <= offer.price
+    }
+  }
+    and (@price is none or any offer in offers {
+      editions.stories_in(offer.edition).has(@story) and @price == offer.price
+    })
+}
+
 pub fn account_for(
   editions: Editions,
   order: Order,
   reader: Reader,
   prices: Prices,
   choice: Choice,
-  owned_books: ProofOnly<List<EditionId>>,
+  offers: ProofOnly<List<Offer>>,
 ) -> Purchase fails Unknown {
-  within_reach = reader.within_reach(order, editions.stories_in_any(choice.books))
-  gaps = Set.of(within_reach.filter(story => not reader.owned.has(story)))
-  (listed, _) = list_books(editions, reader.owned, gaps, within_reach, choice.books, owned_books)
-  books = listed.map(book => PricedBook { book, price: prices[book.edition] })
-  total = books.sum(each => u64(each.price))
+  spec regular = reader.regular
 
-  next = order.ready_among(reader.list, reader.finished.keys() + within_reach)
-  lowest = story_prices(editions, prices, Set.of(next))
-  stops = next.map(story => Stop { story, price: lowest.get(story) })
+  proved require reader.is_sound(editions, order) and are_lowest(prices, offers)
+  proved require every book, _ in prices { editions.has(book) }
+  proved require every book in choice.books { prices.has(book) }
+
+  claim succeeds
+  claim if succeeds {
+    result.within_reach == reader.list.filter(
+      story => is_within_reach(
+        editions,
+        order,
+        regular,
+        result.editions(),
+        result.within_reach,
+        story,
+      )
+    )
+  }
+
+  claim if succeeds {
+    can_be_read_in_turn(order, result.within_reach, regular.finished)
+  }
+
+  claim if succeeds {
+    every at, each in result.books {
+      is_lowest_price(offers, each.book.edition, each.price)
+        and each.book.fills.size >= 1
+        and each.book.is_exact(
+          editions,
+          regular.owned,
+          result.within_reach,
+          result.suggestions()[..at],
+        )
+    }
+  }
+
+  claim if succeeds {
+    books_are_in_order(result.suggestions(), result.within_reach)
+  }
+
+  claim if succeeds { result.total == result.books.sum(each => each.price) }
+  claim if succeeds {
+    result.stops.map(stop => stop.story) == reader.list.filter(
+      story => not (regular.finished + result.within_reach).has(story)
+        and order.is_caught_up(story, regular.finished + result.within_reach)
+    )
+  }
+
+  claim if succeeds {
+    every stop in result.stops { stop.has_lowest_price(editions, offers) }
+  }
+
+  bought = editions.stories_in_any(choice.books)
+  within_reach = reader.within_reach(order, bought)
+  books = priced_books(editions, reader, prices, choice.books, within_reach)
+  total = books.sum(each => u64(each.price))
+  proof reader.reach_is_exact(
+    editions,
+    order,
+    bought,
+    within_reach,
+    books.map(each => each.book.edition),
+  )
+  proof reader.reach_is_in_order(editions, order, bought, reader.list.size)
+
+  next = order.ready_among(reader.list, reader.regular.finished + within_reach)
+  stops = as_stops(editions, next, prices, offers)
 
   is_best = choice.limit is some(limit)
     and limit.reach == reader.measure(within_reach)
     and limit.cost.total == total
   Purchase { books, total, within_reach, stops, is_best }
+}
+
+fn priced_books(
+  editions: Editions,
+  reader: Reader,
+  prices: Prices,
+  chosen: [EditionId],
+  within_reach: [StoryId],
+) -> List<PricedBook> fails Unknown {
+  proved require every story: StoryId {
+    reader.owned.has(story) == editions.is_in_any(story, reader.regular.owned)
+  }
+
+  proved require every book in chosen { editions.has(book) }
+
+  claim succeeds
+  claim if succeeds {
+    every at, each in result {
+      chosen.has(each.book.edition)
+        and prices.get(each.book.edition) == each.price
+        and each.book.fills.size >= 1
+        and each.book.is_exact(
+          editions,
+          reader.regular.owned,
+          within_reach,
+          result.map(other => other.book)[..at],
+        )
+    }
+  }
+
+  claim if succeeds {
+    books_are_in_order(result.map(each => each.book), within_reach)
+  }
+
+  claim if succeeds {
+    every story in within_reach {
+      reader.owned.has(story)
+        or editions.is_in_any(story, result.map(each => each.book.edition))
+        or not editions.is_in_any(story, chosen)
+    }
+  }
+
+  gaps = Set.of(reader.unowned_among(within_reach))
+  (listed, _) =
+    list_books(editions, reader.owned, gaps, within_reach, chosen, proof_only(reader.regular.owned))
+  books = listed.map(book => PricedBook { book, price: prices[book.edition] })
+  prove books.map(each => each.book) == listed
+  prove every book in listed { books.map(each => each.book.edition).has(book.edition) }
+  books
+}
+
+fn as_stops(
+  editions: Editions,
+  next: [StoryId],
+  prices: Prices,
+  offers: ProofOnly<List<Offer>>,
+) -> List<Stop> fails Unknown {
+  proved require are_lowest(prices, offers) and every book, _ in prices { editions.has(book) }
+
+  claim succeeds
+  claim if succeeds { result.map(stop => stop.story) == next }
+  claim if succeeds {
+    every stop in result { stop.has_lowest_price(editions, offers) }
+  }
+
+  lowest = story_prices(editions, prices, Set.of(next))
+  prove every offer in offers {
+    any edition, price in prices { edition == offer.edition and price <= offer.price }
+  }
+
+  next.map(story => Stop { story, price: lowest.get(story) })
 }

@@ -1,17 +1,49 @@
 // How far a regular could read along a reading list.
 
-import ./catalog { StoryId }
+part proofs/reader
+
+import ./catalog { EditionId, Regular, StoryId }
+import ./editions { Editions }
 import ./market { Reach }
 import ./order { Order }
 
 pub data Reader {
+  regular: Regular,
   list: List<StoryId>,
   // The asked series' stories, one series after another.
   members: List<StoryId>,
   // The stories in the asked series' own reading orders.
-  main: Set<StoryId>,
+  main: List<StoryId>,
   owned: Set<StoryId>,
   finished: Set<StoryId>,
+}
+
+pub spec fn Reader.is_sound(self, editions: Editions, order: Order) -> Bool {
+  order.is_reading_list(@list)
+    and every story: StoryId {
+      @owned.has(story) == editions.is_in_any(story, @regular.owned)
+    }
+    and every story: StoryId { @finished.has(story) == @regular.finished.has(story) }
+}
+
+// Whether the story is unread, the regular owns it or it's in these books, and all that should
+// precede it is read or in `reached`.
+pub spec fn is_within_reach(
+  editions: Editions,
+  order: Order,
+  regular: Regular,
+  books: [EditionId],
+  reached: [StoryId],
+  story: StoryId,
+) -> Bool {
+  not regular.finished.has(story)
+    and (editions.is_in_any(story, regular.owned) or editions.is_in_any(story, books))
+    and order.is_caught_up(story, regular.finished + reached)
+}
+
+// Whether these can be read in turn, and never while one that should precede is unread.
+pub spec fn can_be_read_in_turn(order: Order, stories: [StoryId], finished: [StoryId]) -> Bool {
+  every at, story in stories { order.is_caught_up(story, finished + stories[..at]) }
 }
 
 // Whether the reader can get past this story without buying it.
@@ -23,16 +55,38 @@ pub fn Reader.unowned_among(self, stories: [StoryId]) -> List<StoryId> {
   stories.filter(story => not @owned.has(story))
 }
 
+// The stories on the list that the reader has read, owns or has bought.
+pub spec fn Reader.at_hand_with(self, bought: Set<StoryId>) -> [StoryId] {
+  @list.filter(story => @finished.has(story) or @owned.has(story) or bought.has(story))
+}
+
+pub spec fn Reader.can_get_past(self, order: Order, bought: Set<StoryId>, story: StoryId) -> Bool {
+  @at_hand_with(bought).has(story) and order.is_caught_up(story, @at_hand_with(bought))
+}
+
+pub spec fn Reader.reaches(self, order: Order, bought: Set<StoryId>, story: StoryId) -> Bool {
+  @can_get_past(order, bought, story) and not @finished.has(story)
+}
+
 // Returns the stories on the list that are read or within reach, as is all that should precede
 // them, once these are bought.
 pub fn Reader.readable(self, order: Order, bought: Set<StoryId>) -> List<StoryId> {
+  claim result == @list.filter(story => @can_get_past(order, bought, story))
+
   order.readable_among(@list, @list.filter(story => @has_at_hand(story) or bought.has(story)))
 }
 
 pub fn Reader.within_reach(self, order: Order, bought: Set<StoryId>) -> List<StoryId> {
-  @readable(order, bought).filter(story => not @finished.has(story))
+  claim result == @list.filter(story => @reaches(order, bought, story))
+
+  readable = Set.of(@readable(order, bought))
+  @list.filter(story => readable.has(story) and not @finished.has(story))
 }
 
 pub fn Reader.measure(self, within_reach: [StoryId]) -> Reach {
-  Reach { main: within_reach.count(story => @main.has(story)), all: within_reach.size }
+  claim result.main == within_reach.count(story => @main.has(story))
+  claim result.all == within_reach.size
+
+  main = Set.of(@main)
+  Reach { main: within_reach.count(story => main.has(story)), all: within_reach.size }
 }

@@ -12,9 +12,9 @@ import ./order { Order }
 import ./plan {
   Plan, books_are_in_order, fill_gaps, has_fewest_repeats, is_supplied, stories_are_in_order,
 }
-import ./prices { lowest_prices }
+import ./prices { is_lowest_price, lowest_prices }
 import ./purchase { Purchase, account_for }
-import ./reader { Reader }
+import ./reader { Reader, can_be_read_in_turn, is_within_reach }
 import ./survey { choose_purchase }
 
 // A catalog that has been checked and indexed. It never changes, and keeps nothing about customers
@@ -221,6 +221,8 @@ export fn Shelf.reading_list(self, series: [SeriesId]) -> List<StoryId> fails Un
     }
   }
 
+  claim if succeeds { @order.is_reading_list(result) }
+
   @order.leading_to(@members_of(series))
 }
 
@@ -365,16 +367,74 @@ export fn Shelf.read_on(
   offers: [Offer],
   budget: u64?,
 ) -> Purchase fails Unknown {
+  claim if fails Unknown(id) {
+    not @knows(id)
+      and is_among(id, regular.finished, regular.owned + offers.map(offer => offer.edition), series)
+  }
+
+  claim succeeds
+    == (@has_series(series)
+      and every story in regular.finished { @order.has(story) }
+      and every book in regular.owned { @editions.has(book) }
+      and every offer in offers { @editions.has(offer.edition) })
+  claim if succeeds {
+    result.within_reach == @reading_list(series).filter(
+      story => is_within_reach(
+        @editions,
+        @order,
+        regular,
+        result.editions(),
+        result.within_reach,
+        story,
+      )
+    )
+  }
+
+  // Nobody is promised a story that they'd have to read out of turn.
+  claim if succeeds {
+    can_be_read_in_turn(@order, result.within_reach, regular.finished)
+  }
+
+  claim if succeeds {
+    every at, each in result.books {
+      is_lowest_price(offers, each.book.edition, each.price)
+        and each.book.fills.size >= 1
+        and each.book.is_exact(
+          @editions,
+          regular.owned,
+          result.within_reach,
+          result.suggestions()[..at],
+        )
+    }
+  }
+
+  claim if succeeds {
+    books_are_in_order(result.suggestions(), result.within_reach)
+  }
+
+  claim if succeeds { result.total == result.books.sum(each => each.price) }
+  claim if succeeds {
+    result.stops.map(stop => stop.story) == @reading_list(series).filter(
+      story => not (regular.finished + result.within_reach).has(story)
+        and @order.is_caught_up(story, regular.finished + result.within_reach)
+    )
+  }
+
+  claim if succeeds {
+    every stop in result.stops { stop.has_lowest_price(@editions, offers) }
+  }
+
   @order.check_known(regular.finished)
   reader = Reader {
+    regular,
     list: @reading_list(series),
     members: @members_of(series),
-    main: Set.of(series.flat_map(id => @series[id].stories)),
+    main: series.flat_map(id => @series[id].stories),
     owned: @editions.stories_in_any(regular.owned),
     finished: Set.of(regular.finished),
   }
 
   prices = lowest_prices(@editions, offers)
   choice = choose_purchase(@editions, @order, reader, prices, budget)
-  account_for(@editions, @order, reader, prices, choice, proof_only(regular.owned))
+  account_for(@editions, @order, reader, prices, choice, proof_only(offers))
 }

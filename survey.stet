@@ -18,6 +18,13 @@ pub fn choose_purchase(
   prices: Prices,
   budget: u64?,
 ) -> Choice fails Unknown {
+  proved require every book, _ in prices { editions.has(book) }
+
+  claim succeeds
+  claim if succeeds {
+    every book in result.books { prices.has(book) }
+  }
+
   // The search needn't know of a story that no purchase could reach, or of a book with only those.
   affordable = prices.keys().filter(book => is_within(prices[book], budget))
   readable = Set.of(reader.readable(order, editions.stories_in_any(affordable)))
@@ -56,6 +63,7 @@ fn first_needed(stories: [StoryId], reader: Reader, listed: Set<StoryId>) -> Int
 }
 
 fn as_stories(order: Order, reader: Reader, listed: Set<StoryId>) -> List<Story> {
+  main = Set.of(reader.main)
   later = inverted(order.earlier_among(listed), listed.size)
   List.filled_by(listed.size, at => {
     story = listed.key_at(at)
@@ -64,7 +72,7 @@ fn as_stories(order: Order, reader: Reader, listed: Set<StoryId>) -> List<Story>
       later: later[at],
       is_at_hand: reader.has_at_hand(story),
       is_unread,
-      is_main: is_unread and reader.main.has(story),
+      is_main: is_unread and main.has(story),
     }
   })
 }

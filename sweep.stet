@@ -3,7 +3,7 @@
 // is needed for. Of the baskets that leave the same things ahead, it keeps only those that no other
 // matches for less.
 
-import ./cover { merge }
+import ./cover { is_ascending, merge }
 import ./market { Cost, Market, Reach, Score, is_within }
 import ./scores { Pick }
 
@@ -13,13 +13,14 @@ data Link { book: Size, earlier: Frozen<Link>? }
 // Some of the books so far. Its reach is among the stories that have been passed.
 data Basket { score: Score = Score {}, last: Frozen<Link>? = none }
 
-// All that a later step needs to know about a basket. Both lists are in ascending order.
-data Ahead {
+// All that a later step needs to know about a basket.
+type Ahead {
   // Its stories that are still to be passed, or that a later book would repeat.
   held: List<Size> = [],
   // The stories still to be passed that come directly after one that it can't get past.
   blocked: List<Size> = [],
 }
+  claim is_ascending(@held) and is_ascending(@blocked)
 
 data Group { ahead: Ahead, baskets: List<Basket> }
 
