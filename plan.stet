@@ -205,6 +205,7 @@ pub fn list_books(
     }
   }
 
+  claim if succeeds { result.0.all_distinct(book => book.edition) }
   claim if succeeds {
     every book in result.0 {
       any gap in gaps { is_first_with(editions, book.edition, gap, offered) }
@@ -253,6 +254,7 @@ pub fn list_books(
     }
   }
 
+  proof listed_repeats_add_up(editions, books, owned_books, wanted)
   (books, unfilled(wanted, gaps, sources))
 }
 

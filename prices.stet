@@ -17,6 +17,27 @@ pub spec fn are_lowest(prices: Prices, offers: [Offer]) -> Bool {
     and every edition, price in prices { is_lowest_price(offers, edition, price) }
 }
 
+pub spec fn total_of(prices: Prices, books: [EditionId]) -> Int {
+  books.sum(book => Int(prices.get(book) else 0))
+}
+
+// What the claims mean by a budget. The searches have their own test.
+pub spec fn is_affordable(total: Int, budget: u64?) -> Bool {
+  if budget is some(most) { total <= most } else { true }
+}
+
+pub proof fn fewer_books_cost_no_more(prices: Prices, kept: [EditionId], all: [EditionId]) {
+  require kept.all_distinct(book => book), every book in kept { all.has(book) }
+
+  decreases kept.size
+
+  claim total_of(prices, kept) <= total_of(prices, all)
+
+  if kept.last() is some(last) and all.find(last) is some(at) {
+    fewer_books_cost_no_more(prices, kept[..kept.size - 1], all.without(at))
+  }
+}
+
 pub fn lowest_prices(editions: Editions, offers: [Offer]) -> Prices fails Unknown {
   claim succeeds == every offer in offers { editions.has(offer.edition) }
   claim if fails {

@@ -4,7 +4,9 @@ import ./catalog { EditionId, Offer, StoryId, Unknown }
 import ./editions { Editions }
 import ./order { Order }
 import ./plan { Suggestion, books_are_in_order, list_books }
-import ./prices { Prices, are_lowest, is_lowest_price, story_prices }
+import ./prices {
+  Prices, are_lowest, fewer_books_cost_no_more, is_lowest_price, story_prices, total_of,
+}
 import ./reader { Reader, can_be_read_in_turn, is_within_reach }
 import ./survey { Choice }
 
@@ -93,6 +95,7 @@ pub fn account_for(
   }
 
   claim if succeeds { result.total == result.books.sum(each => each.price) }
+  claim if succeeds { result.total <= total_of(prices, choice.books) }
   claim if succeeds {
     result.stops.map(stop => stop.story) == reader.list.filter(
       story => not (regular.finished + result.within_reach).has(story)
@@ -154,6 +157,7 @@ fn priced_books(
     }
   }
 
+  claim if succeeds { result.sum(each => each.price) <= total_of(prices, chosen) }
   claim if succeeds {
     books_are_in_order(result.map(each => each.book), within_reach)
   }
@@ -172,6 +176,7 @@ fn priced_books(
   books = listed.map(book => PricedBook { book, price: prices[book.edition] })
   prove books.map(each => each.book) == listed
   prove every book in listed { books.map(each => each.book.edition).has(book.edition) }
+  proof fewer_books_cost_no_more(prices, books.map(each => each.book.edition), chosen)
   books
 }
 

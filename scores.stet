@@ -3,6 +3,7 @@
 
 import arrays
 import ./market { Cost, Market, Reach, Score, is_within }
+import ./prices { is_affordable }
 
 const lane_count = 64
 const all_lanes = u64.max_value()
@@ -13,6 +14,8 @@ pub data Pick { books: List<Size> = [], score: Score }
 // Returns the best of these purchases that's within the budget, or no books if none beats that. No
 // purchase may have a book twice.
 pub fn best_among(market: Market, purchases: [List<Size>]) -> Pick {
+  claim is_affordable(market.total_of(result.books), market.budget)
+
   var best = Pick { score: scores_of(market, [[]])[0] }, done = 0
   while done < purchases.size {
     batch = purchases[done..min(done + lane_count, purchases.size)]
@@ -41,6 +44,9 @@ pub fn readable_with(market: Market, books: [Size]) -> List<Bool> {
 }
 
 fn scores_of(market: Market, batch: [List<Size>]) -> List<Score> {
+  claim result.size == batch.size
+  claim every lane, score in result { score.cost.total == market.total_of(batch[lane]) }
+
   held = held_lanes(market, batch)
   readable = readable_lanes(market, held)
   main = tally(readable, story => market.stories[story].is_main)

@@ -1,6 +1,7 @@
 // Looks for the best purchase in a market.
 
 import ./market { Market, Score }
+import ./prices { is_affordable }
 import ./scores { all_purchases, best_among }
 import ./spend { opening_books, top_up }
 import ./sweep { Effort, sweep }
@@ -20,6 +21,8 @@ pub data Found {
 }
 
 pub fn find_purchase(market: Market) -> Found {
+  claim is_affordable(market.total_of(result.books), market.budget)
+
   if market.books.size <= few_books {
     best = best_among(market, all_purchases(market.books.size))
     return Found { books: best.books, limit: best.score }
@@ -32,6 +35,8 @@ pub fn find_purchase(market: Market) -> Found {
 
 // Returns the best of a few ways to spend the budget. One of them starts from the best single book.
 fn quick_purchase(market: Market, main_effort: Effort) -> List<Size> {
+  claim is_affordable(market.total_of(result), market.budget)
+
   single = best_among(market, opening_books(market).map(book => [book])).books
   starts = for_main_stories(market, main_effort) + [single, []]
   best_among(market, starts.map(start => top_up(market, start))).books

@@ -12,7 +12,7 @@ import ./order { Order }
 import ./plan {
   Plan, books_are_in_order, fill_gaps, has_fewest_repeats, is_supplied, stories_are_in_order,
 }
-import ./prices { is_lowest_price, lowest_prices }
+import ./prices { is_affordable, is_lowest_price, lowest_prices }
 import ./purchase { Purchase, account_for }
 import ./reader { Reader, can_be_read_in_turn, is_within_reach }
 import ./survey { choose_purchase }
@@ -412,7 +412,11 @@ export fn Shelf.read_on(
     books_are_in_order(result.suggestions(), result.within_reach)
   }
 
-  claim if succeeds { result.total == result.books.sum(each => each.price) }
+  // Nobody pays more than their budget, or than their books cost.
+  claim if succeeds {
+    is_affordable(result.total, budget) and result.total == result.books.sum(each => each.price)
+  }
+
   claim if succeeds {
     result.stops.map(stop => stop.story) == @reading_list(series).filter(
       story => not (regular.finished + result.within_reach).has(story)

@@ -4,7 +4,7 @@ import ./catalog { EditionId, StoryId, Unknown }
 import ./editions { Editions }
 import ./market { Book, Market, Score, Story, inverted, is_within }
 import ./order { Order, position_in }
-import ./prices { Prices }
+import ./prices { Prices, is_affordable, total_of }
 import ./reader { Reader }
 import ./search { find_purchase }
 
@@ -25,6 +25,8 @@ pub fn choose_purchase(
     every book in result.books { prices.has(book) }
   }
 
+  claim if succeeds { is_affordable(total_of(prices, result.books), budget) }
+
   // The search needn't know of a story that no purchase could reach, or of a book with only those.
   affordable = prices.keys().filter(book => is_within(prices[book], budget))
   readable = Set.of(reader.readable(order, editions.stories_in_any(affordable)))
@@ -43,13 +45,15 @@ pub fn choose_purchase(
     numbered.extend(reader.unowned_among(editions.look_up(book)))
   }
 
-  found = find_purchase(Market {
+  market = Market {
     stories: as_stories(order, reader, listed),
     story_count: numbered.size,
     books: useful.map(book => as_book(editions.look_up(book), prices[book], reader, numbered)),
     budget,
-  })
+  }
 
+  found = find_purchase(market)
+  prove every at, book in useful { prices.get(book) == market.books[at].price }
   Choice { books: found.books.map(book => useful[book]), limit: found.limit }
 }
 
