@@ -42,9 +42,13 @@ pub fn Score.beats(self, other: Score) -> Bool {
 
 pub fn is_within(total: Int, budget: u64?) -> Bool { budget is not some(most) or total <= most }
 
-pub spec fn Market.price_of(self, book: Size) -> Int { @books.get(book)?.price else 0 }
+pub spec fn Market.price_of(self, book: Int) -> Int { @books.get(book)?.price else 0 }
 
 pub spec fn Market.total_of(self, books: [Size]) -> Int { books.sum(book => @price_of(book)) }
+
+pub fn Market.is_main(self, story: Int) -> Bool { @stories.get(story)?.is_main == true }
+
+pub fn Market.is_unread(self, story: Int) -> Bool { @stories.get(story)?.is_unread == true }
 
 // Whether it takes a book to read this story.
 pub fn Market.lacks(self, story: Size) -> Bool {

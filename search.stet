@@ -2,7 +2,7 @@
 
 import ./market { Market, Score }
 import ./prices { is_affordable }
-import ./scores { all_purchases, best_among }
+import ./scores { best_among, best_of_all }
 import ./spend { opening_books, top_up }
 import ./sweep { Effort, sweep }
 
@@ -24,7 +24,7 @@ pub fn find_purchase(market: Market) -> Found {
   claim is_affordable(market.total_of(result.books), market.budget)
 
   if market.books.size <= few_books {
-    best = best_among(market, all_purchases(market.books.size))
+    best = best_of_all(market)
     return Found { books: best.books, limit: best.score }
   }
 

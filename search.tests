@@ -36,5 +36,5 @@ test "if the main stories can be searched alone, a quick purchase has the most o
   var rng = random.new(seed)
   market = random_market(edit rng, 9)
   expect best_among(market, [quick_purchase(market, effort)]).score.reach.main
-    == best_among(market, all_purchases(9)).score.reach.main
+    == best_of_all(market).score.reach.main
 }

@@ -1,13 +1,13 @@
 import random
 import ./markets { random_market }
-import ./scores { all_purchases, best_among }
+import ./scores { best_among, best_of_all }
 
 test "a sweep finds a purchase that's as good as trying them all" (seed: u64) {
   var rng = random.new(seed)
   count = rng.below(11)
   market = random_market(edit rng, count)
   found = sweep(market, Effort { room: 1 << 20, work: 1 << 20 }) else panic("that's enough")
-  expect found.score == best_among(market, all_purchases(count)).score
+  expect found.score == best_of_all(market).score
   expect best_among(market, [found.books]) == found
 }
 
