@@ -36,11 +36,12 @@ pub spec fn Rival.total(self, market: Market, count: Int) -> Int {
 
 // How many main stories it reaches, among the first `count` stories.
 pub spec fn Rival.main_reach(self, market: Market, count: Int) -> Int {
-  range_list(0, count).count(story => @passes(story) and market.is_main(story))
+  range_list(0, count).count(story => @passes(story) and market.stories.get(story)?.is_main == true)
 }
 
 pub spec fn Rival.reach(self, market: Market, count: Int) -> Int {
-  range_list(0, count).count(story => @passes(story) and market.is_unread(story))
+  range_list(0, count)
+    .count(story => @passes(story) and market.stories.get(story)?.is_unread == true)
 }
 
 pub spec fn Rival.is_allowed(self, market: Market) -> Bool {

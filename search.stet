@@ -2,6 +2,7 @@
 
 import ./market { Market, Score }
 import ./prices { is_affordable }
+import ./rivals { is_limit }
 import ./scores { best_among, best_of_all }
 import ./spend { opening_books, top_up }
 import ./sweep { Effort, sweep }
@@ -22,6 +23,7 @@ pub data Found {
 
 pub fn find_purchase(market: Market) -> Found {
   claim is_affordable(market.total_of(result.books), market.budget)
+  claim if result.limit is some(limit) { is_limit(limit, market) }
 
   if market.books.size <= few_books {
     best = best_of_all(market)

@@ -3,8 +3,12 @@
 // is needed for. Of the baskets that leave the same things ahead, it keeps only those that no other
 // matches for less.
 
+part proofs/sweep
+
 import ./cover { is_ascending, merge }
-import ./market { Cost, Market, Reach, Score, is_within }
+import ./market { Cost, Market, Book, Reach, Score, Story, is_within }
+import ./prices { is_affordable }
+import ./rivals { Rival, is_limit }
 import ./scores { Pick }
 
 // A basket's books, with the last first. Baskets share the ones that they have in common.
@@ -31,10 +35,15 @@ pub data Effort { room: Int, work: Int }
 // Returns the best purchase, or none if that would take more than this effort. It's quickest if the
 // books are sorted by the first story that they're needed for.
 pub fn sweep(market: Market, effort: Effort) -> Pick? {
+  claim if result is some(best) { is_limit(best.score, market) }
+
   ends = book_ends(market)
   var groups: List<Group> = [Group { ahead: Ahead {}, baskets: [Basket {}] }]
   var story: Size = 0, book: Size = 0, work = 0
   while story < market.stories.size {
+    invariant story <= market.stories.size and book <= market.books.size
+    invariant miss_nothing(groups, Stage { market, story, book })
+
     is_book_next = market.lacks(story) and book < ends[story]
     added = if is_book_next {
       market.books[book].unowned.size
@@ -47,25 +56,78 @@ pub fn sweep(market: Market, effort: Effort) -> Pick? {
     if weight > effort.room or work > effort.work { return none }
 
     if is_book_next {
-      groups += groups.map(group => group.with_book(book, market))
+      groups = take_or_leave(groups, market, book, proof_only(story))
       book += 1
     } else {
-      groups = groups.map(group => group.past(story, market))
+      groups = all_past(groups, market, story, proof_only(book))
       story += 1
     }
 
-    groups = regroup(
-      groups,
-      market.budget,
-      each => ends[each] > book or (each >= story and market.lacks(each)),
-    )
+    groups = compacted(groups, market, ends, story, book)
   }
 
-  best_basket(groups)
+  best = best_basket(groups)
+  prove is_limit(best.score, market) by {
+    sweep_ends(groups, best.score, Stage { market, story, book })
+  }
+
+  Pick { books: best.books(), score: best.score }
+}
+
+fn take_or_leave(
+  take groups: List<Group>,
+  market: Market,
+  book: Size,
+  story: ProofOnly<Size>,
+) -> List<Group> {
+  spec stage = Stage { market, story, book }
+
+  proved require book < market.books.size and miss_nothing(groups, stage)
+
+  claim miss_nothing(result, Stage { ..stage, book: book + 1 })
+
+  taken = groups.map(group => group.with_book(book, market))
+  prove every rival: Rival {
+    if rival.is_allowed(market) {
+      any group in groups + taken { group.keeps_up(rival, Stage { ..stage, book: book + 1 }) }
+    }
+  } by {
+    if groups.find_where(group => group.keeps_up(rival, stage)) is some(at) {
+      book_is_matched(groups[at], taken[at], rival, stage)
+    }
+  }
+
+  groups + taken
+}
+
+fn all_past(groups: [Group], market: Market, story: Size, book: ProofOnly<Size>) -> List<Group> {
+  spec stage = Stage { market, story, book }
+
+  proved require stage.can_pass() and miss_nothing(groups, stage)
+
+  claim miss_nothing(result, Stage { ..stage, story: story + 1 })
+
+  passed = groups.map(group => group.past(story, market))
+  prove every rival: Rival {
+    if rival.is_allowed(market) {
+      any group in passed { group.keeps_up(rival, Stage { ..stage, story: story + 1 }) }
+    }
+  } by {
+    if groups.find_where(group => group.keeps_up(rival, stage)) is some(at) {
+      story_is_matched(groups[at], passed[at], rival, stage)
+    }
+  }
+
+  passed
 }
 
 // For each story, the position after the last book that has it.
 fn book_ends(market: Market) -> List<Size> {
+  claim every end in result { end <= market.books.size }
+  claim every at, book in market.books {
+    every story in book.unowned { story < result.size and at < result[story] }
+  }
+
   var ends = List.filled(market.story_count, Size(0))
   for at, book in market.books {
     for story in book.unowned { ends[story] = at + 1 }
@@ -79,6 +141,8 @@ fn Group.weight(self) -> Int { 16 + @ahead.held.size + @ahead.blocked.size + @ba
 
 // Adds the book to each basket that can afford it.
 fn Group.with_book(self, at: Size, market: Market) -> Group {
+  claim at < market.books.size and result.adds(self, market.books[at], market.budget)
+
   book = market.books[at]
   held = merge(@ahead.held, book.unowned)
   repeats = book.owned_count + @ahead.held.size + book.unowned.size - held.size
@@ -101,6 +165,8 @@ fn Basket.with_book(self, book: Size, price: u32, repeats: Int) -> Basket {
 // Counts a story if it's within reach, and otherwise blocks those after it. Every book that has it
 // has been taken or left by now.
 fn Group.past(self, at: Size, market: Market) -> Group {
+  claim at < market.stories.size and result.follows(self, market.stories[at], at)
+
   story = market.stories[at]
   blocked = @ahead.blocked.filter(each => each != at)
   if @ahead.blocked.has(at) or not (story.is_at_hand or @ahead.held.has(at)) {
@@ -123,26 +189,55 @@ fn Group.past(self, at: Size, market: Market) -> Group {
 }
 
 // Forgets the held stories that no longer matter, and joins the groups that are then alike.
-fn regroup(take groups: List<Group>, budget: u64?, matters: fn(Size) -> Bool) -> List<Group> {
+fn compacted(
+  take groups: List<Group>,
+  market: Market,
+  ends: [Size],
+  story: Size,
+  book: Size,
+) -> List<Group> {
+  spec stage = Stage { market, story, book }
+
+  claim if miss_nothing(old groups, stage) { miss_nothing(result, stage) }
+
   var joined = Map<Ahead, List<Basket>>()
-  for group in take groups {
+  for done, group in take groups {
+    invariant every each in (old groups)[..done] { is_joined(each, joined, stage) }
+
     if group.baskets.is_empty() { continue }
-    ahead = Ahead { held: group.ahead.held.filter(matters), blocked: group.ahead.blocked }
-    joined.get_or_insert(ahead, []).append(group.baskets)
+    held =
+      group.ahead.held.filter(each => ends[each] > book or (each >= story and market.lacks(each)))
+    join(edit joined, Ahead { held, blocked: group.ahead.blocked }, group.baskets)
   }
 
-  joined.into_list().map(((ahead, baskets)) => Group { ahead, baskets: thinned(baskets, budget) })
+  spec all = joined
+  kept = joined.into_list()
+    .map(((ahead, baskets)) => Group { ahead, baskets: thinned(baskets, market.budget) })
+  proof nothing_is_lost(old groups, all, kept, stage)
+  kept
+}
+
+fn join(edit joined: Map<Ahead, List<Basket>>, take ahead: Ahead, take baskets: List<Basket>) {
+  claim has_group(joined, old ahead, old baskets)
+  claim every key, was in old joined { has_group(joined, key, was) }
+
+  joined.get_or_insert(ahead, []).append(baskets)
 }
 
 // Drops each basket that another can stand in for. The sort puts that one before it.
 fn thinned(take baskets: List<Basket>, budget: u64?) -> List<Basket> {
+  claim stand_in_for(result, old baskets, budget)
+
   baskets.sort_with((a, b) => {
     if budget is none or a.score.cost.total == b.score.cost.total { return a.score.beats(b.score) }
     a.score.cost.total < b.score.cost.total
   })
 
   var kept = List<Basket>()
-  for basket in take baskets {
+  spec sorted = baskets
+  for done, basket in take baskets {
+    invariant stand_in_for(kept, sorted[..done], budget)
+
     if kept.last() is some(last)
         and stands_in(last.score, basket.score.reach, basket.score.cost.total, budget) {
       continue
@@ -160,7 +255,11 @@ fn stands_in(score: Score, reach: Reach, total: Int, budget: u64?) -> Bool {
   (score.reach >= reach and score.cost.total <= total) or (budget is none and score.reach > reach)
 }
 
-fn best_basket(groups: [Group]) -> Pick {
+fn best_basket(groups: [Group]) -> Basket {
+  claim every group in groups {
+    every basket in group.baskets { not basket.score.beats(result.score) }
+  }
+
   var best = Basket {}
   for group in groups {
     for basket in group.baskets {
@@ -168,11 +267,15 @@ fn best_basket(groups: [Group]) -> Pick {
     }
   }
 
-  var books = List<Size>(), next = best.last
+  best
+}
+
+fn Basket.books(self) -> List<Size> {
+  var books = List<Size>(), next = @last
   while next is some(link) {
     books.push(link.book)
     next = link.earlier
   }
 
-  Pick { books: books.reversed(), score: best.score }
+  books.reversed()
 }
