@@ -320,6 +320,8 @@ fn Order.flagged(self, flags: [Bool]) -> List<StoryId> {
 // Puts these stories in an order that they can be read in. It keeps to theirs where it can, and
 // puts what a story needs just before it.
 pub fn Order.one_by_one(self, stories: Set<StoryId>) -> List<StoryId> {
+  claim every story in stories { result.has(story) }
+
   numbers = sort_by_needs(@earlier_among(stories)) catch _ { panic("links only lead back") }
   numbers.map(number => copy stories.key_at(number))
 }
@@ -327,6 +329,13 @@ pub fn Order.one_by_one(self, stories: Set<StoryId>) -> List<StoryId> {
 // For each of these stories, returns the positions of those among them that come directly before
 // it.
 pub fn Order.earlier_among(self, stories: Set<StoryId>) -> List<List<Size>> {
+  claim result.size == stories.size
+  claim every later, list in result {
+    every earlier in list {
+      earlier < stories.size and @has_link(stories.key_at(earlier), stories.key_at(later))
+    }
+  }
+
   stories.keys().map(
     story => @earlier[@place_of(story)].filter_map(
       place => stories.position(@stories.key_at(place))

@@ -26,6 +26,12 @@ pub spec fn is_affordable(total: Int, budget: u64?) -> Bool {
   if budget is some(most) { total <= most } else { true }
 }
 
+// Whether these are among the offers, and together within the budget.
+pub spec fn is_purchase(bought: [Offer], offers: [Offer], budget: u64?) -> Bool {
+  every offer in bought { offers.has(offer) }
+    and is_affordable(bought.sum(offer => offer.price), budget)
+}
+
 pub proof fn fewer_books_cost_no_more(prices: Prices, kept: [EditionId], all: [EditionId]) {
   require kept.all_distinct(book => book), every book in kept { all.has(book) }
 

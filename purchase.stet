@@ -95,6 +95,13 @@ pub fn account_for(
   }
 
   claim if succeeds { result.total == result.books.sum(each => each.price) }
+  claim if succeeds and result.is_best {
+    choice.limit is some(limit)
+      and limit.reach.main == result.within_reach.count(story => reader.main.has(story))
+      and limit.reach.all == result.within_reach.size
+      and limit.cost.total == result.total
+  }
+
   claim if succeeds { result.total <= total_of(prices, choice.books) }
   claim if succeeds {
     result.stops.map(stop => stop.story) == reader.list.filter(

@@ -2,10 +2,11 @@
 
 part proofs/reader
 
-import ./catalog { EditionId, Regular, StoryId }
+import ./catalog { EditionId, Offer, Regular, StoryId }
 import ./editions { Editions }
-import ./market { Reach }
+import ./market { Reach, Score }
 import ./order { Order }
+import ./prices { is_purchase }
 
 pub data Reader {
   regular: Regular,
@@ -44,6 +45,63 @@ pub spec fn is_within_reach(
 // Whether these can be read in turn, and never while one that should precede is unread.
 pub spec fn can_be_read_in_turn(order: Order, stories: [StoryId], finished: [StoryId]) -> Bool {
   every at, story in stories { order.is_caught_up(story, finished + stories[..at]) }
+}
+
+// Whether these are different stories on the list, which that purchase puts within reach.
+pub spec fn can_reach(
+  editions: Editions,
+  order: Order,
+  regular: Regular,
+  list: [StoryId],
+  bought: [Offer],
+  reached: [StoryId],
+) -> Bool {
+  reached.all_distinct(story => story) and every story in reached {
+    list.has(story)
+      and is_within_reach(
+        editions,
+        order,
+        regular,
+        bought.map(offer => offer.edition),
+        reached,
+        story,
+      )
+  }
+}
+
+// Whether a purchase gets further than so many main stories and so many in all, or as far for less
+// than this total.
+pub spec fn does_better(
+  bought: [Offer],
+  reached: [StoryId],
+  main: [StoryId],
+  than: (Int, Int, Int),
+) -> Bool {
+  (reached.count(story => main.has(story)), reached.size, -bought.sum(offer => offer.price))
+    > (than.0, than.1, -than.2)
+}
+
+pub spec fn Reader.cannot_beat(
+  self,
+  score: Score,
+  editions: Editions,
+  order: Order,
+  offers: [Offer],
+  budget: u64?,
+) -> Bool {
+  every bought: List<Offer> {
+    every reached: List<StoryId> {
+      if is_purchase(bought, offers, budget)
+          and can_reach(editions, order, @regular, @list, bought, reached) {
+        not does_better(
+          bought,
+          reached,
+          @main,
+          (score.reach.main, score.reach.all, score.cost.total),
+        )
+      }
+    }
+  }
 }
 
 // Whether the reader can get past this story without buying it.

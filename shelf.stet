@@ -12,9 +12,9 @@ import ./order { Order }
 import ./plan {
   Plan, books_are_in_order, fill_gaps, has_fewest_repeats, is_supplied, stories_are_in_order,
 }
-import ./prices { is_affordable, is_lowest_price, lowest_prices }
+import ./prices { is_affordable, is_lowest_price, is_purchase, lowest_prices }
 import ./purchase { Purchase, account_for }
-import ./reader { Reader, can_be_read_in_turn, is_within_reach }
+import ./reader { Reader, can_be_read_in_turn, can_reach, does_better, is_within_reach }
 import ./survey { choose_purchase }
 
 // A catalog that has been checked and indexed. It never changes, and keeps nothing about customers
@@ -297,6 +297,24 @@ fn Shelf.members_of(self, series: [SeriesId]) -> List<StoryId> fails Unknown {
   stories
 }
 
+// Returns the stories in these series' own reading orders.
+fn Shelf.main_stories(self, series: [SeriesId]) -> List<StoryId> fails Unknown {
+  claim succeeds == @has_series(series)
+  claim if succeeds {
+    every story: StoryId {
+      result.has(story)
+        == any id in series { @series.get(id) is some(each) and each.stories.has(story) }
+    }
+  }
+
+  var stories = List<StoryId>()
+  for id in series {
+    stories.extend((@series.get(id) else fail :series(id)).stories)
+  }
+
+  stories
+}
+
 // Suggests books from `in_stock` that supply the `wanted` stories, which may be gaps, next stories
 // or a wish list. Those that the regular owns already are ignored. It looks for the plan with the
 // fewest repeats, then the fewest books, and then the fewest extras.
@@ -428,17 +446,35 @@ export fn Shelf.read_on(
     every stop in result.stops { stop.has_lowest_price(@editions, offers) }
   }
 
+  // If it's called the best, no purchase within the budget gets further, or as far for less.
+  claim if succeeds and result.is_best {
+    main = @main_stories(series)
+    score = (
+      result.within_reach.count(story => main.has(story)),
+      result.within_reach.size,
+      Int(result.total),
+    )
+    every bought: List<Offer> {
+      every reached: List<StoryId> {
+        if is_purchase(bought, offers, budget)
+            and can_reach(@editions, @order, regular, @reading_list(series), bought, reached) {
+          not does_better(bought, reached, main, score)
+        }
+      }
+    }
+  }
+
   @order.check_known(regular.finished)
   reader = Reader {
     regular,
     list: @reading_list(series),
     members: @members_of(series),
-    main: series.flat_map(id => @series[id].stories),
+    main: @main_stories(series),
     owned: @editions.stories_in_any(regular.owned),
     finished: Set.of(regular.finished),
   }
 
   prices = lowest_prices(@editions, offers)
-  choice = choose_purchase(@editions, @order, reader, prices, budget)
+  choice = choose_purchase(@editions, @order, reader, prices, budget, proof_only(offers))
   account_for(@editions, @order, reader, prices, choice, proof_only(offers))
 }

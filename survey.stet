@@ -1,11 +1,17 @@
 // Puts a reader and the offers in the form that the search needs, and reads its answer.
 
-import ./catalog { EditionId, StoryId, Unknown }
+part proofs/survey
+
+import ./catalog { EditionId, Offer, StoryId, Unknown }
 import ./editions { Editions }
 import ./market { Book, Market, Score, Story, inverted, is_within }
 import ./order { Order, position_in }
-import ./prices { Prices, is_affordable, total_of }
-import ./reader { Reader }
+import ./prices {
+  Prices, are_lowest, fewer_books_cost_no_more, is_affordable, is_purchase, total_of,
+}
+import ./reader { Reader, can_reach, does_better, is_within_reach, list_has_all_before }
+import ./repeats { count_in_both }
+import ./rivals { Rival, is_limit }
 import ./search { find_purchase }
 
 // `limit` is the score that no purchase within the budget beats, if the search made sure of one.
@@ -17,7 +23,9 @@ pub fn choose_purchase(
   reader: Reader,
   prices: Prices,
   budget: u64?,
+  offers: ProofOnly<List<Offer>>,
 ) -> Choice fails Unknown {
+  proved require reader.is_sound(editions, order) and are_lowest(prices, offers)
   proved require every book, _ in prices { editions.has(book) }
 
   claim succeeds
@@ -27,17 +35,15 @@ pub fn choose_purchase(
 
   claim if succeeds { is_affordable(total_of(prices, result.books), budget) }
 
+  claim if succeeds and result.limit is some(limit) {
+    reader.cannot_beat(limit, editions, order, offers, budget)
+  }
+
   // The search needn't know of a story that no purchase could reach, or of a book with only those.
   affordable = prices.keys().filter(book => is_within(prices[book], budget))
-  readable = Set.of(reader.readable(order, editions.stories_in_any(affordable)))
-
-  // A reading list may interleave its series. The search has to finish one before it starts
-  // another, or it would try each choice for the first with each choice for the second.
-  by_series = order.one_by_one(Set.of(reader.members + reader.list))
-  listed = Set.of(by_series.filter(story => readable.has(story)))
-  useful = affordable
-    .filter(book => first_needed(editions.look_up(book), reader, listed) < listed.size)
-    .sorted_by(book => first_needed(editions.look_up(book), reader, listed))
+  on_sale = editions.stories_in_any(affordable)
+  listed = by_series(order, reader, Set.of(reader.readable(order, on_sale)))
+  useful = needed_books(editions, affordable, reader, listed)
 
   // A story's number is its position here.
   var numbered = copy listed
@@ -45,28 +51,86 @@ pub fn choose_purchase(
     numbered.extend(reader.unowned_among(editions.look_up(book)))
   }
 
+  prove listed.keys().is_prefix_of(numbered.keys())
+
   market = Market {
     stories: as_stories(order, reader, listed),
     story_count: numbered.size,
-    books: useful.map(book => as_book(editions.look_up(book), prices[book], reader, numbered)),
+    books: as_books(editions, useful, prices, reader, numbered),
     budget,
   }
 
+  spec survey = Survey {
+    editions,
+    order,
+    reader,
+    prices,
+    on_sale,
+    listed: listed.keys(),
+    useful,
+    market,
+  }
+
+  prove survey.is_faithful()
+
   found = find_purchase(market)
-  prove every at, book in useful { prices.get(book) == market.books[at].price }
+  proof if found.limit is some(limit) { survey.limit_holds(offers, limit) }
   Choice { books: found.books.map(book => useful[book]), limit: found.limit }
+}
+
+// A reading list may interleave its series. The search has to finish one before it starts another,
+// or it would try each choice for the first with each choice for the second.
+fn by_series(order: Order, reader: Reader, stories: Set<StoryId>) -> Set<StoryId> {
+  claim every story in reader.list { result.has(story) == stories.has(story) }
+
+  in_turn = order.one_by_one(Set.of(reader.members + reader.list))
+  Set.of(in_turn.filter(story => stories.has(story)))
+}
+
+// Returns the books that the reader would need for some listed story, by the first such story.
+fn needed_books(
+  editions: Editions,
+  books: [EditionId],
+  reader: Reader,
+  listed: Set<StoryId>,
+) -> List<EditionId> fails Unknown {
+  proved require books.all_distinct(book => book) and every book in books { editions.has(book) }
+
+  claim succeeds
+  claim if succeeds { result.all_distinct(book => book) }
+  claim if succeeds {
+    every book: EditionId {
+      result.has(book)
+        == (books.has(book) and is_needed(editions.stories_in(book), listed.keys(), reader))
+    }
+  }
+
+  books
+    .filter(book => first_needed(editions.look_up(book), reader, listed) < listed.size)
+    .sorted_by(book => first_needed(editions.look_up(book), reader, listed))
 }
 
 // Returns the number of the first listed story that the reader would need this book for. If
 // there's none, that's the number after the last.
 fn first_needed(stories: [StoryId], reader: Reader, listed: Set<StoryId>) -> Int {
-  stories
-      .filter_map(story => if reader.has_at_hand(story) { none } else { listed.position(story) })
-      .min()
-    else listed.size
+  claim (result < listed.size) == is_needed(stories, listed.keys(), reader)
+
+  var first = listed.size
+  for done, story in stories {
+    invariant first <= listed.size
+    invariant (first < listed.size) == is_needed(stories[..done], listed.keys(), reader)
+
+    if listed.position(story) is some(at) and not reader.has_at_hand(story) {
+      first = min(first, at)
+    }
+  }
+
+  first
 }
 
 fn as_stories(order: Order, reader: Reader, listed: Set<StoryId>) -> List<Story> {
+  claim stand_for_stories(result, listed.keys(), order, reader)
+
   main = Set.of(reader.main)
   later = inverted(order.earlier_among(listed), listed.size)
   List.filled_by(listed.size, at => {
@@ -81,7 +145,29 @@ fn as_stories(order: Order, reader: Reader, listed: Set<StoryId>) -> List<Story>
   })
 }
 
+fn as_books(
+  editions: Editions,
+  books: [EditionId],
+  prices: Prices,
+  reader: Reader,
+  numbered: Set<StoryId>,
+) -> List<Book> fails Unknown {
+  proved require every book in books { editions.has(book) }
+
+  claim succeeds
+  claim if succeeds {
+    result.size == books.size and every at, book in result {
+      prices.get(books[at]) == book.price
+        and stands_for(book, editions.stories_in(books[at]), numbered.keys(), reader)
+    }
+  }
+
+  books.map(book => as_book(editions.look_up(book), prices[book], reader, numbered))
+}
+
 fn as_book(stories: [StoryId], price: u32, reader: Reader, numbered: Set<StoryId>) -> Book {
+  claim result.price == price and stands_for(result, stories, numbered.keys(), reader)
+
   unowned = reader.unowned_among(stories).map(story => position_in(numbered, story))
   Book { price, owned_count: stories.size - unowned.size, unowned: unowned.sorted() }
 }

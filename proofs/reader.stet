@@ -40,7 +40,7 @@ pub proof fn Reader.reach_is_exact(
   )
 }
 
-proof fn list_has_all_before(order: Order, list: [StoryId], story: StoryId) {
+pub proof fn list_has_all_before(order: Order, list: [StoryId], story: StoryId) {
   require order.is_reading_list(list), list.has(story)
 
   claim order.has_all_before(list, story)
