@@ -28,6 +28,33 @@ pub proof fn nothing_is_skipped(
   }
 }
 
+// Nor is a story promised while one that should precede it is neither read nor promised before it.
+pub proof fn nothing_is_promised_early(
+  catalog: Catalog,
+  regular: Regular,
+  series: [SeriesId],
+  offers: [Offer],
+  budget: u64?,
+  chain: [StoryId],
+  turn: Size,
+) {
+  require chain.size >= 1, is_chain(catalog, chain)
+
+  claim if Shelf.new(catalog) returns shelf
+      and shelf.read_on(regular, series, offers, budget) returns purchase
+      and purchase.within_reach.get(turn) == chain[chain.size - 1] {
+    every at in 0..chain.size - 1 {
+      regular.finished.has(chain[at]) or purchase.within_reach[..turn].has(chain[at])
+    }
+  }
+
+  if Shelf.new(catalog) returns shelf
+      and shelf.read_on(regular, series, offers, budget) returns purchase
+      and purchase.within_reach.get(turn) == chain[chain.size - 1] {
+    chain_is_read(shelf.order, chain, regular.finished + purchase.within_reach[..turn])
+  }
+}
+
 proof fn chain_is_read(order: Order, chain: [StoryId], finished: [StoryId]) {
   require chain.size >= 1, order.is_caught_up(chain[chain.size - 1], finished)
   require every at in 1..chain.size { order.has_link(chain[at - 1], chain[at]) }
@@ -90,5 +117,31 @@ pub proof fn nothing_sound_is_refused(
       and not (shelf.gaps(regular, series) fails _)
       and every book in in_stock { not (shelf.overlap(regular, book) fails _) }
       and not (shelf.suggest_books(regular, wanted, in_stock) fails _)
+  }
+}
+
+// The same goes for reading on.
+pub proof fn no_sound_offer_is_refused(
+  catalog: Catalog,
+  regular: Regular,
+  series: [SeriesId],
+  offers: [Offer],
+  budget: u64?,
+) {
+  require every id in regular.finished { catalog.stories.has(id) }
+  require every id in series {
+    any each in catalog.series { each.id == id }
+  }
+
+  require every id in regular.owned {
+    any each in catalog.editions { each.id == id }
+  }
+
+  require every offer in offers {
+    any each in catalog.editions { each.id == offer.edition }
+  }
+
+  claim if Shelf.new(catalog) returns shelf {
+    not (shelf.read_on(regular, series, offers, budget) fails _)
   }
 }
