@@ -99,7 +99,6 @@ pub proof fn Order.stays_caught_up(
     now.has(@stories.key_at(place)) and @is_caught_up_at(place, now)
   } by {
     link = Precedence { earlier: @stories.key_at(place), later: story }
-    prove @has_link(link.earlier, link.later)
     @stays_caught_up(link.earlier, scope, was, now)
   }
 }
@@ -376,10 +375,7 @@ fn Order.blocked_flags(
 
   // A story that was read out of turn passes the block on, so that it doesn't unlock its sequel.
   var is_blocked = List<Bool>()
-  for at, places in @earlier {
-    invariant is_blocked.size == at
-    invariant every place in 0..at { is_blocked[place] == not @is_caught_up_at(place, finished) }
-
+  for places in @earlier {
     is_blocked.push(places.any(place => not is_finished[place] or is_blocked[place]))
   }
 

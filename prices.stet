@@ -53,9 +53,7 @@ pub fn lowest_prices(editions: Editions, offers: [Offer]) -> Prices fails Unknow
   claim if succeeds { are_lowest(result, offers) }
 
   var prices = Prices()
-  for done, offer in offers {
-    invariant are_lowest(prices, offers[..done])
-
+  for offer in offers {
     _ = editions.look_up(offer.edition)
     prices[offer.edition] = min(offer.price, prices.get(offer.edition) else offer.price)
   }

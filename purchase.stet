@@ -202,9 +202,6 @@ fn as_stops(
   }
 
   lowest = story_prices(editions, prices, Set.of(next))
-  prove every offer in offers {
-    any edition, price in prices { edition == offer.edition and price <= offer.price }
-  }
 
   next.map(story => Stop { story, price: lowest.get(story) })
 }

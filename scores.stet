@@ -22,6 +22,7 @@ pub fn best_among(market: Market, purchases: [List<Size>]) -> Pick {
 
   var best = Pick { score: scores_of(market, [[]])[0] }, done = 0
   while done < purchases.size {
+    // No purchase that's been scored beats the best so far.
     invariant every books in purchases[..done] { is_limit_for(best.score, books, market) }
 
     batch = purchases[done..min(done + lane_count, purchases.size)]
@@ -55,13 +56,7 @@ fn all_purchases(count: Size) -> List<List<Size>> {
   }
 
   var purchases: List<List<Size>> = [[]]
-  for book in 0..count {
-    invariant every rival: Rival {
-      any books in purchases { books == rival.bought(book) }
-    }
-
-    purchases += purchases.map(books => books + [book])
-  }
+  for book in 0..count { purchases += purchases.map(books => books + [book]) }
 
   purchases
 }
@@ -173,11 +168,7 @@ fn readable_lanes(market: Market, held: [u64]) -> List<u64> {
   for at, story in market.stories {
     invariant every lane in 0..lane_count { misses_nothing(readable, held, lane, market) }
 
-    for later in story.later {
-      invariant every lane in 0..lane_count { misses_nothing(readable, held, lane, market) }
-
-      readable[later] &= readable[at]
-    }
+    for later in story.later { readable[later] &= readable[at] }
   }
 
   readable

@@ -116,10 +116,7 @@ fn first_needed(stories: [StoryId], reader: Reader, listed: Set<StoryId>) -> Int
   claim (result < listed.size) == is_needed(stories, listed.keys(), reader)
 
   var first = listed.size
-  for done, story in stories {
-    invariant first <= listed.size
-    invariant (first < listed.size) == is_needed(stories[..done], listed.keys(), reader)
-
+  for story in stories {
     if listed.position(story) is some(at) and not reader.has_at_hand(story) {
       first = min(first, at)
     }

@@ -42,6 +42,8 @@ pub fn sweep(market: Market, effort: Effort) -> Pick? {
   var story: Size = 0, book: Size = 0, work = 0
   while story < market.stories.size {
     invariant story <= market.stories.size and book <= market.books.size
+
+    // Whatever a rival buys, some basket has done as well so far, and is as well placed.
     invariant miss_nothing(groups, Stage { market, story, book })
 
     is_book_next = market.lacks(story) and book < ends[story]
@@ -67,9 +69,6 @@ pub fn sweep(market: Market, effort: Effort) -> Pick? {
   }
 
   best = best_basket(groups)
-  prove is_limit(best.score, market) by {
-    sweep_ends(groups, best.score, Stage { market, story, book })
-  }
 
   Pick { books: best.books(), score: best.score }
 }

@@ -32,12 +32,6 @@ pub proof fn Reader.reach_is_exact(
       order.stays_caught_up(story, @list, @regular.finished + reached, @at_hand_with(bought))
     }
   }
-
-  filter_same(
-    @list,
-    story => @reaches(order, bought, story),
-    story => is_within_reach(editions, order, @regular, books, reached, story),
-  )
 }
 
 pub proof fn list_has_all_before(order: Order, list: [StoryId], story: StoryId) {
@@ -71,8 +65,6 @@ pub proof fn Reader.reach_is_in_order(
     last = @list[done - 1]
     if @reaches(order, bought, last) {
       order.stays_caught_up(last, scope, @at_hand_with(bought), @regular.finished + before)
-      prove @list[..done].filter(story => @reaches(order, bought, story)) == before + [last]
-      prove can_be_read_in_turn(order, before + [last], @regular.finished)
     }
   }
 }

@@ -88,7 +88,6 @@ proof fn Survey.lists_all_reached(self, books: [EditionId], reached: [StoryId]) 
 
   claim every story in reached { @listed.has(story) }
 
-  prove every story in reached { @reader.at_hand_with(@on_sale).has(story) }
   prove every story in reached { @listed.has(story) } by {
     list_has_all_before(@order, @reader.list, story)
     @order.stays_caught_up(
@@ -189,15 +188,11 @@ proof fn Survey.offers_are_matched(
   )
 
   books = bought.map(offer => offer.edition)
-  rival = @as_rival(books, reached)
-  prove every offer in bought { offer.price <= bought.sum(each => each.price) }
-  prove @allows(books, reached)
   @rival_is_possible(books, reached)
   @rival_reaches_as_far(books, reached)
   @rival_pays_for(books, reached, @useful.size)
   fewer_books_cost_no_more(@prices, @useful.filter(book => books.has(book)), books)
   prove total_of(@prices, books) <= bought.sum(offer => offer.price)
-  prove rival.is_allowed(@market) and not rival.beats(limit, @market)
 }
 
 proof fn Survey.limit_holds(self, offers: [Offer], limit: Score) {

@@ -58,16 +58,6 @@ spec fn stand_in_for(baskets: [Basket], others: [Basket], budget: u64?) -> Bool 
   }
 }
 
-proof fn totals_only_grow(rival: Rival, market: Market, count: Int) {
-  require 0 <= count <= market.books.size
-
-  decreases market.books.size - count
-
-  claim rival.total(market, count) <= rival.total(market, market.books.size)
-
-  if count < market.books.size { totals_only_grow(rival, market, count + 1) }
-}
-
 // Whether this is what adding the book makes of the group `before`.
 spec fn Group.adds(self, before: Group, book: Book, budget: u64?) -> Bool {
   @ahead.blocked == before.ahead.blocked
@@ -94,8 +84,6 @@ proof fn book_is_matched(left: Group, taken: Group, rival: Rival, stage: Stage) 
   } else {
     left.keeps_up(rival, next)
   }
-
-  totals_only_grow(rival, market, stage.book + 1)
 }
 
 // Whether every book that could supply the next story has been taken or left.
@@ -126,10 +114,6 @@ proof fn story_is_matched(before: Group, after: Group, rival: Rival, stage: Stag
   require after.follows(before, stage.market.stories[stage.story], stage.story)
 
   claim after.keeps_up(rival, Stage { ..stage, story: stage.story + 1 })
-
-  if before.baskets.find_where(basket => basket.keeps_up(rival, stage)) is some(at) {
-    prove after.baskets[at].keeps_up(rival, Stage { ..stage, story: stage.story + 1 })
-  }
 }
 
 spec fn has_all(baskets: [Basket], others: [Basket]) -> Bool {
@@ -169,20 +153,4 @@ proof fn nothing_is_lost(
   }
 
   claim if miss_nothing(before, stage) { miss_nothing(after, stage) }
-}
-
-proof fn sweep_ends(groups: [Group], best: Score, stage: Stage) {
-  require stage.story == stage.market.stories.size, 0 <= stage.book <= stage.market.books.size
-  require miss_nothing(groups, stage)
-  require every group in groups {
-    every basket in group.baskets { not basket.score.beats(best) }
-  }
-
-  claim is_limit(best, stage.market)
-
-  prove every rival: Rival {
-    rival.total(stage.market, stage.book) <= rival.total(stage.market, stage.market.books.size)
-  } by {
-    totals_only_grow(rival, stage.market, stage.book)
-  }
 }
