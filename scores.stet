@@ -3,7 +3,6 @@
 
 part proofs/scores
 
-import arrays
 import ./market { Cost, Market, Reach, Score, is_within }
 import ./prices { is_affordable }
 import ./rivals { Rival, is_limit }
@@ -175,7 +174,8 @@ fn readable_lanes(market: Market, held: [u64]) -> List<u64> {
 }
 
 // For each lane, the number of counted stories whose word has it.
-fn tally(words: [u64], is_counted: fn(Int) -> Bool) -> [Int; 64] {
+fn tally(words: [u64], is_counted: fn(Int) -> Bool) -> List<Int> {
+  claim result.size == lane_count
   claim every lane in 0..lane_count {
     result[lane] == lane_count_in(words, lane, words.size, is_counted)
   }
@@ -191,7 +191,7 @@ fn tally(words: [u64], is_counted: fn(Int) -> Bool) -> [Int; 64] {
     if word == all_lanes { in_all += 1 } else { count_lanes(edit counts, word) }
   }
 
-  arrays.map(counts, count => count + in_all)
+  List.filled_by(lane_count, lane => counts[lane] + in_all)
 }
 
 fn count_lanes(edit counts: [Int; 64], word: u64) {

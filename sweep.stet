@@ -6,7 +6,7 @@
 part proofs/sweep
 
 import ./cover { is_ascending, merge }
-import ./market { Cost, Market, Book, Reach, Score, Story, is_within }
+import ./market { Book, Cost, Market, Reach, Score, Story, is_within }
 import ./prices { is_affordable }
 import ./rivals { Rival, is_limit }
 import ./scores { Pick }
@@ -69,7 +69,6 @@ pub fn sweep(market: Market, effort: Effort) -> Pick? {
   }
 
   best = best_basket(groups)
-
   Pick { books: best.books(), score: best.score }
 }
 
