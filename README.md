@@ -1,9 +1,10 @@
 # Series Reading Order Shelf
 
 A library for a bookshop's Rust program. Tell it which stories each edition contains and which should
-precede which. It tells a regular what to read next, how much of a book they already own, and which
-books in stock fill their gaps with little duplication. Your program keeps the sales, the stock and
-the titles, and passes in what each question needs.
+precede which. It tells a regular what to read next, how much of a book they already own, which
+books in stock fill their gaps with little duplication, and what to buy to read on within a budget.
+Your program keeps the sales, the stock, the prices and the titles, and passes in what each question
+needs.
 
 ## Using it
 Build the crate, and run the demo in hosts/rust, which is a small shop with its own tests:
@@ -16,7 +17,7 @@ cargo run --manifest-path hosts/rust/Cargo.toml
 Add `stet_shelf = { path = "dist/rust" }` to your dependencies, and call it:
 
 ```rust
-use stet_shelf::{Catalog, Edition, EditionId, Regular, Series, SeriesId, Shelf, StoryId};
+use stet_shelf::{Catalog, Edition, EditionId, Offer, Regular, Series, SeriesId, Shelf, StoryId};
 
 fn main() -> Result<(), Box<dyn std::error::Error>> {
     let [one, two] = ["Low Water", "Slack Tide"].map(|name| StoryId(name.into()));
@@ -34,11 +35,15 @@ fn main() -> Result<(), Box<dyn std::error::Error>> {
 
     let ann = Regular { owned: vec![paperback], finished: vec![one.clone()] };
     let followed = [tide];
-    assert_eq!(shelf.next_stories(&ann, &followed)?, [two]);
+    assert_eq!(shelf.next_stories(&ann, &followed)?, [two.clone()]);
 
     let gaps = shelf.gaps(&ann, &followed)?;
-    let plan = shelf.suggest_books(&ann, &gaps.in_series, &[omnibus])?;
+    let plan = shelf.suggest_books(&ann, &gaps.in_series, &[omnibus.clone()])?;
     assert_eq!(plan.books[0].repeats, [one]);
+
+    let offers = [Offer { edition: omnibus, price: 1500 }];
+    let purchase = shelf.read_on(&ann, &followed, &offers, Some(2000))?;
+    assert_eq!((purchase.total, purchase.within_reach), (1500, vec![two]));
     Ok(())
 }
 ```
@@ -51,6 +56,7 @@ fn main() -> Result<(), Box<dyn std::error::Error>> {
 | `gaps(regular, series)` | The stories on that list that the regular owns in no edition |
 | `overlap(regular, edition)` | A book's stories, split into repeats and new ones |
 | `suggest_books(regular, wanted, in_stock)` | Books that supply the wanted stories, and the stories that none can |
+| `read_on(regular, series, offers, budget)` | The books that get the regular furthest along that list for the money, and where they'd stop |
 
 A series lists its stories in reading order, and may have side stories that can be read at any time.
 A `Precedence` orders any two stories, in the same series or not.
@@ -63,6 +69,24 @@ to try, `is_best` is false, and the plan is the best that was found.
 A catalog of 100,000 stories and 235,000 editions loads in about 0.2 s. What's next then takes about
 1 ms. With 140,000 editions in stock, a plan takes about 50 ms for one series, and 1 s for all 5,000.
 Tangled stock is slower: 200 stories that are spread over 2,000 anthologies take about 3 s.
+
+### Reading on within a budget
+Money is in cents. A price is a `u32`, a total is a `u64`, and the budget is a `u64` or `None`.
+
+A story is within reach if it's unread, it's owned or bought, and all that should precede it is read or
+within reach. `read_on` aims for the most such stories from the series' own reading orders, then the
+most in all, then the lowest total, then the fewest repeats, and then the fewest books. It returns the
+`books`, each with its price and the four lists above, their `total`, the stories `within_reach`, and
+the `stops`. Those are the stories that would be next after that, each with the lowest price of an
+offer that has it, or none if it has to be ordered in.
+
+`is_best` is true if at most 16 offered editions have a story on the list, and for up to five
+unconnected series of 40 novels in single volumes and omnibuses, six editions to a novel. It often is
+for more. Otherwise the purchase is a quick one, which is no worse than any one book, and which with no
+budget still reaches all that the offers allow. It may be well short of the best.
+
+Among 100,000 stories and 140,000 offers, one series takes about 0.15 s, or up to 0.7 s if it's long
+and much padded. All 5,000 series take about 4 s, and so does a tangle of the whole stock.
 
 ## What's proved
 A catalog is accepted exactly when it's sound: no id is declared twice, every story that it mentions is
@@ -87,10 +111,29 @@ the Rust bindings, or running out of memory.
 - Books come in the order that the stories they fill were asked for, and so do unavailable stories.
 - A question is refused exactly when an id that it needs isn't in the catalog, and the refusal names
   such an id.
-- Every question but `suggest_books` ends, and never panics.
+- Every question but `suggest_books` and `read_on` ends, and never panics.
+
+Of `read_on`:
+- The total is within the budget, and is exactly the sum of the books' prices. Each book is offered,
+  and its price is the lowest that it's offered at.
+- The stories within reach are exactly those that the regular's books and these put within reach, in
+  the reading list's order. None comes while one that should precede it is unread, through any number
+  of steps and series.
+- Each book's four lists are exact, it fills at least one story, and books come in the reading order of
+  the first story that they fill.
+- The stops are exactly the stories that would then be next, and each has the lowest price of an offer
+  that contains it, or none if none does.
+- When `is_best` is true, no choice of offers within the budget reaches more stories from the series'
+  own orders, or as many of those and more in all, or as many of both for less.
 
 ## What's only tested
-- That `is_best` is ever true. The proof would hold of a search that never set it.
+- That `is_best` is ever true, for either question. The proofs would hold of a search that never set
+  it. For `read_on`, it's tested on 16 editions of up to 100,000 stories, and on five series of 40.
+- That of the purchases that go as far for as little, this one has the fewest repeats, and then books.
+  That's compared with exact answers, on small catalogs and on five series of 40 novels.
+- That each book of a purchase is needed, so that no later books have all that it fills.
+- That an unsure purchase is no worse than any one book, and with no budget reaches all that it could.
+  The proofs would hold if it were always empty.
 - That of the plans with the fewest repeats, this one has the fewest books, and then extras. That's
   compared with exact answers, on up to 12 stories.
 - How good a plan is when `is_best` is false. Just past the search's limit, on 20 stories, it has to
@@ -100,10 +143,10 @@ the Rust bindings, or running out of memory.
   stories in 400 anthologies, nine plans in ten had about 100 repeats where 10 would do.
 - That unrelated series cost as many repeats in one question as in separate ones.
 - That duplicates in a question don't change which books are chosen, and the wording of errors.
-- That `suggest_books` ends, and doesn't panic. Its indexes are checked at run time, and a failed check
-  would reach Rust as an error.
+- That `suggest_books` and `read_on` end, and don't panic. Their indexes are checked at run time, and a
+  failed check would reach Rust as an error.
 - The Rust caller, the example above, catalogs of up to 100,000 stories, and that a plan for a few
-  much reprinted stories fits in 64 MB.
+  much reprinted stories fits in 64 MB, and a purchase in 256 MB. The times above were measured by hand.
 
 ## The files
 | File | What it has |
@@ -114,7 +157,12 @@ the Rust bindings, or running out of memory.
 | plan.stet | The account of each suggested book |
 | choose.stet, cover.stet | The search for few repeats |
 | improve.stet, greedy.stet, shares.stet | Other ways to choose, for when the search can't try everything |
+| purchase.stet, reader.stet, prices.stet | The account of a purchase: its reach, its stops and its prices |
+| survey.stet, market.stet, search.stet | The question about reading on, in the form that its searches need |
+| scores.stet, sweep.stet | The sure searches: every purchase of a few books, or along the stories |
+| spend.stet | The quick purchase, for when neither can finish |
 | laws.stet | The proofs about what's next and what's refused, stated on the catalog itself |
 | repeats.stet | What the proofs mean by a purchase's repeats |
-| proofs/ | The lemmas behind plan.stet, choose.stet and cover.stet |
+| rivals.stet | What the proofs mean by a score that no purchase beats |
+| proofs/ | The lemmas behind the files of the same names |
 | NOTES.md | The rules, and the choices that SPEC.md left open |
