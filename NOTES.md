@@ -1,7 +1,14 @@
 # Notes
 
 ## Open questions
-None. The owner has settled the four earlier ones, and their answers are among the rules below.
+1. Should a plan start with a pick that fills no gap, such as a signed copy of a story that the regular
+   owns, or a book with only unwanted stories? The ticket puts the pick first, but rule 4 and SPEC.md
+   say that each suggested book adds a missing story, and rule 8 forbids a refusal. For now those rules
+   win: the pick is left out, and the answer is the plan without a pick. If the regular buys it anyway,
+   its unwanted stories may be repeated by that plan's books.
+2. Should a plan start with a pick that's in the catalog but not in `in_stock`? Rule 4 says that each
+   book is in stock, so for now it's left out in the same way. A shop should count the copy in the
+   regular's hand as stock until it's sold.
 
 ## Rules that must always hold
 1. I'm never told to read a story while one that should precede it is unread, however many steps back
@@ -13,7 +20,8 @@ None. The owner has settled the four earlier ones, and their answers are among t
    after I've bought the ones listed before it.
 5. A book's repeats are listed exactly: none is left out, and none is made up.
 6. A plan for my gaps leaves one unfilled only if no book in stock has it.
-7. If I'm told that a plan is the best, no books in stock fill those gaps with fewer repeats.
+7. If I'm told that a plan without a pick is the best, no books in stock fill those gaps with fewer
+   repeats.
 8. The shop's catalog is refused only for a mistake that it really has, and a question only for an id
    that isn't in the catalog.
 9. I never pay more than my budget, and my total is exactly the sum of my books' prices.
@@ -21,6 +29,9 @@ None. The owner has settled the four earlier ones, and their answers are among t
     never while one that should precede it is unread.
 11. If I'm told that a purchase is the best, none within my budget gets me further, or as far for
     less.
+12. Buying around my pick never leaves me with a gap that the stock could have filled.
+13. If I'm told that the plan around my pick is the best, no books in stock finish it with fewer
+    repeats.
 
 ## Other rules
 - If two reading orders disagree, the catalog is refused, and the error names the stories in the loop.
@@ -47,6 +58,18 @@ None. The owner has settled the four earlier ones, and their answers are among t
 - Stories that no books in stock connect cost as many repeats in one question as in separate ones.
 - `suggest_books` takes no account of reading order, so a book may bring stories that the regular
   isn't ready for.
+
+### Starting from a picked book
+- The pick comes first in the plan, with the same four lists as any other book, if it's in stock and
+  has a wanted story that the regular doesn't own. Otherwise the answer is the plan without a pick, and
+  `is_best` is about that plan. The sample shop says when a pick was left out.
+- The other books fill the wanted stories that are left. What's said above of a plan's order, and of a
+  search that can't try everything, is said of the books after the pick.
+- With a pick, the best plan is the best of those that start with it: the fewest repeats of both kinds,
+  then the fewest books, and then the fewest extras.
+- A story that a later book shares with the pick is a repeat in the plan, unless the regular owns it.
+- A pick that isn't in the catalog is refused.
+- A plan with a pick takes about as long as one without.
 
 ### Reading on within a budget
 - A story on the reading list is within reach if it's unread, it's owned or bought, and all that should
