@@ -24,8 +24,9 @@ pub data Plan {
   books: List<Suggestion>,
   // The wanted stories that the customer doesn't own, and that no book in stock has.
   unavailable: List<StoryId>,
-  // Whether the search made sure that no other plan has fewer repeats. If the books overlap in too
-  // many ways to try, this is false, and the plan is the best that was found.
+  // Whether the search made sure that no other plan has fewer repeats. One that starts with a pick
+  // is only compared with others that do. If the books overlap in too many ways to try, this is
+  // false, and the plan is the best that was found.
   is_best: Bool,
 }
 
@@ -181,6 +182,46 @@ pub fn fill_gaps(
   }
 
   Plan { books, unavailable, is_best: choice.is_best }
+}
+
+// Starts the plan with the pick, and then fills the gaps that are left. Every book in a plan is in
+// stock and fills a gap, so any other pick is left out.
+pub fn fill_gaps_around(
+  editions: Editions,
+  owned_books: [EditionId],
+  wanted: [StoryId],
+  in_stock: [EditionId],
+  pick: EditionId,
+) -> Plan fails Unknown {
+  owned = editions.stories_in_any(owned_books)
+  gaps = Set.of(wanted.filter(story => not owned.has(story)))
+  fills_a_gap = editions.look_up(pick).any(story => gaps.has(story))
+  if not (fills_a_gap and in_stock.has(pick)) {
+    return fill_gaps(editions, owned_books, wanted, in_stock)
+  }
+
+  // Both kinds of repeat cost the same, so the rest can be chosen as if the pick were owned. It
+  // isn't owned yet, though, so their lists are made afresh.
+  rest = fill_gaps(editions, owned_books + [pick], wanted, in_stock)
+  books = describe_in_turn(editions, [pick] + rest.books.map(book => book.edition), owned, gaps)
+  Plan { ..rest, books }
+}
+
+// Accounts for each of these books, for a customer who buys them in this order.
+fn describe_in_turn(
+  editions: Editions,
+  bought: [EditionId],
+  owned: Set<StoryId>,
+  gaps: Set<StoryId>,
+) -> List<Suggestion> fails Unknown {
+  var books = List<Suggestion>(), planned = Set<StoryId>()
+  for edition in bought {
+    stories = editions.look_up(edition)
+    books.push(describe(edition, stories, owned, gaps, planned))
+    planned.extend(stories)
+  }
+
+  books
 }
 
 // Goes through the wanted stories, and takes the first offered book for each that's still missing.

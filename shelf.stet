@@ -10,7 +10,8 @@ import ./catalog {
 import ./editions { Editions }
 import ./order { Order }
 import ./plan {
-  Plan, books_are_in_order, fill_gaps, has_fewest_repeats, is_supplied, stories_are_in_order,
+  Plan, books_are_in_order, fill_gaps, fill_gaps_around, has_fewest_repeats, is_supplied,
+  stories_are_in_order,
 }
 import ./prices { is_affordable, is_lowest_price, is_purchase, lowest_prices }
 import ./purchase { Purchase, account_for }
@@ -373,6 +374,20 @@ export fn Shelf.suggest_books(
 
   @order.check_known(wanted)
   fill_gaps(@editions, regular.owned, wanted, in_stock)
+}
+
+// Like `suggest_books`, but the plan starts with the book that the regular has picked, and the
+// others fill the wanted stories that are left. If the pick isn't in `in_stock`, or has no wanted
+// story that the regular lacks, it's left out, and the plan is the one that `suggest_books` gives.
+export fn Shelf.suggest_books_around(
+  self,
+  regular: Regular,
+  wanted: [StoryId],
+  in_stock: [EditionId],
+  pick: EditionId,
+) -> Plan fails Unknown {
+  @order.check_known(wanted)
+  fill_gaps_around(@editions, regular.owned, wanted, in_stock, pick)
 }
 
 // Says which of the `offers` to buy, for no more than `budget` cents, to read on in these series.
