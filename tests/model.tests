@@ -4,6 +4,7 @@ import random
 import ../catalog {
   Catalog, Edition, EditionId, Offer, Precedence, Regular, Series, SeriesId, StoryId,
 }
+import ../plan { Plan }
 import ../shelf { Shelf }
 
 const story_ids: List<StoryId> = ["a", "b", "c", "d", "e", "f", "g", "h", "i"]
@@ -113,22 +114,28 @@ fn stories_in(catalog: Catalog, book: EditionId) -> List<StoryId> {
   catalog.editions.filter(edition => edition.id == book).flat_map(edition => edition.stories)
 }
 
-test "a plan accounts for every story, and no choice of books costs less" (seed: u64) {
-  var rng = random.new(seed)
-  catalog = Catalog { ..random_catalog(edit rng), series: [] }
-  regular = random_regular(edit rng, catalog)
-  wanted = some_of(edit rng, story_ids, 9)
-  in_stock = some_of(edit rng, catalog.editions.map(edition => edition.id), 10)
-  plan = Shelf.new(catalog).suggest_books(regular, wanted, in_stock)
+// Expects an exact account of the best of the plans that begin with the books in `start`.
+fn check_plan(
+  catalog: Catalog,
+  regular: Regular,
+  wanted: [StoryId],
+  in_stock: [EditionId],
+  plan: Plan,
+  start: [EditionId] = [],
+) {
+  expect plan.books.first_items(start.size).map(book => book.edition) == start
 
   var held = copy regular.owned
-  for book in plan.books {
+  for at, book in plan.books {
     stories = stories_in(catalog, book.edition)
     added = stories.filter(story => not is_in_any(catalog, held, story))
     expect in_stock.has(book.edition) and book.fills.size > 0
-    expect wanted.first_where(
-      story => is_in_any(catalog, in_stock, story) and not is_in_any(catalog, held, story)
-    ) is some(first) and book.fills.has(first)
+    if at >= start.size {
+      expect wanted.first_where(
+        story => is_in_any(catalog, in_stock, story) and not is_in_any(catalog, held, story)
+      ) is some(first) and book.fills.has(first)
+    }
+
     expect book.fills == added.filter(story => wanted.has(story))
     expect book.extras == added.filter(story => not wanted.has(story))
     expect book.repeats == stories.filter(story => is_in_any(catalog, regular.owned, story))
@@ -143,10 +150,41 @@ test "a plan accounts for every story, and no choice of books costs less" (seed:
 
   supplied = wanted.filter(story => not plan.unavailable.has(story))
   least = subsets(in_stock)
+    .map(others => start + others)
     .filter(books => supplied.all(story => is_in_any(catalog, regular.owned + books, story)))
     .map(books => cost_of(catalog, regular, books))
     .min()
   expect plan.is_best and least == cost_of(catalog, regular, plan.books.map(book => book.edition))
+}
+
+test "a plan accounts for every story, and no choice of books costs less" (seed: u64) {
+  var rng = random.new(seed)
+  catalog = Catalog { ..random_catalog(edit rng), series: [] }
+  regular = random_regular(edit rng, catalog)
+  wanted = some_of(edit rng, story_ids, 9)
+  in_stock = some_of(edit rng, catalog.editions.map(edition => edition.id), 10)
+  plan = Shelf.new(catalog).suggest_books(regular, wanted, in_stock)
+  check_plan(catalog, regular, wanted, in_stock, plan)
+}
+
+test "a plan starts with a useful pick, and no other books finish it for less" (seed: u64) {
+  var rng = random.new(seed)
+  catalog = Catalog { ..random_catalog(edit rng), series: [] }
+  shelf = Shelf.new(catalog)
+  regular = random_regular(edit rng, catalog)
+  wanted = some_of(edit rng, story_ids, 9)
+  editions = catalog.editions.map(edition => edition.id)
+  in_stock = rng.sample(editions, 8)
+  gaps = wanted.filter(story => not is_in_any(catalog, regular.owned, story))
+
+  for pick in editions {
+    plan = shelf.suggest_books_around(regular, wanted, in_stock, pick)
+    if in_stock.has(pick) and gaps.any(story => is_in_any(catalog, [pick], story)) {
+      check_plan(catalog, regular, wanted, in_stock, plan, start: [pick])
+    } else {
+      expect plan == shelf.suggest_books(regular, wanted, in_stock)
+    }
+  }
 }
 
 // Repeats some of the items, each somewhere after its first place.
@@ -186,6 +224,8 @@ test "duplicates change no answer, and nor does a list that a question doesn't n
     == shelf.suggest_books(regular, wanted, in_stock)
   for book in in_stock {
     expect shelf.overlap(owner, book) == shelf.overlap(regular, book)
+    expect shelf.suggest_books_around(owner, more_wanted, more_stock, book)
+      == shelf.suggest_books_around(regular, wanted, in_stock, book)
   }
 }
 
