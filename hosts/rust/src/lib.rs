@@ -79,9 +79,14 @@ impl Shop {
     /// Suggests books on the shelves that fill a regular's gaps in one series.
     pub fn suggest_books(&self, name: &str, series: &str) -> Result<Plan> {
         let wanted = self.gaps(name, series)?.in_series;
-        let on_hand = self.stock.iter().filter(|(_, copies)| **copies > 0);
-        let in_stock: Vec<EditionId> = on_hand.map(|(edition, _)| edition.clone()).collect();
-        Ok(self.shelf.suggest_books(self.regular(name)?, &wanted, &in_stock)?)
+        Ok(self.shelf.suggest_books(self.regular(name)?, &wanted, &self.in_stock())?)
+    }
+
+    /// The same, starting from the book in their hand, which is still stock until it's sold.
+    pub fn suggest_books_around(&self, name: &str, series: &str, pick: &str) -> Result<Plan> {
+        let wanted = self.gaps(name, series)?.in_series;
+        let regular = self.regular(name)?;
+        Ok(self.shelf.suggest_books_around(regular, &wanted, &self.in_stock(), &id(pick))?)
     }
 
     /// Says which books on the shelves get a regular furthest in one series, for this many cents.
@@ -94,6 +99,11 @@ impl Shop {
 
     pub fn overlap(&self, name: &str, edition: &str) -> Result<Overlap> {
         Ok(self.shelf.overlap(self.regular(name)?, &id(edition))?)
+    }
+
+    fn in_stock(&self) -> Vec<EditionId> {
+        let on_hand = self.stock.iter().filter(|(_, copies)| **copies > 0);
+        on_hand.map(|(edition, _)| edition.clone()).collect()
     }
 
     fn enroll(&mut self, name: &str) -> &mut Regular {

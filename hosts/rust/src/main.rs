@@ -1,6 +1,6 @@
 //! Follows one regular through two visits to the sample shop.
 use bookshop::{sample, Result, Shop};
-use stet_shelf::{StoryId, Suggestion};
+use stet_shelf::{Plan, StoryId, Suggestion};
 
 fn main() -> Result<()> {
     let catalog = sample::catalog();
@@ -17,6 +17,8 @@ fn main() -> Result<()> {
     shop.finish("Ann", "Low Water")?;
     print_stories("In The Tide Trilogy she has", &shop.overlap("Ann", "The Tide Trilogy")?.repeats);
     advise(&shop, "Ann", "Tide")?;
+    advise_around(&shop, "Ann", "Tide", "Kindling (2010)")?;
+    advise_around(&shop, "Ann", "Tide", "Low Water (1988)")?;
     read_on(&shop, "Ann", "Tide", Some(1000))?;
     read_on(&shop, "Ann", "Tide", Some(1500))?;
 
@@ -34,12 +36,17 @@ fn advise(shop: &Shop, name: &str, series: &str) -> Result<()> {
     let gaps = shop.gaps(name, series)?;
     print_stories("  Gaps", &gaps.in_series);
     print_stories("  Gaps leading in", &gaps.leading_in);
+    print_plan(&shop.suggest_books(name, series)?);
+    Ok(())
+}
 
-    let plan = shop.suggest_books(name, series)?;
-    for book in &plan.books {
-        print_book(&book.edition.0, book);
+fn advise_around(shop: &Shop, name: &str, series: &str, pick: &str) -> Result<()> {
+    println!("{name} has picked {pick}, and asks what else {series} needs.");
+    let plan = shop.suggest_books_around(name, series, pick)?;
+    if !plan.books.first().is_some_and(|book| book.edition.0 == pick) {
+        println!("  That book fills no gap or isn't in stock, so this plan is without it.");
     }
-    print_stories("  Not in stock", &plan.unavailable);
+    print_plan(&plan);
     Ok(())
 }
 
@@ -65,6 +72,13 @@ fn read_on(shop: &Shop, name: &str, series: &str, budget: Option<u64>) -> Result
 
 fn dollars(cents: u64) -> String {
     format!("${}.{:02}", cents / 100, cents % 100)
+}
+
+fn print_plan(plan: &Plan) {
+    for book in &plan.books {
+        print_book(&book.edition.0, book);
+    }
+    print_stories("  Not in stock", &plan.unavailable);
 }
 
 fn print_book(label: &str, book: &Suggestion) {

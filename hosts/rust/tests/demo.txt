@@ -5,6 +5,15 @@ Ann asks about Tide.
   Gaps: Slack Tide, Flood, Gull Light
   Buy Slack Tide (2004) for: Slack Tide, Gull Light
   Buy Flood (1993) for: Flood
+Ann has picked Kindling (2010), and asks what else Tide needs.
+  Buy Kindling (2010) for: Gull Light
+    It also adds: Kindling
+  Buy The Tide Trilogy for: Slack Tide, Flood
+    Already owned: Low Water
+Ann has picked Low Water (1988), and asks what else Tide needs.
+  That book fills no gap or isn't in stock, so this plan is without it.
+  Buy Slack Tide (2004) for: Slack Tide, Gull Light
+  Buy Flood (1993) for: Flood
 Ann wants to read on in Tide, with $10.00.
   Buy Slack Tide (2004) at $9.50 for: Slack Tide, Gull Light
   Total: $9.50, the best there is

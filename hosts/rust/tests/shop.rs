@@ -52,6 +52,26 @@ fn a_book_that_sells_out_is_no_longer_suggested() {
 }
 
 #[test]
+fn a_pick_starts_the_plan_until_it_sells_out() {
+    let mut shop = shop();
+    let plan = shop.suggest_books_around("Ann", "Ember", "Slack Tide (2004)").unwrap();
+    let books: Vec<_> = plan.books.iter().map(|book| book.edition.0.as_str()).collect();
+    assert_eq!(books, ["Slack Tide (2004)", "Kindling (2010)", "Ashfall (2012)"]);
+    assert_eq!(plan.books[1].repeats_in_plan, ids(&["Gull Light"]));
+    assert!(plan.books[1].repeats.is_empty());
+
+    shop.sell("Bo", "Slack Tide (2004)").unwrap();
+    let plan = shop.suggest_books_around("Ann", "Ember", "Slack Tide (2004)").unwrap();
+    assert_eq!(plan, shop.suggest_books("Ann", "Ember").unwrap());
+}
+
+#[test]
+fn a_picked_cookbook_is_refused_by_name() {
+    let refusal = shop().suggest_books_around("Ann", "Tide", "Cookery").unwrap_err();
+    assert_eq!(refusal.to_string(), "the catalog has no edition Cookery");
+}
+
+#[test]
 fn reading_on_follows_the_stock_and_the_prices() {
     let mut shop = shop();
     let total = |shop: &Shop| shop.read_on("Ann", "Tide", Some(2000)).unwrap().total;
@@ -84,12 +104,15 @@ fn a_shelf_still_answers_after_a_refused_question() {
 fn several_tills_can_ask_at_once() {
     let shop = shop();
     let expected = shop.suggest_books("Ann", "Tide").unwrap();
+    let around_pick = || shop.suggest_books_around("Ann", "Tide", "The Tide Trilogy").unwrap();
+    let picked = around_pick();
     let purchase = shop.read_on("Ann", "Tide", Some(1500)).unwrap();
     std::thread::scope(|scope| {
         for _ in 0..4 {
             scope.spawn(|| {
                 for _ in 0..200 {
                     assert_eq!(shop.suggest_books("Ann", "Tide").unwrap(), expected);
+                    assert_eq!(around_pick(), picked);
                     assert_eq!(shop.read_on("Ann", "Tide", Some(1500)).unwrap(), purchase);
                 }
             });
@@ -136,6 +159,7 @@ fn whatever_is_typed_at_the_till_every_question_still_has_an_answer() {
         }
         assert!(shop.next_stories("Ann", "Tide").is_ok(), "after {pair:?}");
         assert!(shop.suggest_books("Ann", "Tide").is_ok(), "after {pair:?}");
+        assert!(shop.suggest_books_around("Ann", "Tide", "Flood (1993)").is_ok(), "after {pair:?}");
         assert!(shop.read_on("Ann", "Tide", None).is_ok(), "after {pair:?}");
         assert!(shop.overlap("Ann", "The Tide Trilogy").is_ok(), "after {pair:?}");
     }
