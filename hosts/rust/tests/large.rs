@@ -2,7 +2,10 @@
 mod common;
 
 use bookshop::id;
-use common::{bookshop, checked_plan, publish, repeat_count, sample, story, Rng, SIDE_STORIES};
+use common::{
+    bookshop, checked_plan, checked_plan_around, publish, repeat_count, sample, story, Rng,
+    SIDE_STORIES,
+};
 use stet_shelf::{stet::Limits, Catalog, Regular, Series, SeriesId, Shelf};
 
 #[test]
@@ -29,6 +32,39 @@ fn a_shop_of_100_000_stories() {
     // This is the least possible, as a search that drops nothing confirms.
     assert_eq!(repeat_count(&plan_for(100)), 168);
     plan_for(5000);
+}
+
+#[test]
+fn a_pick_in_a_shop_of_100_000_stories() {
+    let mut rng = Rng(1);
+    let catalog = bookshop(5000, &mut rng);
+    let shelf = Shelf::new(&catalog).unwrap();
+    let in_stock = sample(&catalog.editions, 60, &mut rng);
+    let regular = Regular { owned: sample(&catalog.editions, 10, &mut rng), finished: vec![] };
+    let plan_for = |series: &[Series]| {
+        let series: Vec<SeriesId> = series.iter().map(|s| s.id.clone()).collect();
+        let wanted = shelf.gaps(&regular, &series).unwrap().in_series;
+        let usual = checked_plan(&catalog, &regular, &wanted, &in_stock);
+        let pick = &usual.books.last().unwrap().edition;
+        (checked_plan_around(&catalog, &regular, &wanted, &in_stock, Some(pick)), usual)
+    };
+
+    // Picking a book of the best plan costs nothing.
+    let (picked, usual) = plan_for(&catalog.series[..1]);
+    assert!(picked.is_best && repeat_count(&picked) == repeat_count(&usual));
+    plan_for(&catalog.series);
+}
+
+#[test]
+fn a_pick_of_100_000_stories_that_a_later_book_repeats() {
+    let stories: Vec<_> = (0..=100_000).map(|n| story(0, n)).collect();
+    let mut catalog = Catalog::with_defaults(stories.clone());
+    publish(&mut catalog, stories[1..].to_vec());
+    publish(&mut catalog, stories.clone());
+    let in_stock = sample(&catalog.editions, 100, &mut Rng(0));
+    let pick = Some(&in_stock[0]);
+    let plan = checked_plan_around(&catalog, &Regular::default(), &stories, &in_stock, pick);
+    assert!(plan.is_best && plan.books[1].repeats_in_plan == catalog.editions[0].stories);
 }
 
 #[test]

@@ -1,9 +1,9 @@
 //! How good a plan is, around and beyond the point where the search starts to drop baskets.
 mod common;
 
-use common::{checked_plan, publish, repeat_count, sample, story, Rng};
+use common::{checked_plan, checked_plan_around, publish, repeat_count, sample, story, Rng};
 use std::collections::{HashMap, HashSet};
-use stet_shelf::{Catalog, Edition, Plan, Regular, StoryId};
+use stet_shelf::{Catalog, Edition, EditionId, Plan, Regular, StoryId};
 
 /// A regular who wants some stories, in a shop that has every edition in stock.
 struct Question {
@@ -44,6 +44,15 @@ impl Question {
     fn plan(&self) -> Plan {
         let in_stock = sample(&self.catalog.editions, 100, &mut Rng(0));
         checked_plan(&self.catalog, &self.regular, &self.wanted, &in_stock)
+    }
+
+    /// Returns the part of the plan that follows the pick.
+    fn plan_after(&self, pick: &EditionId) -> Plan {
+        let in_stock = sample(&self.catalog.editions, 100, &mut Rng(0));
+        let mut plan =
+            checked_plan_around(&self.catalog, &self.regular, &self.wanted, &in_stock, Some(pick));
+        plan.books.remove(0);
+        plan
     }
 
     fn owned(&self) -> HashSet<&StoryId> {
@@ -141,6 +150,20 @@ fn however_tangled_the_stock_a_plan_is_no_worse_than_a_greedy_choice() {
 }
 
 #[test]
+fn the_books_after_a_pick_are_no_worse_than_a_greedy_choice() {
+    let mut rng = Rng(12);
+    for (stories, size) in [(60, 5), (100, 8), (200, 8)] {
+        let mut question = Question::tangled(stories, stories, stories, size, &mut rng).owning(1);
+        let pick = question.catalog.editions[0].id.clone();
+        let rest = question.plan_after(&pick);
+        question.regular.owned.push(pick);
+        let (found, greedy) = (repeat_count(&rest), question.greedy_repeats());
+        assert!(!rest.is_best, "this test is for stock that's too tangled to search");
+        assert!(found <= greedy, "{stories} stories: {found} repeats, and not {greedy}");
+    }
+}
+
+#[test]
 fn two_authors_cost_no_more_repeats_together_than_apart() {
     let mut rng = Rng(7);
     let mut question = Question::tangled(200, 200, 200, 8, &mut rng);
@@ -165,6 +188,16 @@ fn the_complete_stories_are_not_passed_over_for_a_pile_of_anthologies() {
     publish(&mut question.catalog, question.wanted.clone());
     let plan = question.plan();
     assert_eq!((plan.books.len(), repeat_count(&plan)), (1, 5));
+}
+
+#[test]
+fn the_complete_stories_are_not_passed_over_after_a_pick() {
+    let mut question = Question::tangled(200, 200, 200, 8, &mut Rng(8));
+    publish(&mut question.catalog, question.wanted.clone());
+    let pick = &question.catalog.editions[0];
+    let rest = question.plan_after(&pick.id);
+    assert!(!rest.is_best, "this test is for stock that's too tangled to search");
+    assert_eq!((rest.books.len(), repeat_count(&rest)), (1, pick.stories.len()));
 }
 
 /// Hides a collected edition in volumes of `size` among anthologies, and expects as good a plan.

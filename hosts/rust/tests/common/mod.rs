@@ -73,11 +73,25 @@ pub fn checked_plan(
     wanted: &[StoryId],
     in_stock: &[EditionId],
 ) -> Plan {
+    checked_plan_around(catalog, regular, wanted, in_stock, None)
+}
+
+/// The same, but if there's a pick, the plan has to start with it.
+pub fn checked_plan_around(
+    catalog: &Catalog,
+    regular: &Regular,
+    wanted: &[StoryId],
+    in_stock: &[EditionId],
+    pick: Option<&EditionId>,
+) -> Plan {
     let shelf = Shelf::new(catalog).unwrap();
     let started = Instant::now();
-    let plan = shelf.suggest_books(regular, wanted, in_stock).unwrap();
+    let plan = match pick {
+        Some(pick) => shelf.suggest_books_around(regular, wanted, in_stock, pick).unwrap(),
+        None => shelf.suggest_books(regular, wanted, in_stock).unwrap(),
+    };
     println!(
-        "{} stories wanted: {} repeats in {:?}",
+        "{} stories wanted, {pick:?} picked: {} repeats in {:?}",
         wanted.len(),
         repeat_count(&plan),
         started.elapsed()
@@ -91,7 +105,9 @@ pub fn checked_plan(
         assert!(!book.fills.is_empty());
     }
     let places: HashMap<_, _> = wanted.iter().zip(0..).collect();
-    let first_fills = plan.books.iter().map(|book| book.fills.iter().map(|id| places[id]).min());
+    let (picked, others) = plan.books.split_at(pick.iter().count());
+    assert!(picked.iter().map(|book| &book.edition).eq(pick));
+    let first_fills = others.iter().map(|book| book.fills.iter().map(|id| places[id]).min());
     assert!(first_fills.is_sorted());
     assert!(wanted.iter().filter(|story| !held.contains(story)).eq(&plan.unavailable));
     let stocked: HashSet<_> = in_stock.iter().flat_map(|book| contents[book]).collect();
