@@ -120,6 +120,24 @@ pub proof fn nothing_sound_is_refused(
   }
 }
 
+// Nor is a plan around any of that catalog's editions, whether or not it's in stock.
+pub proof fn no_sound_pick_is_refused(
+  catalog: Catalog,
+  regular: Regular,
+  wanted: [StoryId],
+  in_stock: [EditionId],
+  pick: EditionId,
+) {
+  require every id in wanted { catalog.stories.has(id) }
+  require every id in regular.owned + in_stock + [pick] {
+    any each in catalog.editions { each.id == id }
+  }
+
+  claim if Shelf.new(catalog) returns shelf {
+    not (shelf.suggest_books_around(regular, wanted, in_stock, pick) fails _)
+  }
+}
+
 // The same goes for reading on.
 pub proof fn no_sound_offer_is_refused(
   catalog: Catalog,

@@ -5,7 +5,9 @@ part proofs/plan
 import ./catalog { EditionId, StoryId, Unknown }
 import ./choose { choose_books, is_best_choice, is_complete }
 import ./editions { Editions }
-import ./repeats { fewer_books_repeat_no_more, repeat_count, repeats_of }
+import ./repeats {
+  fewer_books_repeat_no_more, first_book_counts_as_owned, repeat_count, repeats_of,
+}
 
 // A book to buy. Each of its stories is in exactly one of these lists, in the book's own order.
 pub data Suggestion {
@@ -120,6 +122,42 @@ pub spec fn has_fewest_repeats(
   }
 }
 
+// Whether these books list no more repeats than the pick would, followed by any books in stock that
+// supply the rest of what the stock has of `wanted`.
+pub spec fn has_fewest_repeats_around(
+  editions: Editions,
+  books: [Suggestion],
+  owned: [EditionId],
+  wanted: [StoryId],
+  in_stock: [EditionId],
+  pick: EditionId,
+) -> Bool {
+  every rival: List<EditionId> {
+    if every book in rival { in_stock.has(book) } and every story in wanted {
+      editions.is_in_any(story, owned)
+        or editions.stories_in(pick).has(story)
+        or editions.is_in_any(story, rival)
+        or not editions.is_in_any(story, in_stock)
+    } {
+      books.sum(book => book.repeats.size + book.repeats_in_plan.size)
+        <= repeat_count(editions, owned, [pick] + rival)
+    }
+  }
+}
+
+// Whether the book is in stock, and has a wanted story that isn't owned.
+pub spec fn can_start_plan(
+  editions: Editions,
+  book: EditionId,
+  owned: [EditionId],
+  wanted: [StoryId],
+  in_stock: [EditionId],
+) -> Bool {
+  in_stock.has(book) and any story in editions.stories_in(book) {
+    wanted.has(story) and not editions.is_in_any(story, owned)
+  }
+}
+
 pub fn fill_gaps(
   editions: Editions,
   owned_books: [EditionId],
@@ -193,6 +231,56 @@ pub fn fill_gaps_around(
   in_stock: [EditionId],
   pick: EditionId,
 ) -> Plan fails Unknown {
+  spec is_picked = can_start_plan(editions, pick, owned_books, wanted, in_stock)
+
+  claim succeeds
+    == (editions.has(pick)
+      and every book in owned_books { editions.has(book) }
+      and every book in in_stock { editions.has(book) })
+  claim if fails {
+    fails :edition(id) and not editions.has(id) and (owned_books + in_stock + [pick]).has(id)
+  }
+
+  claim if succeeds {
+    every at, book in result.books {
+      in_stock.has(book.edition)
+        and book.fills.size >= 1
+        and book.is_exact(editions, owned_books, wanted, result.books[..at])
+    }
+  }
+
+  claim if succeeds {
+    every story: StoryId {
+      result.unavailable.has(story)
+        == (wanted.has(story)
+          and not editions.is_in_any(story, owned_books)
+          and not editions.is_in_any(story, in_stock))
+    }
+  }
+
+  claim if succeeds {
+    every story in wanted {
+      editions.is_in_any(story, owned_books)
+        or is_supplied(editions, result.books, story)
+        or result.unavailable.has(story)
+    }
+  }
+
+  claim if succeeds { stories_are_in_order(result.unavailable, wanted) }
+  claim if succeeds and is_picked {
+    result.books.size >= 1
+      and result.books[0].edition == pick
+      and books_are_in_order(result.books[1..], wanted)
+  }
+
+  claim if succeeds and is_picked and result.is_best {
+    has_fewest_repeats_around(editions, result.books, owned_books, wanted, in_stock, pick)
+  }
+
+  claim if succeeds and not is_picked {
+    result == fill_gaps(editions, owned_books, wanted, in_stock)
+  }
+
   owned = editions.stories_in_any(owned_books)
   gaps = Set.of(wanted.filter(story => not owned.has(story)))
   fills_a_gap = editions.look_up(pick).any(story => gaps.has(story))
@@ -203,7 +291,16 @@ pub fn fill_gaps_around(
   // Both kinds of repeat cost the same, so the rest can be chosen as if the pick were owned. It
   // isn't owned yet, though, so their lists are made afresh.
   rest = fill_gaps(editions, owned_books + [pick], wanted, in_stock)
-  books = describe_in_turn(editions, [pick] + rest.books.map(book => book.edition), owned, gaps)
+  bought = [pick] + rest.books.map(book => book.edition)
+  books =
+    describe_in_turn(editions, bought, owned, gaps, proof_only(owned_books), proof_only(wanted))
+  proof rest_fills_the_same(editions, books, rest.books, owned_books, wanted, pick)
+  prove if rest.is_best {
+    has_fewest_repeats_around(editions, books, owned_books, wanted, in_stock, pick)
+  } by {
+    best_rest_is_best_around(editions, books, rest.books, owned_books, wanted, in_stock, pick)
+  }
+
   Plan { ..rest, books }
 }
 
@@ -213,11 +310,30 @@ fn describe_in_turn(
   bought: [EditionId],
   owned: Set<StoryId>,
   gaps: Set<StoryId>,
+  owned_books: ProofOnly<List<EditionId>>,
+  wanted: ProofOnly<List<StoryId>>,
 ) -> List<Suggestion> fails Unknown {
+  proved require every story: StoryId { owned.has(story) == editions.is_in_any(story, owned_books) }
+  proved require every story: StoryId {
+    gaps.has(story) == (wanted.has(story) and not owned.has(story))
+  }
+
+  claim succeeds == every book in bought { editions.has(book) }
+  claim if succeeds { result.map(book => book.edition) == bought }
+  claim if succeeds {
+    every at, book in result { book.is_exact(editions, owned_books, wanted, result[..at]) }
+  }
+
   var books = List<Suggestion>(), planned = Set<StoryId>()
   for edition in bought {
+    invariant every story: StoryId { planned.has(story) == is_supplied(editions, books, story) }
+
     stories = editions.look_up(edition)
-    books.push(describe(edition, stories, owned, gaps, planned))
+    suggestion = describe(edition, stories, owned, gaps, planned)
+    proof description_is_exact(
+      editions, suggestion, owned_books, wanted, books, owned, gaps, planned,
+    )
+    books.push(suggestion)
     planned.extend(stories)
   }
 

@@ -43,6 +43,26 @@ pub proof fn fewer_books_repeat_no_more(
   }
 }
 
+// Later books repeat as many stories whether the first is bought with them, or is owned already.
+pub proof fn first_book_counts_as_owned(
+  editions: Editions,
+  owned: [EditionId],
+  first: EditionId,
+  later: [EditionId],
+) {
+  decreases later.size
+
+  claim repeat_count(editions, owned, [first] + later)
+    == repeats_of(editions, owned, [], first) + repeat_count(editions, owned + [first], later)
+
+  if later.last() is some(last) {
+    before = later[..later.size - 1]
+    first_book_counts_as_owned(editions, owned, first, before)
+    prove repeats_of(editions, owned, [first] + before, last)
+      == repeats_of(editions, owned + [first], before, last)
+  }
+}
+
 proof fn any_book_can_be_last(
   editions: Editions,
   owned: [EditionId],

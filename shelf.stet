@@ -10,8 +10,8 @@ import ./catalog {
 import ./editions { Editions }
 import ./order { Order }
 import ./plan {
-  Plan, books_are_in_order, fill_gaps, fill_gaps_around, has_fewest_repeats, is_supplied,
-  stories_are_in_order,
+  Plan, books_are_in_order, can_start_plan, fill_gaps, fill_gaps_around, has_fewest_repeats,
+  has_fewest_repeats_around, is_supplied, stories_are_in_order,
 }
 import ./prices { is_affordable, is_lowest_price, is_purchase, lowest_prices }
 import ./purchase { Purchase, account_for }
@@ -386,6 +386,66 @@ export fn Shelf.suggest_books_around(
   in_stock: [EditionId],
   pick: EditionId,
 ) -> Plan fails Unknown {
+  spec is_picked = can_start_plan(@editions, pick, regular.owned, wanted, in_stock)
+
+  claim if fails Unknown(id) {
+    not @knows(id) and is_among(id, wanted, regular.owned + in_stock + [pick], [])
+  }
+
+  claim succeeds
+    == (@editions.has(pick)
+      and every story in wanted { @order.has(story) }
+      and every book in regular.owned + in_stock { @editions.has(book) })
+  claim if succeeds {
+    every at, book in result.books {
+      in_stock.has(book.edition)
+        and book.fills.size >= 1
+        and book.is_exact(@editions, regular.owned, wanted, result.books[..at])
+    }
+  }
+
+  // Nobody is sent home with a book that has nothing for them.
+  claim if succeeds {
+    every book in result.books {
+      any story in @editions.stories_in(book.edition) {
+        wanted.has(story) and not @owns(regular, story)
+      }
+    }
+  }
+
+  claim if succeeds {
+    every story: StoryId {
+      result.unavailable.has(story)
+        == (wanted.has(story)
+          and not @owns(regular, story)
+          and not @editions.is_in_any(story, in_stock))
+    }
+  }
+
+  // Buying around a pick never leaves a gap that the stock could have filled.
+  claim if succeeds {
+    every story in wanted {
+      @owns(regular, story)
+        or is_supplied(@editions, result.books, story)
+        or not @editions.is_in_any(story, in_stock)
+    }
+  }
+
+  claim if succeeds { stories_are_in_order(result.unavailable, wanted) }
+  claim if succeeds and is_picked {
+    result.books.size >= 1
+      and result.books[0].edition == pick
+      and books_are_in_order(result.books[1..], wanted)
+  }
+
+  claim if succeeds and is_picked and result.is_best {
+    has_fewest_repeats_around(@editions, result.books, regular.owned, wanted, in_stock, pick)
+  }
+
+  claim if succeeds and not is_picked and @suggest_books(regular, wanted, in_stock) returns usual {
+    result == usual
+  }
+
   @order.check_known(wanted)
   fill_gaps_around(@editions, regular.owned, wanted, in_stock, pick)
 }

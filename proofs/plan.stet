@@ -160,3 +160,65 @@ proof fn part_of_best_is_best(
     }
   }
 }
+
+// Each book after the pick fills just what it would if the pick were owned.
+proof fn rest_fills_the_same(
+  editions: Editions,
+  books: [Suggestion],
+  rest: [Suggestion],
+  owned: [EditionId],
+  wanted: [StoryId],
+  pick: EditionId,
+) {
+  require books.map(book => book.edition) == [pick] + rest.map(book => book.edition)
+  require every at, book in books { book.is_exact(editions, owned, wanted, books[..at]) }
+  require every at, book in rest { book.is_exact(editions, owned + [pick], wanted, rest[..at]) }
+
+  claim books.size == rest.size + 1 and books[0].edition == pick
+  claim every at, book in rest { books[at + 1].edition == book.edition }
+  claim every at, book in rest { books[at + 1].fills == book.fills } by {
+    prove every story: StoryId {
+      is_supplied(editions, books[..at + 1], story)
+        == (editions.stories_in(pick).has(story) or is_supplied(editions, rest[..at], story))
+    }
+
+    filter_same(
+      editions.stories_in(book.edition),
+      story => is_new(editions, owned, books[..at + 1], story) and wanted.has(story),
+      story => is_new(editions, owned + [pick], rest[..at], story) and wanted.has(story),
+    )
+  }
+}
+
+// The pick's own repeats are the same in every plan that starts with it.
+proof fn best_rest_is_best_around(
+  editions: Editions,
+  books: [Suggestion],
+  rest: [Suggestion],
+  owned: [EditionId],
+  wanted: [StoryId],
+  in_stock: [EditionId],
+  pick: EditionId,
+) {
+  require books.map(book => book.edition) == [pick] + rest.map(book => book.edition)
+  require has_fewest_repeats(editions, rest, owned + [pick], wanted, in_stock)
+  require every at, book in books {
+    book.fills.size >= 1 and book.is_exact(editions, owned, wanted, books[..at])
+  }
+
+  require every at, book in rest {
+    book.fills.size >= 1 and book.is_exact(editions, owned + [pick], wanted, rest[..at])
+  }
+
+  claim has_fewest_repeats_around(editions, books, owned, wanted, in_stock, pick)
+
+  listed_repeats_add_up(editions, books, owned, wanted)
+  listed_repeats_add_up(editions, rest, owned + [pick], wanted)
+  first_book_counts_as_owned(editions, owned, pick, rest.map(book => book.edition))
+  prove every rival: List<EditionId> {
+    repeat_count(editions, owned, [pick] + rival)
+      == repeats_of(editions, owned, [], pick) + repeat_count(editions, owned + [pick], rival)
+  } by {
+    first_book_counts_as_owned(editions, owned, pick, rival)
+  }
+}
