@@ -215,6 +215,8 @@ proof fn best_rest_is_best_around(
   listed_repeats_add_up(editions, books, owned, wanted)
   listed_repeats_add_up(editions, rest, owned + [pick], wanted)
   first_book_counts_as_owned(editions, owned, pick, rest.map(book => book.edition))
+
+  // A rival's repeats split in the same way, so the pick's part cancels out.
   prove every rival: List<EditionId> {
     repeat_count(editions, owned, [pick] + rival)
       == repeats_of(editions, owned, [], pick) + repeat_count(editions, owned + [pick], rival)
