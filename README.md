@@ -41,6 +41,9 @@ fn main() -> Result<(), Box<dyn std::error::Error>> {
     let plan = shelf.suggest_books(&ann, &gaps.in_series, &[omnibus.clone()])?;
     assert_eq!(plan.books[0].repeats, [one]);
 
+    let picked = shelf.suggest_books_around(&ann, &gaps.in_series, &[omnibus.clone()], &omnibus)?;
+    assert_eq!(picked.books[0].edition, omnibus);
+
     let offers = [Offer { edition: omnibus, price: 1500 }];
     let purchase = shelf.read_on(&ann, &followed, &offers, Some(2000))?;
     assert_eq!((purchase.total, purchase.within_reach), (1500, vec![two]));
@@ -56,6 +59,7 @@ fn main() -> Result<(), Box<dyn std::error::Error>> {
 | `gaps(regular, series)` | The stories on that list that the regular owns in no edition |
 | `overlap(regular, edition)` | A book's stories, split into repeats and new ones |
 | `suggest_books(regular, wanted, in_stock)` | Books that supply the wanted stories, and the stories that none can |
+| `suggest_books_around(regular, wanted, in_stock, pick)` | The same, in a plan that starts with the book that the regular has picked |
 | `read_on(regular, series, offers, budget)` | The books that get the regular furthest along that list for the money, and where they'd stop |
 
 A series lists its stories in reading order, and may have side stories that can be read at any time.
@@ -69,6 +73,17 @@ to try, `is_best` is false, and the plan is the best that was found.
 A catalog of 100,000 stories and 235,000 editions loads in about 0.2 s. What's next then takes about
 1 ms. With 140,000 editions in stock, a plan takes about 50 ms for one series, and 1 s for all 5,000.
 Tangled stock is slower: 200 stories that are spread over 2,000 anthologies take about 3 s.
+
+### Starting from a picked book
+`suggest_books_around` puts the pick first, with the same four lists, and chooses the other books as
+above for the wanted stories that are left. A story that one of them shares with the pick is in its
+`repeats_in_plan`, unless the regular owns it. `is_best` compares the plans that start with the pick.
+
+Every book in a plan is in stock and fills a gap. So **a pick is left out if it isn't in `in_stock`, or
+has no wanted story that the regular lacks,** and the answer is the one that `suggest_books` gives. To
+tell, see whether the first book is the pick, as the demo does. `overlap` describes any book.
+
+In the catalog above, a pick adds about 10 ms to a plan for one series, and 50 ms to one for all 5,000.
 
 ### Reading on within a budget
 Money is in cents. A price is a `u32`, a total is a `u64`, and the budget is a `u64` or `None`.
@@ -107,11 +122,21 @@ the Rust bindings, or running out of memory.
   suggestion has. Its four lists are exact.
 - Each wanted story that isn't owned is in a suggested book, unless no book in stock has it. Exactly
   those are reported as unavailable.
-- When `is_best` is true, no books in stock supply the same wanted stories with fewer repeats.
-- Books come in the order that the stories they fill were asked for, and so do unavailable stories.
+- When `is_best` is true of a plan without a pick, no books in stock supply the same wanted stories
+  with fewer repeats.
+- Books other than a pick come in the order that the stories they fill were asked for, and so do
+  unavailable stories.
 - A question is refused exactly when an id that it needs isn't in the catalog, and the refusal names
   such an id.
-- Every question but `suggest_books` and `read_on` ends, and never panics.
+- Every question but `suggest_books`, `suggest_books_around` and `read_on` ends, and never panics.
+
+Of `suggest_books_around`:
+- A pick that's in stock, and has a wanted story that isn't owned, comes first. With any other pick
+  from the catalog, the plan is the same as without one.
+- The rules above for suggested books hold, with the pick as one of them. So its lists and the later
+  books' are exact, and no gap is left that the stock could have filled.
+- When the plan starts with the pick and `is_best` is true, no books in stock finish it with fewer
+  repeats.
 
 Of `read_on`:
 - The total is within the budget, and is exactly the sum of the books' prices. Each book is offered,
@@ -127,7 +152,7 @@ Of `read_on`:
   own orders, or as many of those and more in all, or as many of both for less.
 
 ## What's only tested
-- That `is_best` is ever true, for either question. The proofs would hold of a search that never set
+- That `is_best` is ever true, for any question. The proofs would hold of a search that never set
   it. For `read_on`, it's tested on 16 editions of up to 100,000 stories, and on five series of 40.
 - That of the purchases that go as far for as little, this one has the fewest repeats, and then books.
   That's compared with exact answers, on small catalogs and on five series of 40 novels.
@@ -135,16 +160,18 @@ Of `read_on`:
 - That an unsure purchase is no worse than any one book, and with no budget reaches all that it could.
   The proofs would hold if it were always empty.
 - That of the plans with the fewest repeats, this one has the fewest books, and then extras. That's
-  compared with exact answers, on up to 12 stories.
+  compared with exact answers, on up to 12 stories, or 9 with a pick.
 - How good a plan is when `is_best` is false. Just past the search's limit, on 20 stories, it has to
   match an exact answer. On up to 1,000, it has to be no worse than a greedy choice, or than a complete
   or collected edition that's hidden among anthologies. It can still be far from the best if that
   edition's volumes are no longer than the anthologies, and those far outnumber the stories. With 200
-  stories in 400 anthologies, nine plans in ten had about 100 repeats where 10 would do.
+  stories in 400 anthologies, nine plans in ten had about 100 repeats where 10 would do. The books
+  after a pick come from the same search, and are compared with a greedy choice and a complete edition,
+  on up to 200 stories.
 - That unrelated series cost as many repeats in one question as in separate ones.
 - That duplicates in a question don't change which books are chosen, and the wording of errors.
-- That `suggest_books` and `read_on` end, and don't panic. Their indexes are checked at run time, and a
-  failed check would reach Rust as an error.
+- That `suggest_books`, `suggest_books_around` and `read_on` end, and don't panic. Their indexes are
+  checked at run time, and a failed check would reach Rust as an error.
 - The Rust caller, the example above, catalogs of up to 100,000 stories, and that a plan for a few
   much reprinted stories fits in 64 MB, and a purchase in 256 MB. The times above were measured by hand.
 
@@ -154,7 +181,7 @@ Of `read_on`:
 | shelf.stet, catalog.stet | The calls, and the data that they take |
 | order.stet, sorting.stet | What precedes what |
 | editions.stet | What contains what |
-| plan.stet | The account of each suggested book |
+| plan.stet | The account of each suggested book, with or without a pick |
 | choose.stet, cover.stet | The search for few repeats |
 | improve.stet, greedy.stet, shares.stet | Other ways to choose, for when the search can't try everything |
 | purchase.stet, reader.stet, prices.stet | The account of a purchase: its reach, its stops and its prices |
