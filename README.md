@@ -107,10 +107,10 @@ and much padded. All 5,000 series take about 4 s, and so does a tangle of the wh
 A catalog is accepted exactly when it's sound: no id is declared twice, every story that it mentions is
 declared, no edition lists a story twice, and its orders have no loop. A refusal names a mistake that
 the catalog really has, and a shelf knows exactly its catalog's stories, editions and series. Making
-one always ends, and never panics.
+a shelf always ends, and never panics.
 
-The rest hold for every call that returns. The proofs stop at the library's calls, so they don't cover
-the Rust bindings, or running out of memory.
+The rules below hold for every call that returns. The proofs don't cover how long a call takes, the
+Rust bindings, or running out of memory.
 
 - A story is never next while one that should precede it is unread, through any number of steps and
   series. An unread story of a series is next as soon as all of those are read.
@@ -124,32 +124,33 @@ the Rust bindings, or running out of memory.
   those are reported as unavailable.
 - When `is_best` is true of a plan without a pick, no books in stock supply the same wanted stories
   with fewer repeats.
-- Books other than a pick come in the order that the stories they fill were asked for, and so do
-  unavailable stories.
+- A plan follows the order of `wanted`. Each book other than a pick is placed by the first story that it
+  fills, and unavailable stories are in that order too.
 - A question is refused exactly when an id that it needs isn't in the catalog, and the refusal names
   such an id.
 - Every question but `suggest_books`, `suggest_books_around` and `read_on` ends, and never panics.
 
 Of `suggest_books_around`:
 - A pick that's in stock, and has a wanted story that isn't owned, comes first. With any other pick
-  from the catalog, the plan is the same as without one.
-- The rules above for suggested books hold, with the pick as one of them. So its lists and the later
-  books' are exact, and no gap is left that the stock could have filled.
+  from the catalog, the plan is the same as without one, so its repeats, its unavailable stories and
+  `is_best` take no account of that book.
+- The rules above for suggested books hold here too. So every book's lists are exact, including the
+  pick's, and no gap is left that the stock could have filled.
 - When the plan starts with the pick and `is_best` is true, no books in stock finish it with fewer
   repeats.
 
 Of `read_on`:
 - The total is within the budget, and is exactly the sum of the books' prices. Each book is offered,
   and its price is the lowest that it's offered at.
-- The stories within reach are exactly those that the regular's books and these put within reach, in
-  the reading list's order. None comes while one that should precede it is unread, through any number
-  of steps and series.
-- Each book's four lists are exact, it fills at least one story, and books come in the reading order of
-  the first story that they fill.
+- `within_reach` has exactly the stories on the reading list that the regular's own books and the bought
+  ones put within reach, in that list's order. None comes while one that should precede it is unread,
+  through any number of steps and series.
+- Each book's four lists are exact, with the stories within reach as the wanted ones. It fills at least
+  one, and books come in the reading order of the first story that they fill.
 - The stops are exactly the stories that would then be next, and each has the lowest price of an offer
   that contains it, or none if none does.
-- When `is_best` is true, no choice of offers within the budget reaches more stories from the series'
-  own orders, or as many of those and more in all, or as many of both for less.
+- When `is_best` is true, no purchase within the budget gets further, or as far for less. Further means
+  more stories from the series' own reading orders, or if those are tied, more stories in all.
 
 ## What's only tested
 - That `is_best` is ever true, for any question. The proofs would hold of a search that never set
