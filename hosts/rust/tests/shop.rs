@@ -1,18 +1,36 @@
 use bookshop::{id, ids, sample, Shop};
-use stet_shelf::{stet, CatalogError, Regular, Shelf, Unknown};
+use stet_shelf::{stet, CatalogError, Plan, Regular, Shelf, Unknown};
 
-/// A shop with one copy of each edition, which has then sold Ann the first Tide novel.
-fn shop() -> Shop {
+/// A shop with one copy of each edition, and no prices.
+fn stocked_shop() -> Shop {
     let catalog = sample::catalog();
     let mut shop = Shop::new(&catalog).unwrap();
     for edition in &catalog.editions {
         shop.receive(&edition.id.0, 1).unwrap();
     }
+    shop
+}
+
+/// That shop, once Ann has bought and read the first Tide novel.
+fn shop_after_low_water() -> Shop {
+    let mut shop = stocked_shop();
+    shop.sell("Ann", "The Drowned Road").unwrap();
+    shop.finish("Ann", "Low Water").unwrap();
+    shop
+}
+
+/// A shop with prices too, which has then sold Ann the first Tide novel.
+fn shop() -> Shop {
+    let mut shop = stocked_shop();
     for (edition, cents) in sample::PRICES {
         shop.set_price(edition, cents).unwrap();
     }
     shop.sell("Ann", "Low Water (1988)").unwrap();
     shop
+}
+
+fn titles(plan: &Plan) -> Vec<&str> {
+    plan.books.iter().map(|book| book.edition.0.as_str()).collect()
 }
 
 #[test]
@@ -55,14 +73,35 @@ fn a_book_that_sells_out_is_no_longer_suggested() {
 fn a_pick_starts_the_plan_until_it_sells_out() {
     let mut shop = shop();
     let plan = shop.suggest_books_around("Ann", "Ember", "Slack Tide (2004)").unwrap();
-    let books: Vec<_> = plan.books.iter().map(|book| book.edition.0.as_str()).collect();
-    assert_eq!(books, ["Slack Tide (2004)", "Kindling (2010)", "Ashfall (2012)"]);
+    assert_eq!(titles(&plan), ["Slack Tide (2004)", "Kindling (2010)", "Ashfall (2012)"]);
     assert_eq!(plan.books[1].repeats_in_plan, ids(&["Gull Light"]));
     assert!(plan.books[1].repeats.is_empty());
 
     shop.sell("Bo", "Slack Tide (2004)").unwrap();
     let plan = shop.suggest_books_around("Ann", "Ember", "Slack Tide (2004)").unwrap();
     assert_eq!(plan, shop.suggest_books("Ann", "Ember").unwrap());
+}
+
+#[test]
+fn a_plan_for_ember_starts_with_the_story_that_leads_in() {
+    let shop = shop_after_low_water();
+    let plan = shop.suggest_books("Ann", "Ember").unwrap();
+    assert_eq!(titles(&plan), ["Slack Tide (2004)", "Kindling (2010)", "Ashfall (2012)"]);
+    assert_eq!(plan.books[0].fills, ids(&["Slack Tide", "Gull Light"]));
+    assert_eq!(plan.books[1].fills, ids(&["Kindling"]));
+    assert_eq!(plan.books[1].repeats_in_plan, ids(&["Gull Light"]));
+    assert_eq!(shop.suggest_books_around("Ann", "Ember", "Low Water (1988)").unwrap(), plan);
+}
+
+#[test]
+fn a_pick_that_only_fills_a_gap_leading_in_starts_the_plan() {
+    let shop = shop_after_low_water();
+    let plan = shop.suggest_books_around("Ann", "Ember", "The Tide Trilogy").unwrap();
+    assert_eq!(titles(&plan), ["The Tide Trilogy", "Kindling (2010)", "Ashfall (2012)"]);
+    assert_eq!(plan.books[0].fills, ids(&["Slack Tide"]));
+    assert_eq!(plan.books[0].repeats, ids(&["Low Water"]));
+    assert_eq!(plan.books[0].extras, ids(&["Flood"]));
+    assert_eq!(plan.books[1].fills, ids(&["Gull Light", "Kindling"]));
 }
 
 #[test]
