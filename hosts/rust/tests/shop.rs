@@ -1,5 +1,5 @@
 use bookshop::{id, ids, sample, Shop};
-use stet_shelf::{stet, CatalogError, Plan, Regular, Shelf, Unknown};
+use stet_shelf::{stet, Catalog, CatalogError, Plan, Precedence, Regular, Shelf, Unknown};
 
 /// A shop with one copy of each edition, and no prices.
 fn stocked_shop() -> Shop {
@@ -102,6 +102,54 @@ fn a_pick_that_only_fills_a_gap_leading_in_starts_the_plan() {
     assert_eq!(plan.books[0].repeats, ids(&["Low Water"]));
     assert_eq!(plan.books[0].extras, ids(&["Flood"]));
     assert_eq!(plan.books[1].fills, ids(&["Gull Light", "Kindling"]));
+}
+
+/// Every choice of the catalog's editions.
+fn choices(catalog: &Catalog) -> Vec<Vec<&str>> {
+    let mut choices = vec![vec![]];
+    for edition in &catalog.editions {
+        let with_it = choices.iter().map(|books| [books, &[edition.id.0.as_str()][..]].concat());
+        choices.extend(with_it.collect::<Vec<_>>());
+    }
+    choices
+}
+
+#[test]
+fn whatever_she_owns_or_picks_a_plan_has_all_that_she_needs_in_reading_order() {
+    // With Flood between Kindling and Ashfall, each series leads into the middle of the other.
+    let mut catalog = sample::catalog();
+    for (earlier, later) in [("Kindling", "Flood"), ("Flood", "Ashfall")] {
+        catalog.precedences.push(Precedence { earlier: id(earlier), later: id(later) });
+    }
+    let shelf = Shelf::new(&catalog).unwrap();
+    for (owned, series) in choices(&catalog).iter().flat_map(|o| [(o, "Tide"), (o, "Ember")]) {
+        let mut shop = Shop::new(&catalog).unwrap();
+        catalog.editions.iter().for_each(|book| shop.receive(&book.id.0, 2).unwrap());
+        shop.finish("Ann", "Low Water").unwrap();
+        owned.iter().for_each(|book| shop.sell("Ann", book).unwrap());
+        let has = |book: &str, story| {
+            catalog.editions.iter().any(|each| each.id.0 == book && each.stories.contains(story))
+        };
+        let list = shelf.reading_list(&[id(series)]).unwrap();
+        let lacking = list.iter().filter(|story| !owned.iter().any(|book| has(book, story)));
+
+        for pick in catalog.editions.iter().map(|book| Some(book.id.0.as_str())).chain([None]) {
+            let plan = match pick {
+                Some(pick) => shop.suggest_books_around("Ann", series, pick),
+                None => shop.suggest_books("Ann", series),
+            };
+
+            // After a pick that she needs, each book has the first story that she still lacks.
+            let mut left: Vec<_> = lacking.clone().collect();
+            let mut useful_pick = pick.filter(|pick| left.iter().any(|story| has(pick, story)));
+            for book in titles(&plan.unwrap()) {
+                let is_due = useful_pick.take().map_or(has(book, left[0]), |pick| pick == book);
+                assert!(is_due, "{book} is out of turn in {series}, with {owned:?} and {pick:?}");
+                left.retain(|story| !has(book, story));
+            }
+            assert!(left.is_empty(), "{series} lacks {left:?}, with {owned:?} and {pick:?}");
+        }
+    }
 }
 
 #[test]
