@@ -37,6 +37,7 @@
 - If two reading orders disagree, the catalog is refused, and the error names the stories in the loop.
   A shop that offers both orders builds a shelf for each.
 - Stories from another series are gaps if they should precede one in this series. They're listed apart.
+  The sample shop's plans, with or without a pick, want the gaps of both kinds, in reading order.
 - `suggest_books` ignores prices, so three single volumes win over an omnibus with one repeat.
 - If the best can't be found in time, the answer is a quick one that says it's unsure.
 - Owning and reading are separate. A borrowed story that was read is still a gap, and a story can be

@@ -63,7 +63,9 @@ fn main() -> Result<(), Box<dyn std::error::Error>> {
 | `read_on(regular, series, offers, budget)` | The books that get the regular furthest along that list for the money, and where they'd stop |
 
 A series lists its stories in reading order, and may have side stories that can be read at any time.
-A `Precedence` orders any two stories, in the same series or not.
+A `Precedence` orders any two stories, in the same series or not. So `gaps` lists those that are
+`leading_in` from elsewhere too. Want them as well, as the demo does, or a plan may have books that the
+regular can't start.
 
 A suggested book's stories are split into the gaps that it `fills`, `extras`, `repeats` that the regular
 owns, and `repeats_in_plan` that an earlier suggestion also has. The plan aims for the fewest repeats

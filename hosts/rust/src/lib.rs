@@ -76,15 +76,15 @@ impl Shop {
         Ok(self.shelf.gaps(self.regular(name)?, &[id(series)])?)
     }
 
-    /// Suggests books on the shelves that fill a regular's gaps in one series.
+    /// Suggests books on the shelves that fill a regular's gaps in one series, and those leading in.
     pub fn suggest_books(&self, name: &str, series: &str) -> Result<Plan> {
-        let wanted = self.gaps(name, series)?.in_series;
+        let wanted = self.wanted(name, series)?;
         Ok(self.shelf.suggest_books(self.regular(name)?, &wanted, &self.in_stock())?)
     }
 
     /// The same, starting from the book in their hand, which is still stock until it's sold.
     pub fn suggest_books_around(&self, name: &str, series: &str, pick: &str) -> Result<Plan> {
-        let wanted = self.gaps(name, series)?.in_series;
+        let wanted = self.wanted(name, series)?;
         let regular = self.regular(name)?;
         Ok(self.shelf.suggest_books_around(regular, &wanted, &self.in_stock(), &id(pick))?)
     }
@@ -99,6 +99,14 @@ impl Shop {
 
     pub fn overlap(&self, name: &str, edition: &str) -> Result<Overlap> {
         Ok(self.shelf.overlap(self.regular(name)?, &id(edition))?)
+    }
+
+    /// A regular's gaps of both kinds, in reading order.
+    fn wanted(&self, name: &str, series: &str) -> Result<Vec<StoryId>> {
+        let gaps = self.gaps(name, series)?;
+        let gaps: BTreeSet<_> = gaps.in_series.into_iter().chain(gaps.leading_in).collect();
+        let list = self.shelf.reading_list(&[id(series)])?;
+        Ok(list.into_iter().filter(|story| gaps.contains(story)).collect())
     }
 
     fn in_stock(&self) -> Vec<EditionId> {

@@ -38,7 +38,9 @@ Ann asks about Ember.
   Next: Slack Tide
   Gaps: Gull Light, Kindling, Ashfall
   Gaps leading in: Slack Tide
-  Buy Kindling (2010) for: Gull Light, Kindling
+  Buy Slack Tide (2004) for: Slack Tide, Gull Light
+  Buy Kindling (2010) for: Kindling
+    Also in a book above: Gull Light
   Not in stock: Ashfall
 Ann wants to read on in Ember, with no limit.
   Buy Slack Tide (2004) at $9.50 for: Slack Tide, Gull Light

@@ -64,8 +64,9 @@ fn a_book_that_sells_out_is_no_longer_suggested() {
     let mut shop = shop();
     shop.sell("Bo", "Ashfall (2012)").unwrap();
     let plan = shop.suggest_books("Ann", "Ember").unwrap();
-    assert_eq!(plan.books.len(), 1);
-    assert_eq!(plan.books[0].fills, ids(&["Gull Light", "Kindling"]));
+    assert_eq!(plan.books.len(), 2);
+    assert_eq!(plan.books[0].fills, ids(&["Slack Tide", "Gull Light"]));
+    assert_eq!(plan.books[1].fills, ids(&["Kindling"]));
     assert_eq!(plan.unavailable, ids(&["Ashfall"]));
 }
 
