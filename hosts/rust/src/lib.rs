@@ -2,7 +2,8 @@
 use std::collections::{BTreeMap, BTreeSet};
 use std::error::Error;
 use stet_shelf::{
-    Catalog, EditionId, Gaps, Offer, Overlap, Plan, Purchase, Regular, Shelf, StoryId, Unknown,
+    Catalog, EditionId, Gaps, Offer, Overlap, Plan, Purchase, Regular, Shelf, Stop, StoryId,
+    Unknown,
 };
 
 pub mod sample;
@@ -16,6 +17,10 @@ pub fn id<Id: From<String>>(name: &str) -> Id {
 
 pub fn ids<Id: From<String>>(names: &[&str]) -> Vec<Id> {
     names.iter().map(|name| id(name)).collect()
+}
+
+pub fn dollars(cents: u64) -> String {
+    format!("${}.{:02}", cents / 100, cents % 100)
 }
 
 /// Only records ids that are in the catalog. The shelf would refuse every question that had another.
@@ -95,6 +100,15 @@ impl Shop {
         let offers: Vec<Offer> =
             on_hand.map(|(edition, &price)| Offer { edition: edition.clone(), price }).collect();
         Ok(self.shelf.read_on(self.regular(name)?, &[id(series)], &offers, budget)?)
+    }
+
+    /// What a regular is told about a story that their purchase stops at.
+    pub fn describe_stop(&self, stop: &Stop) -> String {
+        let story = &stop.story.0;
+        match stop.price {
+            Some(price) => format!("Stops at {story}, from {}", dollars(price.into())),
+            None => format!("Stops at {story}, which has to be ordered in"),
+        }
     }
 
     pub fn overlap(&self, name: &str, edition: &str) -> Result<Overlap> {

@@ -1,5 +1,5 @@
 //! Follows one regular through two visits to the sample shop.
-use bookshop::{sample, Result, Shop};
+use bookshop::{dollars, sample, Result, Shop};
 use stet_shelf::{Plan, StoryId, Suggestion};
 
 fn main() -> Result<()> {
@@ -62,16 +62,9 @@ fn read_on(shop: &Shop, name: &str, series: &str, budget: Option<u64>) -> Result
     println!("  Total: {}, {verdict}", dollars(purchase.total));
     print_stories("  Within reach", &purchase.within_reach);
     for stop in &purchase.stops {
-        match stop.price {
-            Some(price) => println!("  Stops at {}, from {}", stop.story.0, dollars(price.into())),
-            None => println!("  Stops at {}, which has to be ordered in", stop.story.0),
-        }
+        println!("  {}", shop.describe_stop(stop));
     }
     Ok(())
-}
-
-fn dollars(cents: u64) -> String {
-    format!("${}.{:02}", cents / 100, cents % 100)
 }
 
 fn print_plan(plan: &Plan) {
