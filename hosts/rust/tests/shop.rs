@@ -171,6 +171,22 @@ fn reading_on_follows_the_stock_and_the_prices() {
 }
 
 #[test]
+fn a_story_has_to_be_ordered_in_only_once_its_last_copy_is_sold() {
+    let mut shop = shop_after_low_water();
+    let told = |shop: &Shop| {
+        let purchase = shop.read_on("Ann", "Tide", Some(2000)).unwrap();
+        assert!(purchase.books.is_empty());
+        purchase.stops.iter().map(|stop| shop.describe_stop(stop)).collect::<Vec<_>>()
+    };
+    let unpriced = ["Stops at Slack Tide, which is on the shelves, but has no price yet"];
+    assert_eq!(told(&shop), unpriced);
+    shop.sell("Bo", "Slack Tide (2004)").unwrap();
+    assert_eq!(told(&shop), unpriced);
+    shop.sell("Bo", "The Tide Trilogy").unwrap();
+    assert_eq!(told(&shop), ["Stops at Slack Tide, which has to be ordered in"]);
+}
+
+#[test]
 fn a_bad_catalog_arrives_as_its_own_error() {
     let mut catalog = sample::catalog();
     catalog.editions[0].stories.push(id("Low Waters"));
