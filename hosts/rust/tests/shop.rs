@@ -187,6 +187,31 @@ fn a_story_has_to_be_ordered_in_only_once_its_last_copy_is_sold() {
 }
 
 #[test]
+fn whatever_is_in_stock_or_priced_what_she_is_told_of_a_stop_is_true() {
+    let catalog = sample::catalog();
+    let choices = choices(&catalog);
+    for (stocked, priced) in choices.iter().flat_map(|a| choices.iter().map(move |b| (a, b))) {
+        let mut shop = Shop::new(&catalog).unwrap();
+        stocked.iter().for_each(|book| shop.receive(book, 1).unwrap());
+        priced.iter().for_each(|book| shop.set_price(book, 700).unwrap());
+        shop.finish("Ann", "Low Water").unwrap();
+        let purchase = shop.read_on("Ann", "Tide", Some(700)).unwrap();
+        assert!(purchase.books.iter().all(|each| priced.contains(&each.book.edition.0.as_str())));
+
+        for stop in &purchase.stops {
+            let with_it = catalog.editions.iter().filter(|book| book.stories.contains(&stop.story));
+            let on_hand: Vec<_> =
+                with_it.map(|book| book.id.0.as_str()).filter(|id| stocked.contains(id)).collect();
+            let told = shop.describe_stop(stop);
+            let context = format!("{told}, with {stocked:?} in stock and {priced:?} priced");
+            assert_eq!(told.ends_with("ordered in"), on_hand.is_empty(), "{context}");
+            let is_for_sale = on_hand.iter().any(|book| priced.contains(book));
+            assert_eq!(told.ends_with("from $7.00"), is_for_sale, "{context}");
+        }
+    }
+}
+
+#[test]
 fn a_bad_catalog_arrives_as_its_own_error() {
     let mut catalog = sample::catalog();
     catalog.editions[0].stories.push(id("Low Waters"));
