@@ -81,7 +81,9 @@
 - A story that's in an asked series' reading order counts once as such, even if it's also a side story
   or in a second series.
 - An edition that's offered twice counts at its lower price.
-- The sample shop offers the editions that are on its shelves and have been given a price.
+- The sample shop offers the editions that are on its shelves and have been given a price. Of a stop
+  with no price, it says that it's on the shelves if any edition with a copy in stock has the story, and
+  otherwise that it has to be ordered in.
 - A book fills the unowned stories within reach that no earlier book has, so a borrowed story that was
   read is an extra. Books come in the reading order of the first story that they fill. Without any one
   of them, fewer stories would be within reach.

@@ -95,7 +95,7 @@ within reach. `read_on` aims for the most such stories from the series' own read
 most in all, then the lowest total, then the fewest repeats, and then the fewest books. It returns the
 `books`, each with its price and the four lists above, their `total`, the stories `within_reach`, and
 the `stops`. Those are the stories that would be next after that, each with the lowest price of an
-offer that has it, or none if it has to be ordered in.
+offer that has it, or none if no offer does.
 
 `is_best` is true if at most 16 offered editions have a story on the list, and for up to five
 unconnected series of 40 novels in single volumes and omnibuses, six editions to a novel. It often is

@@ -2,8 +2,8 @@
 use std::collections::{BTreeMap, BTreeSet};
 use std::error::Error;
 use stet_shelf::{
-    Catalog, EditionId, Gaps, Offer, Overlap, Plan, Purchase, Regular, Shelf, Stop, StoryId,
-    Unknown,
+    Catalog, Edition, EditionId, Gaps, Offer, Overlap, Plan, Purchase, Regular, Shelf, Stop,
+    StoryId, Unknown,
 };
 
 pub mod sample;
@@ -27,6 +27,7 @@ pub fn dollars(cents: u64) -> String {
 pub struct Shop {
     shelf: Shelf,
     stories: BTreeSet<StoryId>,
+    editions: Vec<Edition>,
     /// The number of copies of each edition in the catalog.
     stock: BTreeMap<EditionId, u32>,
     /// In cents. An edition isn't offered within a budget until it has a price.
@@ -39,6 +40,7 @@ impl Shop {
         Ok(Shop {
             shelf: Shelf::new(catalog)?,
             stories: catalog.stories.iter().cloned().collect(),
+            editions: catalog.editions.clone(),
             stock: catalog.editions.iter().map(|edition| (edition.id.clone(), 0)).collect(),
             prices: BTreeMap::new(),
             regulars: BTreeMap::new(),
@@ -107,6 +109,9 @@ impl Shop {
         let story = &stop.story.0;
         match stop.price {
             Some(price) => format!("Stops at {story}, from {}", dollars(price.into())),
+            None if self.is_on_the_shelves(&stop.story) => {
+                format!("Stops at {story}, which is on the shelves, but has no price yet")
+            }
             None => format!("Stops at {story}, which has to be ordered in"),
         }
     }
@@ -126,6 +131,10 @@ impl Shop {
     fn in_stock(&self) -> Vec<EditionId> {
         let on_hand = self.stock.iter().filter(|(_, copies)| **copies > 0);
         on_hand.map(|(edition, _)| edition.clone()).collect()
+    }
+
+    fn is_on_the_shelves(&self, story: &StoryId) -> bool {
+        self.editions.iter().any(|book| book.stories.contains(story) && self.stock[&book.id] > 0)
     }
 
     fn enroll(&mut self, name: &str) -> &mut Regular {
