@@ -38,3 +38,38 @@ fn a_plan_for_the_poems_takes_under_a_second() {
         assert!(time < Duration::from_secs(1), "{time:?} with {pick:?} picked");
     }
 }
+
+#[test]
+fn among_selections_and_nearly_complete_editions_a_pick_takes_about_as_long() {
+    let mut rng = Rng(1);
+    for (poems, selections, size, collected, lacking) in [
+        (100, 300, 6, 400, 3),
+        (300, 3000, 5, 200, 5),
+        (600, 300, 60, 80, 20),
+        (1800, 600, 12, 25, 5),
+        (1800, 600, 12, 3, 100),
+        (5000, 20_000, 8, 10, 5),
+        (10_000, 3000, 12, 5, 5),
+    ] {
+        let mut catalog = Catalog::with_defaults((0..poems).map(|n| story(0, n)).collect());
+        let sizes = [vec![poems / 5, poems], vec![size; selections]].concat();
+        for size in sizes {
+            publish(&mut catalog, (0..size).map(|_| story(0, rng.below(poems))).collect());
+        }
+        for _ in 0..collected {
+            let mut stories = catalog.stories.clone();
+            for _ in 0..lacking {
+                stories.swap_remove(rng.below(stories.len()));
+            }
+            publish(&mut catalog, stories);
+        }
+
+        // The picks are a long selection, a very long one, a usual one and a collected edition.
+        let (_, usual) = timed_plan(&catalog, None);
+        for pick in [0, 1, 2, 2 + selections] {
+            let (_, time) = timed_plan(&catalog, Some(pick));
+            let most = 3 * usual + Duration::from_millis(200);
+            assert!(time < most, "{poems} poems: {time:?} with {pick} picked, and else {usual:?}");
+        }
+    }
+}
