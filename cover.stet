@@ -6,6 +6,9 @@ part proofs/cover
 
 import ./improve { improve }
 
+// Up to this many stories, a book adds little to the time that it takes to make a basket.
+const short_book = 32
+
 // A book in stock. The stories that the customer doesn't own are numbered, and the gaps come first.
 pub data Book {
   owned_count: Size,
@@ -41,6 +44,10 @@ type Cheapest = Map<List<Size>, (Cost, Step)>
 
 // Roughly the time and memory that a basket takes, in units of one story.
 fn weight_of(ahead: [Size]) -> Int { 32 + ahead.size }
+
+// The most promising basket has the least rank. Of two with as many repeats, the one that has more
+// of what's ahead has less left to buy.
+fn Basket.rank(self) -> (Int, Int, Int) { (@cost.repeats, -@ahead.size, @cost.books) }
 
 pub spec fn is_ascending(stories: [Size]) -> Bool {
   every j in 0..stories.size {
@@ -117,12 +124,18 @@ pub fn find_cover(books: [Book], gap_count: Size, story_count: Size, room: Size)
     Basket { ahead: [], cost: Cost {}, step: Step { parent: 0, added: none } },
   ]
   var history = List<List<Step>>(), is_best = true
+
+  // Whether a basket has been dropped since there was last nothing ahead. So one author's tangle
+  // doesn't narrow the search for the next.
+  var is_tangled = false
   for gap in 0..gap_count {
     invariant if gap == 0 {
       baskets.size == 1
     } else {
       history.size > 0 and history[history.size - 1].size == baskets.size
     }
+
+    invariant not (is_best and is_tangled)
 
     // Until one is dropped, each basket stands for real books, and no rival choice beats them all.
     invariant if is_best {
@@ -140,7 +153,15 @@ pub fn find_cover(books: [Book], gap_count: Size, story_count: Size, room: Size)
       still_miss_nothing(before, baskets, stage, gap_count)
     }
 
-    if drop_least_promising(edit baskets, room) { is_best = false }
+    if drop_least_promising(edit baskets, room) or not is_whole {
+      is_best = false
+      is_tangled = true
+    }
+
+    if baskets.all(basket => basket.ahead.is_empty()) { is_tangled = false }
+    if is_tangled {
+      baskets = worth_extending(baskets, gap + 1, books, suppliers[gap + 1], room)
+    }
 
     steps = baskets.map(basket => basket.step)
     prove if is_best { are_real(baskets, history + [steps], stage.next()) } by {
@@ -166,8 +187,7 @@ fn drop_least_promising(edit baskets: List<Basket>, room: Size) -> Bool {
 
   if baskets.size <= 1 or baskets.sum(basket => weight_of(basket.ahead)) <= room { return false }
 
-  // Of two with as many repeats, the one that has more of what's ahead has less left to buy.
-  baskets.sort_by(basket => (basket.cost.repeats, -basket.ahead.size, basket.cost.books))
+  baskets.sort_by(basket => basket.rank())
   var kept = 1, weight = weight_of(baskets[0].ahead)
   while kept < baskets.size and weight + weight_of(baskets[kept].ahead) <= room {
     weight += weight_of(baskets[kept].ahead)
@@ -176,6 +196,37 @@ fn drop_least_promising(edit baskets: List<Basket>, room: Size) -> Bool {
 
   baskets.truncate(kept)
   true
+}
+
+// A basket that lacks the next gap is tried with every book that has it. The room holds hundreds of
+// small baskets, which takes too long if those books are collected editions. So then only the most
+// promising are kept, as many as can be tried in about a room's worth of work.
+fn worth_extending(
+  take baskets: List<Basket>,
+  gap: Size,
+  books: [Book],
+  suppliers: [Size],
+  room: Size,
+) -> List<Basket> {
+  claim every basket in result { (old baskets).has(basket) }
+
+  work = suppliers.sum(book => max(books[book].unowned.size - short_book, 0))
+  if work * baskets.count(basket => basket.ahead.first() != gap) <= room { return baskets }
+
+  baskets.sort_by(basket => basket.rank())
+  var kept = List<Basket>(), spent = 0, most_ahead = 0
+  for basket in take baskets {
+    if basket.ahead.first() != gap {
+      // Nor is it worth the time if one with no more repeats has twice as much of what's ahead.
+      if spent > room or 2 * basket.ahead.size < most_ahead { continue }
+      spent += work
+    }
+
+    most_ahead = max(most_ahead, basket.ahead.size)
+    kept.push(basket)
+  }
+
+  kept
 }
 
 // For each story, the books that have it.

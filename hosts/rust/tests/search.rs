@@ -183,6 +183,30 @@ fn two_authors_cost_no_more_repeats_together_than_apart() {
 }
 
 #[test]
+fn nor_do_two_whose_collected_editions_narrow_the_search() {
+    let mut rng = Rng(13);
+    let mut question = Question::tangled(0, 0, 0, 0, &mut rng);
+    let mut authors = vec![];
+    for (author, selections, collected) in [(0, 400, 30), (1, 100, 4), (2, 40, 60)] {
+        let poems: Vec<_> = (0..150).map(|n| story(author, n)).collect();
+        question.catalog.stories.extend(poems.clone());
+        for size in [vec![5; selections], vec![300; collected]].concat() {
+            let stories = (0..size).map(|_| story(author, rng.below(150))).collect();
+            publish(&mut question.catalog, stories);
+        }
+        authors.push(poems);
+    }
+    let mut repeats_for = |wanted: &[StoryId]| {
+        question.wanted = wanted.to_vec();
+        repeat_count(&question.plan())
+    };
+
+    for (a, b) in [(0, 1), (1, 2), (2, 0)].map(|(a, b)| (&authors[a], &authors[b])) {
+        assert_eq!(repeats_for(&[&a[..], b].concat()), repeats_for(a) + repeats_for(b));
+    }
+}
+
+#[test]
 fn the_complete_stories_are_not_passed_over_for_a_pile_of_anthologies() {
     let mut question = Question::tangled(200, 200, 200, 8, &mut Rng(8)).owning(5);
     publish(&mut question.catalog, question.wanted.clone());

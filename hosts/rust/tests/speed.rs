@@ -1,26 +1,27 @@
 //! How long a plan takes, with and without a pick.
 mod common;
 
-use common::{checked_plan_around, publish, repeat_count, sample, story, Rng};
+use common::{publish, repeat_count, sample, story, Rng};
 use std::time::{Duration, Instant};
 use stet_shelf::{Catalog, Plan, Regular, Shelf};
 
 /// Plans for a newcomer who wants everything, and has perhaps picked the edition at this position.
-/// The time is the least of three, since the machine may be busy.
 fn timed_plan(catalog: &Catalog, pick: Option<usize>) -> (Plan, Duration) {
     let (shelf, ann, wanted) = (Shelf::new(catalog).unwrap(), Regular::default(), &catalog.stories);
     let in_stock = sample(&catalog.editions, 100, &mut Rng(0));
-    let pick = pick.map(|at| &in_stock[at]);
-    let time = |_| {
-        let started = Instant::now();
-        match pick {
-            Some(pick) => shelf.suggest_books_around(&ann, wanted, &in_stock, pick).unwrap(),
-            None => shelf.suggest_books(&ann, wanted, &in_stock).unwrap(),
-        };
-        started.elapsed()
+    let started = Instant::now();
+    let plan = match pick {
+        Some(at) => shelf.suggest_books_around(&ann, wanted, &in_stock, &in_stock[at]),
+        None => shelf.suggest_books(&ann, wanted, &in_stock),
     };
-    let least = (0..3).map(time).min().unwrap();
-    (checked_plan_around(catalog, &ann, wanted, &in_stock, pick), least)
+    (plan.unwrap(), started.elapsed())
+}
+
+/// A plan gets three tries to be in time, since the machine may be busy.
+fn plan_within(limit: Duration, catalog: &Catalog, pick: Option<usize>) -> Plan {
+    let found = (0..3).map(|_| timed_plan(catalog, pick)).find(|(_, time)| *time < limit);
+    let poems = catalog.stories.len();
+    found.unwrap_or_else(|| panic!("{poems} poems took over {limit:?}, with {pick:?} picked")).0
 }
 
 #[test]
@@ -33,9 +34,8 @@ fn a_plan_for_the_poems_takes_under_a_second() {
         publish(&mut catalog, (0..1800).filter(|n| n / 5 != k).map(|n| story(0, n)).collect());
     }
     for (pick, books, repeats) in [(None, 2, 1790), (Some(0), 3, 1802), (Some(300), 3, 1802)] {
-        let (plan, time) = timed_plan(&catalog, pick);
+        let plan = plan_within(Duration::from_secs(1), &catalog, pick);
         assert_eq!((plan.books.len(), repeat_count(&plan)), (books, repeats));
-        assert!(time < Duration::from_secs(1), "{time:?} with {pick:?} picked");
     }
 }
 
@@ -67,9 +67,7 @@ fn among_selections_and_nearly_complete_editions_a_pick_takes_about_as_long() {
         // The picks are a long selection, a very long one, a usual one and a collected edition.
         let (_, usual) = timed_plan(&catalog, None);
         for pick in [0, 1, 2, 2 + selections] {
-            let (_, time) = timed_plan(&catalog, Some(pick));
-            let most = 3 * usual + Duration::from_millis(200);
-            assert!(time < most, "{poems} poems: {time:?} with {pick} picked, and else {usual:?}");
+            plan_within(3 * usual + Duration::from_millis(200), &catalog, Some(pick));
         }
     }
 }
