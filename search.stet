@@ -4,7 +4,7 @@ import ./market { Market, Score }
 import ./prices { is_affordable }
 import ./rivals { is_limit }
 import ./scores { best_among, best_of_all }
-import ./spend { opening_books, top_up }
+import ./spend { opening_books, suppliers_in, top_up }
 import ./sweep { Effort, sweep }
 
 // With no more books than this, every purchase is tried.
@@ -39,15 +39,16 @@ pub fn find_purchase(market: Market) -> Found {
 fn quick_purchase(market: Market, main_effort: Effort) -> List<Size> {
   claim is_affordable(market.total_of(result), market.budget)
 
-  single = best_among(market, opening_books(market).map(book => [book])).books
+  suppliers = suppliers_in(market)
+  single = best_among(market, opening_books(market, suppliers).map(book => [book])).books
   starts = for_main_stories(market, main_effort) + [single, []]
-  best_among(market, starts.map(start => top_up(market, start))).books
+  best_among(market, starts.map(start => top_up(market, suppliers, start))).books
 }
 
 // Returns purchases that ignore the side stories, so that those can't displace a novel.
 fn for_main_stories(market: Market, main_effort: Effort) -> List<List<Size>> {
   (main, positions) = market.without_padding()
-  var purchases: List<List<Size>> = [top_up(main, [])]
+  var purchases: List<List<Size>> = [top_up(main, suppliers_in(main), [])]
 
   // It's often just the side stories that are tangled, and then the rest can still be searched.
   if sweep(main, main_effort) is some(best) { purchases.push(best.books) }

@@ -4,21 +4,22 @@ import ./market { Market, inverted, is_within }
 import ./scores { readable_with }
 
 // Adds to a purchase while it can, and leaves out the books that turn out not to be needed.
-pub fn top_up(market: Market, start: [Size]) -> List<Size> {
+pub fn top_up(market: Market, suppliers: [List<Size>], start: [Size]) -> List<Size> {
+  first = needed_among(market, spend(market, suppliers, start))
+  if market.budget is none { return first }
+
   // The second round spends what the first one's needless books would have cost.
-  first = needed_among(market, spend(market, start))
-  needed_among(market, spend(market, first))
+  needed_among(market, spend(market, suppliers, first))
 }
 
 // Returns the books that have a next story. No other gets the reader any further by itself.
-pub fn opening_books(market: Market) -> List<Size> {
+pub fn opening_books(market: Market, suppliers: [List<Size>]) -> List<Size> {
   var progress = Progress.new(market, [])
-  suppliers = suppliers_in(market)
   Set.of(progress.read_on(market, suppliers).flat_map(story => suppliers[story])).into_list()
 }
 
 // For each story, the books that have it.
-fn suppliers_in(market: Market) -> List<List<Size>> {
+pub fn suppliers_in(market: Market) -> List<List<Size>> {
   inverted(market.books.map(book => book.unowned), market.story_count)
 }
 
@@ -31,8 +32,7 @@ fn is_better(a: Deal, b: Deal) -> Bool {
 
 // Keeps taking the book that costs the least for each story, of those that have a next story and
 // are within the budget. So without a budget, it only stops when no book has a next story.
-fn spend(market: Market, start: [Size]) -> List<Size> {
-  suppliers = suppliers_in(market)
+fn spend(market: Market, suppliers: [List<Size>], start: [Size]) -> List<Size> {
   var progress = Progress.new(market, start), bought = copy start
   var total = start.sum(book => Int(market.books[book].price))
   var waiting = Heap<Deal>(), was_queued = List.filled(market.books.size, false)

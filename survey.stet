@@ -105,9 +105,8 @@ fn needed_books(
     }
   }
 
-  books
-    .filter(book => first_needed(editions.look_up(book), reader, listed) < listed.size)
-    .sorted_by(book => first_needed(editions.look_up(book), reader, listed))
+  firsts = books.map(book => (book, first_needed(editions.look_up(book), reader, listed)))
+  firsts.filter(each => each.1 < listed.size).sorted_by(each => each.1).map(each => each.0)
 }
 
 // Returns the number of the first listed story that the reader would need this book for. If

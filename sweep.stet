@@ -98,21 +98,34 @@ fn take_or_leave(
   groups + taken
 }
 
-fn all_past(groups: [Group], market: Market, story: Size, book: ProofOnly<Size>) -> List<Group> {
+fn all_past(
+  take groups: List<Group>,
+  market: Market,
+  story: Size,
+  book: ProofOnly<Size>,
+) -> List<Group> {
   spec stage = Stage { market, story, book }
 
   proved require stage.can_pass() and miss_nothing(groups, stage)
 
   claim miss_nothing(result, Stage { ..stage, story: story + 1 })
 
-  passed = groups.map(group => group.past(story, market))
+  spec before = groups
+  var passed = List<Group>()
+  for done, group in take groups {
+    invariant passed.size == done
+    invariant every at in 0..done { passed[at].follows(before[at], market.stories[story], story) }
+
+    passed.push(group.past(story, market))
+  }
+
   prove every rival: Rival {
     if rival.is_allowed(market) {
       any group in passed { group.keeps_up(rival, Stage { ..stage, story: story + 1 }) }
     }
   } by {
-    if groups.find_where(group => group.keeps_up(rival, stage)) is some(at) {
-      story_is_matched(groups[at], passed[at], rival, stage)
+    if before.find_where(group => group.keeps_up(rival, stage)) is some(at) {
+      story_is_matched(before[at], passed[at], rival, stage)
     }
   }
 
@@ -144,9 +157,13 @@ fn Group.with_book(self, at: Size, market: Market) -> Group {
   book = market.books[at]
   held = merge(@ahead.held, book.unowned)
   repeats = book.owned_count + @ahead.held.size + book.unowned.size - held.size
-  baskets = @baskets
-    .filter(basket => is_within(basket.score.cost.total + book.price, market.budget))
-    .map(basket => basket.with_book(at, book.price, repeats))
+  var baskets = List<Basket>()
+  for basket in @baskets {
+    if is_within(basket.score.cost.total + book.price, market.budget) {
+      baskets.push(basket.with_book(at, book.price, repeats))
+    }
+  }
+
   Group { ahead: Ahead { held, blocked: @ahead.blocked }, baskets }
 }
 
@@ -162,8 +179,8 @@ fn Basket.with_book(self, book: Size, price: u32, repeats: Int) -> Basket {
 
 // Counts a story if it's within reach, and otherwise blocks those after it. Every book that has it
 // has been taken or left by now.
-fn Group.past(self, at: Size, market: Market) -> Group {
-  claim at < market.stories.size and result.follows(self, market.stories[at], at)
+fn Group.past(take self, at: Size, market: Market) -> Group {
+  claim at < market.stories.size and result.follows(old self, market.stories[at], at)
 
   story = market.stories[at]
   blocked = @ahead.blocked.filter(each => each != at)
@@ -174,16 +191,12 @@ fn Group.past(self, at: Size, market: Market) -> Group {
     }
   }
 
-  baskets = @baskets.map(basket => {
-    reach = Reach {
-      main: basket.score.reach.main + Int(story.is_main),
-      all: basket.score.reach.all + Int(story.is_unread),
-    }
+  for edit basket in @baskets {
+    basket.score.reach.main += Int(story.is_main)
+    basket.score.reach.all += Int(story.is_unread)
+  }
 
-    Basket { ..basket, score: Score { ..basket.score, reach } }
-  })
-
-  Group { ahead: Ahead { held: @ahead.held, blocked }, baskets }
+  Group { ahead: Ahead { held: @ahead.held, blocked }, baskets: @baskets }
 }
 
 // Forgets the held stories that no longer matter, and joins the groups that are then alike.
@@ -209,8 +222,11 @@ fn compacted(
   }
 
   spec all = joined
-  kept = joined.into_list()
-    .map(((ahead, baskets)) => Group { ahead, baskets: thinned(baskets, market.budget) })
+  var kept = List<Group>()
+  for (ahead, baskets) in take joined.into_list() {
+    kept.push(Group { ahead, baskets: thinned(baskets, market.budget) })
+  }
+
   proof nothing_is_lost(old groups, all, kept, stage)
   kept
 }
