@@ -2,8 +2,10 @@
 mod common;
 
 use bookshop::id;
-use common::{publish, story};
-use stet_shelf::{Catalog, Offer, Purchase, Regular, Series, Shelf};
+use common::{publish, sample, story, Rng};
+use stet_shelf::{
+    Catalog, EditionId, Offer, Precedence, Purchase, Regular, Series, SeriesId, Shelf, StoryId,
+};
 
 /// Asks about a catalog's only series, for a newcomer. Each edition is offered, at the next price.
 fn ask(catalog: &Catalog, prices: impl Iterator<Item = u32>, budget: Option<u64>) -> Purchase {
@@ -33,4 +35,114 @@ fn more_money_buys_at_least_as_many_of_the_tales_as_it_would_singly() {
         let reach = with(budget).within_reach.len();
         assert!(reach >= least, "{budget} cents reach {reach} stories");
     }
+}
+
+/// A question about the first two of three series, in stock that's mostly too tangled to search.
+struct Visit {
+    catalog: Catalog,
+    shelf: Shelf,
+    regular: Regular,
+    offers: Vec<Offer>,
+}
+
+impl Visit {
+    /// The series were published in turn, and lead into each other. Prices are often tied, a few
+    /// are very high, and some editions are offered twice.
+    fn random(rng: &mut Rng) -> Visit {
+        let novels = 10 + rng.below(30);
+        let length = novels + rng.below(8);
+        let stories: Vec<_> = (0..length).flat_map(|n| [2, 1, 0].map(|s| story(s, n))).collect();
+        let mut catalog = Catalog::with_defaults(stories.clone());
+        for series in 0..3 {
+            catalog.series.push(Series {
+                id: id(&format!("series {series}")),
+                stories: (0..novels).map(|n| story(series, n)).collect(),
+                side_stories: (novels..length).map(|n| story(series, n)).collect(),
+            });
+            let (a, b) = (rng.below(stories.len()), rng.below(stories.len()));
+            if a < b {
+                let (earlier, later) = (stories[a].clone(), stories[b].clone());
+                catalog.precedences.push(Precedence { earlier, later });
+            }
+        }
+        for single in stories.chunks(1) {
+            publish(&mut catalog, single.to_vec());
+        }
+        let size = 4 + rng.below(12);
+        for _ in 0..80 + rng.below(120) {
+            let collection = (0..size).map(|_| stories[rng.below(stories.len())].clone());
+            publish(&mut catalog, collection.collect());
+        }
+
+        let (each_story, mut offers) = ([0, 100, 200][rng.below(3)], vec![]);
+        for book in catalog.editions.iter().chain(&catalog.editions) {
+            if rng.below(4) > 0 {
+                let price = [100, 100, 100, 200, 200, 300, 20_000][rng.below(7)];
+                let price = price + each_story * book.stories.len() as u32;
+                offers
+                    .insert(rng.below(offers.len() + 1), Offer { edition: book.id.clone(), price });
+            }
+        }
+        let owned = sample(&catalog.editions, rng.below(4), rng);
+        let finished = stories.into_iter().filter(|_| rng.below(12) == 0).collect();
+        let shelf = Shelf::new(&catalog).unwrap();
+        Visit { catalog, shelf, regular: Regular { owned, finished }, offers }
+    }
+
+    fn series(&self) -> [SeriesId; 2] {
+        [0, 1].map(|at| self.catalog.series[at].id.clone())
+    }
+
+    fn ask(&self, budget: Option<u64>) -> Purchase {
+        self.shelf.read_on(&self.regular, &self.series(), &self.offers, budget).unwrap()
+    }
+
+    /// How many of these are from the series' own reading orders, and how many there are in all.
+    fn measure(&self, stories: &[StoryId]) -> (usize, usize) {
+        let main = self.catalog.series[..2].iter().flat_map(|series| &series.stories);
+        (main.filter(|story| stories.contains(story)).count(), stories.len())
+    }
+
+    fn has(&self, book: &EditionId, story: &StoryId) -> bool {
+        self.catalog.editions.iter().any(|each| each.id == *book && each.stories.contains(story))
+    }
+
+    /// Reads all that's at hand, buys the cheapest book for the first stop that the money allows,
+    /// and does so again and again. Returns the stories that were read.
+    fn plain_way(&self, mut money: u64) -> Vec<StoryId> {
+        let mut ann = self.regular.clone();
+        let first_offered = |book| self.offers.iter().position(|offer| offer.edition == book);
+        loop {
+            let next = self.shelf.next_stories(&ann, &self.series()).unwrap();
+            let at_hand = |story: &&StoryId| ann.owned.iter().any(|book| self.has(book, story));
+            if let Some(story) = next.iter().find(at_hand) {
+                ann.finished.push(story.clone());
+                continue;
+            }
+            let mut cheapest = next.iter().filter_map(|stop| {
+                let offers = self.offers.iter().filter(|offer| self.has(&offer.edition, stop));
+                offers.min_by_key(|offer| (offer.price, first_offered(offer.edition.clone())))
+            });
+            let Some(offer) = cheapest.find(|offer| u64::from(offer.price) <= money) else {
+                return ann.finished.split_off(self.regular.finished.len());
+            };
+            money -= u64::from(offer.price);
+            ann.owned.push(offer.edition.clone());
+        }
+    }
+}
+
+#[test]
+fn a_purchase_gets_at_least_as_far_as_buying_the_cheapest_book_for_each_stop() {
+    let (mut rng, mut unsure) = (Rng(1), 0);
+    for case in 0..60 {
+        let visit = Visit::random(&mut rng);
+        let budget = 1500 + rng.below(6000) as u64;
+        let purchase = visit.ask(Some(budget));
+        let (found, plain) =
+            (visit.measure(&purchase.within_reach), visit.measure(&visit.plain_way(budget)));
+        assert!(found >= plain, "case {case} reaches {found:?}, and the plain way {plain:?}");
+        unsure += usize::from(!purchase.is_best);
+    }
+    assert!(unsure >= 40, "this test is for stock that's too tangled to search");
 }
