@@ -32,6 +32,8 @@
 12. Buying around my pick never leaves me with a gap that the stock could have filled.
 13. If I'm told that the plan around my pick is the best, no books in stock finish it with fewer
     repeats.
+14. I always get at least as far as I would by buying the cheapest book with my next story, again and
+    again.
 
 ## Other rules
 - If two reading orders disagree, the catalog is refused, and the error names the stories in the loop.
@@ -94,5 +96,8 @@
   novel in up to six editions.
 - An unsure answer keeps every other rule, and is no worse than buying any one book. With no budget, it
   still reaches every story that the offers allow.
+- The plain way of buying, in rule 14, starts with no books. Again and again, it takes the first stop on
+  the reading list whose price fits the money left, and buys the cheapest book that has it. A tie goes
+  to the book offered first, and an edition that's offered twice has the place of its first offer.
 - One ordinary series among 100,000 stories and 140,000 offers takes under a second, and tangled stock
   a few seconds.

@@ -10,9 +10,12 @@ pub data Story {
   is_unread: Bool,
   // It's unread, and in an asked series' own reading order.
   is_main: Bool,
+  // It comes after those with lower places on the reading list, whatever their numbers.
+  place: Size,
 }
 
-pub data Book { price: u32, owned_count: Size, unowned: Ascending }
+// `place` is its position among the editions, in the order that they were first offered.
+pub data Book { price: u32, place: Size, owned_count: Size, unowned: Ascending }
 
 pub data Market {
   // The stories on the reading list that the books could put within reach, and those that are read.
@@ -62,7 +65,7 @@ pub fn Market.without_padding(self) -> (Market, List<Size>) {
   for at, story in reverse @stories {
     is_wanted[at] = story.is_main or story.later.any(later => is_wanted[later])
     if not is_wanted[at] {
-      stories[at] = Story { later: [], is_at_hand: true, is_unread: false, is_main: false }
+      stories[at] = Story { ..story, later: [], is_at_hand: true, is_unread: false }
     }
   }
 

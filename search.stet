@@ -4,7 +4,7 @@ import ./market { Market, Score }
 import ./prices { is_affordable }
 import ./rivals { is_limit }
 import ./scores { best_among, best_of_all }
-import ./spend { opening_books, suppliers_in, top_up }
+import ./spend { opening_books, plain_way, suppliers_in, top_up }
 import ./sweep { Effort, sweep }
 
 // With no more books than this, every purchase is tried.
@@ -35,13 +35,14 @@ pub fn find_purchase(market: Market) -> Found {
   Found { books: best_among(market, [best.books]).books, limit: best.score }
 }
 
-// Returns the best of a few ways to spend the budget. One of them starts from the best single book.
+// Returns the best of a few ways to spend the budget. One of them starts from the best single book,
+// and one from the plain way of buying, so it gets at least as far as either.
 fn quick_purchase(market: Market, main_effort: Effort) -> List<Size> {
   claim is_affordable(market.total_of(result), market.budget)
 
   suppliers = suppliers_in(market)
   single = best_among(market, opening_books(market, suppliers).map(book => [book])).books
-  starts = for_main_stories(market, main_effort) + [single, []]
+  starts = for_main_stories(market, main_effort) + [single, [], plain_way(market, suppliers)]
   best_among(market, starts.map(start => top_up(market, suppliers, start))).books
 }
 

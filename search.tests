@@ -38,3 +38,40 @@ test "if the main stories can be searched alone, a quick purchase has the most o
   expect best_among(market, [quick_purchase(market, effort)]).score.reach.main
     == best_of_all(market).score.reach.main
 }
+
+// The next stories, once all that these books put within reach is read.
+fn stops(market: Market, books: [Size]) -> List<Size> {
+  is_readable = readable_with(market, books)
+  numbers = List.filled_by(market.stories.size, story => Size(story))
+  numbers
+    .filter(story => not is_readable[story])
+    .filter(
+      story => numbers.all(each => is_readable[each] or not market.stories[each].later.has(story))
+    )
+    .sorted_by(story => market.stories[story].place)
+}
+
+test "a quick purchase gets as far as buying for the first stop that fits, again and again" (
+  seed: u64,
+) {
+  var rng = random.new(seed)
+  market = random_market(edit rng, 12)
+  by_price = List
+    .filled_by(12, book => Size(book))
+    .sorted_by(book => market.books[book].place)
+    .sorted_by(book => market.books[book].price)
+
+  var bought = List<Size>()
+  loop {
+    spent = bought.sum(book => Int(market.books[book].price))
+    book = stops(market, bought)
+        .filter_map(stop => by_price.filter(book => market.books[book].unowned.has(stop)).first())
+        .first_where(book => is_within(spent + market.books[book].price, market.budget))
+      else break
+    bought.push(book)
+  }
+
+  expect plain_way(market, suppliers_in(market)) == bought
+  expect best_among(market, [quick_purchase(market, each(no_effort, effort))]).score.reach
+    >= best_among(market, [bought]).score.reach
+}

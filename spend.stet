@@ -12,6 +12,36 @@ pub fn top_up(market: Market, suppliers: [List<Size>], start: [Size]) -> List<Si
   needed_among(market, spend(market, suppliers, first))
 }
 
+// Keeps buying the cheapest book for the first stop whose price fits the money that's left. A stop
+// that's too dear stays so, and no book with it is bought later. So one pass along the list will
+// do.
+pub fn plain_way(market: Market, suppliers: [List<Size>]) -> List<Size> {
+  var is_lacking = List.filled_by(market.story_count, story => market.lacks(story))
+  var is_blocked = List.filled(market.stories.size, false), bought = List<Size>(), total = 0
+  numbers = List.filled_by(market.stories.size, story => Size(story))
+  for story in numbers.sorted_by(story => market.stories[story].place) {
+    if is_lacking[story]
+        and not is_blocked[story]
+        and cheapest(market, suppliers[story]) is some(book)
+        and is_within(total + market.books[book].price, market.budget) {
+      bought.push(book)
+      total += market.books[book].price
+      for each in market.books[book].unowned { is_lacking[each] = false }
+    }
+
+    if is_lacking[story] or is_blocked[story] {
+      for later in market.stories[story].later { is_blocked[later] = true }
+    }
+  }
+
+  bought
+}
+
+// A tie goes to the book that was offered first.
+fn cheapest(market: Market, books: [Size]) -> Size? {
+  books.min_by(book => (market.books[book].price, market.books[book].place))
+}
+
 // Returns the books that have a next story. No other gets the reader any further by itself.
 pub fn opening_books(market: Market, suppliers: [List<Size>]) -> List<Size> {
   var progress = Progress.new(market, [])

@@ -42,7 +42,8 @@ pub fn choose_purchase(
   // The search needn't know of a story that no purchase could reach, or of a book with only those.
   affordable = prices.keys().filter(book => is_within(prices[book], budget))
   on_sale = editions.stories_in_any(affordable)
-  listed = by_series(order, reader, Set.of(reader.readable(order, on_sale)))
+  readable = Set.of(reader.readable(order, on_sale))
+  listed = by_series(order, reader, readable)
   useful = needed_books(editions, affordable, reader, listed)
 
   // A story's number is its position here.
@@ -54,7 +55,7 @@ pub fn choose_purchase(
   prove listed.keys().is_prefix_of(numbered.keys())
 
   market = Market {
-    stories: as_stories(order, reader, listed),
+    stories: as_stories(order, reader, listed, readable),
     story_count: numbered.size,
     books: as_books(editions, useful, prices, reader, numbered),
     budget,
@@ -124,7 +125,13 @@ fn first_needed(stories: [StoryId], reader: Reader, listed: Set<StoryId>) -> Int
   first
 }
 
-fn as_stories(order: Order, reader: Reader, listed: Set<StoryId>) -> List<Story> {
+// `readable` has the listed stories in the reading list's order.
+fn as_stories(
+  order: Order,
+  reader: Reader,
+  listed: Set<StoryId>,
+  readable: Set<StoryId>,
+) -> List<Story> {
   claim stand_for_stories(result, listed.keys(), order, reader)
 
   main = Set.of(reader.main)
@@ -137,6 +144,7 @@ fn as_stories(order: Order, reader: Reader, listed: Set<StoryId>) -> List<Story>
       is_at_hand: reader.has_at_hand(story),
       is_unread,
       is_main: is_unread and main.has(story),
+      place: position_in(readable, story),
     }
   })
 }
@@ -158,12 +166,21 @@ fn as_books(
     }
   }
 
-  books.map(book => as_book(editions.look_up(book), prices[book], reader, numbered))
+  books.map(book => {
+    place = prices.position(book) else panic("it's offered")
+    as_book(editions.look_up(book), prices[book], place, reader, numbered)
+  })
 }
 
-fn as_book(stories: [StoryId], price: u32, reader: Reader, numbered: Set<StoryId>) -> Book {
+fn as_book(
+  stories: [StoryId],
+  price: u32,
+  place: Size,
+  reader: Reader,
+  numbered: Set<StoryId>,
+) -> Book {
   claim result.price == price and stands_for(result, stories, numbered.keys(), reader)
 
   unowned = reader.unowned_among(stories).map(story => position_in(numbered, story))
-  Book { price, owned_count: stories.size - unowned.size, unowned: unowned.sorted() }
+  Book { price, place, owned_count: stories.size - unowned.size, unowned: unowned.sorted() }
 }

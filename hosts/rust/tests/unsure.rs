@@ -37,6 +37,23 @@ fn more_money_buys_at_least_as_many_of_the_tales_as_it_would_singly() {
     }
 }
 
+#[test]
+fn in_the_plain_way_a_tie_goes_to_the_book_offered_first() {
+    // Each story is in two pairs, and the one that has its sequel is offered first.
+    let tales: Vec<_> = (0..100).map(|n| story(0, n)).collect();
+    let mut catalog = Catalog::with_defaults(tales.clone());
+    for pair in tales.windows(2).rev() {
+        publish(&mut catalog, pair.to_vec());
+    }
+    for k in 0..100 {
+        publish(&mut catalog, (0..12).map(|n| story(0, (k + 7 * n * n) % 100)).collect());
+    }
+    catalog.series.push(Series::with_defaults(id("Tales"), tales));
+    let purchase = ask(&catalog, [300; 99].into_iter().chain([1200; 100]), Some(4800));
+    assert!(!purchase.is_best, "this test is for stock that's too tangled to search");
+    assert!(purchase.within_reach.len() >= 32);
+}
+
 /// A question about the first two of three series, in stock that's mostly too tangled to search.
 struct Visit {
     catalog: Catalog,
