@@ -54,6 +54,36 @@ fn in_the_plain_way_a_tie_goes_to_the_book_offered_first() {
     assert!(purchase.within_reach.len() >= 32);
 }
 
+/// Novels are sold singly and in threes, and side stories singly, in fives and with a novel each.
+fn saga(novels: usize, side_stories: usize) -> Catalog {
+    let novels: Vec<_> = (0..novels).map(|n| story(0, n)).collect();
+    let sides: Vec<_> = (0..side_stories).map(|n| story(1, n)).collect();
+    let mut catalog = Catalog::with_defaults([&novels[..], &sides].concat());
+    for (stories, size) in [(&novels, 1), (&novels, 3), (&sides, 1), (&sides, 5)] {
+        stories.chunks(size).for_each(|book| publish(&mut catalog, book.to_vec()));
+    }
+    for (novel, side) in novels.iter().zip(&sides) {
+        publish(&mut catalog, vec![novel.clone(), side.clone()]);
+    }
+    catalog.series.push(Series { id: id("Saga"), stories: novels, side_stories: sides });
+    catalog
+}
+
+#[test]
+fn the_total_that_was_quoted_for_the_saga_buys_all_of_it() {
+    let catalog = saga(18, 12);
+    let with = |budget| ask(&catalog, [500, 900, 1300, 1700, 2100].into_iter().cycle(), budget);
+    let quote = with(None);
+    assert!(
+        catalog.editions.len() == 51 && quote.within_reach.len() == 30 && quote.total <= 12_100
+    );
+    for budget in [quote.total, 12_500] {
+        let purchase = with(Some(budget));
+        assert_eq!(purchase.within_reach.len(), 30, "with {budget} cents");
+        assert!(purchase.total <= quote.total);
+    }
+}
+
 /// A question about the first two of three series, in stock that's mostly too tangled to search.
 struct Visit {
     catalog: Catalog,
