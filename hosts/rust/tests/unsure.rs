@@ -193,3 +193,43 @@ fn a_purchase_gets_at_least_as_far_as_buying_the_cheapest_book_for_each_stop() {
     }
     assert!(unsure >= 40, "this test is for stock that's too tangled to search");
 }
+
+/// Expects the quoted total, or more, to buy all that was quoted. Says whether the quote was sure.
+fn check_quote(case: &str, ask: impl Fn(Option<u64>) -> Purchase) -> bool {
+    let quote = ask(None);
+    assert!(quote.stops.iter().all(|stop| stop.price.is_none()), "{case} stops short");
+    for budget in [quote.total, quote.total * 11 / 10, u64::MAX] {
+        let purchase = ask(Some(budget));
+        assert!(
+            purchase.within_reach == quote.within_reach && purchase.total <= quote.total,
+            "{case} was quoted {} stories for {}, and {budget} buys {} for {}",
+            quote.within_reach.len(),
+            quote.total,
+            purchase.within_reach.len(),
+            purchase.total
+        );
+    }
+    quote.is_best
+}
+
+#[test]
+fn a_quoted_total_buys_all_that_was_quoted_in_tangled_stock() {
+    let mut rng = Rng(2);
+    for case in 0..20 {
+        let visit = Visit::random(&mut rng);
+        check_quote(&format!("case {case}"), |budget| visit.ask(budget));
+    }
+}
+
+#[test]
+fn a_quoted_total_buys_all_that_was_quoted_in_a_padded_series() {
+    let mut rng = Rng(3);
+    let are_sure = [(18, 13), (24, 12), (60, 12), (300, 6), (500, 4)].map(|(novels, sides)| {
+        let catalog = saga(novels, sides);
+        let prices: Vec<_> =
+            catalog.editions.iter().map(|_| 500 + 400 * rng.below(5) as u32).collect();
+        let ask = |budget| ask(&catalog, prices.iter().copied(), budget);
+        check_quote(&format!("{novels} novels"), ask)
+    });
+    assert!(are_sure.contains(&true) && are_sure.contains(&false), "both kinds should be tried");
+}
