@@ -43,7 +43,7 @@ fn quick_purchase(market: Market, main_effort: Effort) -> List<Size> {
   suppliers = suppliers_in(market)
   single = best_among(market, opening_books(market, suppliers).map(book => [book])).books
   starts = for_main_stories(market, main_effort) + [single, [], plain_way(market, suppliers)]
-  best_among(market, starts.map(start => top_up(market, suppliers, start))).books
+  best_among(market, Set.of(starts).map(start => top_up(market, suppliers, start))).books
 }
 
 // Returns purchases that ignore the side stories, so that those can't displace a novel.

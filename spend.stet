@@ -5,8 +5,9 @@ import ./scores { readable_with }
 
 // Adds to a purchase while it can, and leaves out the books that turn out not to be needed.
 pub fn top_up(market: Market, suppliers: [List<Size>], start: [Size]) -> List<Size> {
-  first = needed_among(market, spend(market, suppliers, start))
-  if market.budget is none { return first }
+  bought = spend(market, suppliers, start)
+  first = needed_among(market, bought)
+  if market.budget is none or first.size == bought.size { return first }
 
   // The second round spends what the first one's needless books would have cost.
   needed_among(market, spend(market, suppliers, first))

@@ -49,7 +49,9 @@ pub fn choose_purchase(
   // A story's number is its position here.
   var numbered = copy listed
   for book in useful {
-    numbered.extend(reader.unowned_among(editions.look_up(book)))
+    for story in editions.look_up(book) {
+      if not reader.owned.has(story) { numbered.add(story) }
+    }
   }
 
   prove listed.keys().is_prefix_of(numbered.keys())
@@ -181,6 +183,11 @@ fn as_book(
 ) -> Book {
   claim result.price == price and stands_for(result, stories, numbered.keys(), reader)
 
-  unowned = reader.unowned_among(stories).map(story => position_in(numbered, story))
+  unowned = stories.filter_map(story => if reader.owned.has(story) {
+    none
+  } else {
+    position_in(numbered, story)
+  })
+
   Book { price, place, owned_count: stories.size - unowned.size, unowned: unowned.sorted() }
 }

@@ -212,17 +212,19 @@ fn compacted(
   claim if miss_nothing(old groups, stage) { miss_nothing(result, stage) }
 
   var joined = Map<Ahead, List<Basket>>()
+  joined.reserve(groups.size)
   for done, group in take groups {
     invariant every each in (old groups)[..done] { is_joined(each, joined, stage) }
 
     if group.baskets.is_empty() { continue }
-    held =
-      group.ahead.held.filter(each => ends[each] > book or (each >= story and market.lacks(each)))
+    var held = take group.ahead.held
+    held.retain(each => (each >= story and market.lacks(each)) or ends[each] > book)
     join(edit joined, Ahead { held, blocked: group.ahead.blocked }, group.baskets)
   }
 
   spec all = joined
   var kept = List<Group>()
+  kept.reserve(joined.size)
   for (ahead, baskets) in take joined.into_list() {
     kept.push(Group { ahead, baskets: thinned(baskets, market.budget) })
   }
@@ -235,13 +237,19 @@ fn join(edit joined: Map<Ahead, List<Basket>>, take ahead: Ahead, take baskets: 
   claim has_group(joined, old ahead, old baskets)
   claim every key, was in old joined { has_group(joined, key, was) }
 
-  joined.get_or_insert(ahead, []).append(baskets)
+  // Most groups are new, and `get_or_insert` would copy each one's key.
+  if edit joined.get(ahead) is some(alike) {
+    alike.append(baskets)
+  } else {
+    joined.put(ahead, baskets)
+  }
 }
 
 // Drops each basket that another can stand in for. The sort puts that one before it.
 fn thinned(take baskets: List<Basket>, budget: u64?) -> List<Basket> {
   claim stand_in_for(result, old baskets, budget)
 
+  if baskets.size <= 1 { return baskets }
   baskets.sort_with((a, b) => {
     if budget is none or a.score.cost.total == b.score.cost.total { return a.score.beats(b.score) }
     a.score.cost.total < b.score.cost.total
