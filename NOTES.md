@@ -34,6 +34,7 @@
     repeats.
 14. I always get at least as far as I would by buying the cheapest book with my next story, again and
     again.
+15. If I bring the total that I was quoted for everything, I get everything that I was quoted.
 
 ## Other rules
 - If two reading orders disagree, the catalog is refused, and the error names the stories in the loop.
@@ -99,5 +100,7 @@
 - The plain way of buying, in rule 14, starts with no books. Again and again, it takes the first stop on
   the reading list whose price fits the money left, and buys the cheapest book that has it. A tie goes
   to the book offered first, and an edition that's offered twice has the place of its first offer.
+- A budget that's at least the total for the same question with no budget gets as far as that answer,
+  and costs no more.
 - One ordinary series among 100,000 stories and 140,000 offers takes under a second, and tangled stock
   a few seconds.

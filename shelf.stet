@@ -452,7 +452,8 @@ export fn Shelf.suggest_books_around(
 
 // Says which of the `offers` to buy, for no more than `budget` cents, to read on in these series.
 // It looks for the most stories within reach from their own reading orders, then the most in all,
-// then the lowest total, then the fewest repeats, and then the fewest books.
+// then the lowest total, then the fewest repeats, and then the fewest books. A budget that covers
+// the total for no budget gets all the same stories, for no more.
 export fn Shelf.read_on(
   self,
   regular: Regular,
@@ -551,5 +552,16 @@ export fn Shelf.read_on(
 
   prices = lowest_prices(@editions, offers)
   choice = choose_purchase(@editions, @order, reader, prices, budget, proof_only(offers))
-  account_for(@editions, @order, reader, prices, choice, proof_only(offers))
+  purchase = account_for(@editions, @order, reader, prices, choice, proof_only(offers))
+  most = budget else return purchase
+  cannot_buy_all =
+    most < choice.floor or purchase.stops.any(stop => stop.price is some(price) and most < price)
+  if purchase.is_best or cannot_buy_all { return purchase }
+
+  // The regular may have brought the total that they were quoted with no budget. That search takes
+  // other turns, so the only way to be sure of matching its answer is to ask it again.
+  unlimited = choose_purchase(@editions, @order, reader, prices, none, proof_only(offers))
+  quote = account_for(@editions, @order, reader, prices, unlimited, proof_only(offers))
+  is_cheaper = purchase.within_reach == quote.within_reach and purchase.total < quote.total
+  if quote.total <= most and not is_cheaper { quote } else { purchase }
 }

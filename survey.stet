@@ -4,6 +4,7 @@ part proofs/survey
 
 import ./catalog { EditionId, Offer, StoryId, Unknown }
 import ./editions { Editions }
+import ./floor { price_floor }
 import ./market { Book, Market, Score, Story, inverted, is_within }
 import ./order { Order, position_in }
 import ./prices {
@@ -14,8 +15,13 @@ import ./repeats { count_in_both }
 import ./rivals { Rival, is_limit }
 import ./search { find_purchase }
 
-// `limit` is the score that no purchase within the budget beats, if the search made sure of one.
-pub data Choice { books: List<EditionId>, limit: Score? }
+pub data Choice {
+  books: List<EditionId>,
+  // The score that no purchase within the budget beats, if the search made sure of one.
+  limit: Score?,
+  // No purchase within the budget reaches all that the offers allow for less than this.
+  floor: Int,
+}
 
 pub fn choose_purchase(
   editions: Editions,
@@ -78,7 +84,11 @@ pub fn choose_purchase(
 
   found = find_purchase(market)
   proof if found.limit is some(limit) { survey.limit_holds(offers, limit) }
-  Choice { books: found.books.map(book => useful[book]), limit: found.limit }
+  Choice {
+    books: found.books.map(book => useful[book]),
+    limit: found.limit,
+    floor: price_floor(market),
+  }
 }
 
 // A reading list may interleave its series. The search has to finish one before it starts another,

@@ -1,9 +1,10 @@
-//! How long a plan takes, with and without a pick.
+//! How long a plan takes with a pick, and a purchase with a budget.
 mod common;
 
+use bookshop::id;
 use common::{publish, repeat_count, sample, story, Rng};
 use std::time::{Duration, Instant};
-use stet_shelf::{Catalog, Plan, Regular, Shelf};
+use stet_shelf::{Catalog, Offer, Plan, Regular, Series, Shelf};
 
 /// Plans for a newcomer who wants everything, and has perhaps picked the edition at this position.
 fn timed_plan(catalog: &Catalog, pick: Option<usize>) -> (Plan, Duration) {
@@ -70,4 +71,29 @@ fn among_selections_and_nearly_complete_editions_a_pick_takes_about_as_long() {
             plan_within(3 * usual + Duration::from_millis(200), &catalog, Some(pick));
         }
     }
+}
+
+#[test]
+fn a_small_budget_does_not_wait_for_a_quote_for_everything() {
+    let mut rng = Rng(2);
+    let stories: Vec<_> = (0..30_000).map(|n| story(0, n)).collect();
+    let mut catalog = Catalog::with_defaults(stories.clone());
+    for _ in 0..60_000 {
+        publish(&mut catalog, (0..5).map(|_| story(0, rng.below(30_000))).collect());
+    }
+    catalog.series.push(Series { id: id("tangle"), stories: vec![], side_stories: stories });
+    let offers: Vec<_> = sample(&catalog.editions, 100, &mut Rng(0))
+        .into_iter()
+        .map(|edition| Offer { edition, price: 500 + rng.below(2000) as u32 })
+        .collect();
+    let shelf = Shelf::new(&catalog).unwrap();
+    let time = |budget| {
+        let started = Instant::now();
+        let purchase = shelf.read_on(&Regular::default(), &[id("tangle")], &offers, budget);
+        assert!(!purchase.unwrap().is_best, "this test is for stock that's too tangled to search");
+        started.elapsed()
+    };
+
+    // Only one book in twenty costs as little as $6. The machine may be busy, so it has three tries.
+    assert!((0..3).any(|_| time(Some(600)) < time(None) * 2 / 3));
 }
