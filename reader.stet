@@ -104,6 +104,47 @@ pub spec fn Reader.cannot_beat(
   }
 }
 
+// Whether the regular has read or owns the story, or some offer has it.
+pub spec fn Reader.can_have(self, editions: Editions, offers: [Offer], story: StoryId) -> Bool {
+  @regular.finished.has(story)
+    or editions.is_in_any(story, @regular.owned)
+    or any offer in offers { editions.stories_in(offer.edition).has(story) }
+}
+
+// Whether no offer would get the reader any further, once they've read these.
+pub spec fn Reader.is_everything(
+  self,
+  reached: [StoryId],
+  editions: Editions,
+  order: Order,
+  offers: [Offer],
+) -> Bool {
+  read = @regular.finished + reached
+  every story in @list {
+    if order.is_caught_up(story, read) and @can_have(editions, offers, story) { read.has(story) }
+  }
+}
+
+// Whether each purchase within the budget that reaches everything costs at least this much.
+pub spec fn Reader.cannot_undercut(
+  self,
+  floor: Int,
+  editions: Editions,
+  order: Order,
+  offers: [Offer],
+  budget: u64?,
+) -> Bool {
+  every bought: List<Offer> {
+    every reached: List<StoryId> {
+      if is_purchase(bought, offers, budget)
+          and can_reach(editions, order, @regular, @list, bought, reached)
+          and @is_everything(reached, editions, order, offers) {
+        floor <= bought.sum(offer => offer.price)
+      }
+    }
+  }
+}
+
 // Whether the reader can get past this story without buying it.
 pub fn Reader.has_at_hand(self, story: StoryId) -> Bool {
   @finished.has(story) or @owned.has(story)

@@ -60,6 +60,17 @@ pub spec fn is_limit(score: Score, market: Market) -> Bool {
   }
 }
 
+pub spec fn Rival.passes_all(self, market: Market) -> Bool {
+  @is_possible(market) and every story in 0..market.stories.size { @passes(story) }
+}
+
+// Whether nobody gets past every story for less than this.
+pub spec fn is_floor(total: Int, market: Market) -> Bool {
+  every rival: Rival {
+    if rival.passes_all(market) { total <= rival.total(market, market.books.size) }
+  }
+}
+
 // The books that it buys, among the first `count`.
 pub spec fn Rival.bought(self, count: Size) -> [Size] {
   decreases count

@@ -12,7 +12,7 @@ import ./prices {
 }
 import ./reader { Reader, can_reach, does_better, is_within_reach, list_has_all_before }
 import ./repeats { count_in_both }
-import ./rivals { Rival, is_limit }
+import ./rivals { Rival, is_floor, is_limit }
 import ./search { find_purchase }
 
 pub data Choice {
@@ -45,9 +45,14 @@ pub fn choose_purchase(
     reader.cannot_beat(limit, editions, order, offers, budget)
   }
 
+  claim if succeeds {
+    reader.cannot_undercut(result.floor, editions, order, offers, budget)
+  }
+
   // The search needn't know of a story that no purchase could reach, or of a book with only those.
   affordable = prices.keys().filter(book => is_within(prices[book], budget))
   on_sale = editions.stories_in_any(affordable)
+  prove every story in on_sale { reader.can_have(editions, offers, story) }
   readable = Set.of(reader.readable(order, on_sale))
   listed = by_series(order, reader, readable)
   useful = needed_books(editions, affordable, reader, listed)
@@ -84,17 +89,16 @@ pub fn choose_purchase(
 
   found = find_purchase(market)
   proof if found.limit is some(limit) { survey.limit_holds(offers, limit) }
-  Choice {
-    books: found.books.map(book => useful[book]),
-    limit: found.limit,
-    floor: price_floor(market),
-  }
+  floor = price_floor(market)
+  proof survey.floor_holds(offers, floor)
+  Choice { books: found.books.map(book => useful[book]), limit: found.limit, floor }
 }
 
 // A reading list may interleave its series. The search has to finish one before it starts another,
 // or it would try each choice for the first with each choice for the second.
 fn by_series(order: Order, reader: Reader, stories: Set<StoryId>) -> Set<StoryId> {
   claim every story in reader.list { result.has(story) == stories.has(story) }
+  claim every story in result { stories.has(story) }
 
   in_turn = order.one_by_one(Set.of(reader.members + reader.list))
   Set.of(in_turn.filter(story => stories.has(story)))

@@ -68,3 +68,35 @@ pub proof fn Reader.reach_is_in_order(
     }
   }
 }
+
+// Whoever reaches everything is caught up wherever other stories that they could have would get
+// them. This is about the first `done` stories on the list.
+pub proof fn Reader.nothing_is_further(
+  self,
+  editions: Editions,
+  order: Order,
+  offers: [Offer],
+  everything: [StoryId],
+  others: [StoryId],
+  done: Int,
+) {
+  require @is_sound(editions, order), 0 <= done <= @list.size
+  require @is_everything(everything, editions, order, offers)
+  require every story in others { @can_have(editions, offers, story) }
+
+  decreases done
+
+  claim every story in @list[..done] {
+    if order.is_caught_up(story, others) {
+      order.is_caught_up(story, @regular.finished + everything)
+    }
+  }
+
+  if done > 0 {
+    @nothing_is_further(editions, order, offers, everything, others, done - 1)
+    last = @list[done - 1]
+    if order.is_caught_up(last, others) {
+      order.stays_caught_up(last, @list[..done - 1], others, @regular.finished + everything)
+    }
+  }
+}

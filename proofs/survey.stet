@@ -169,6 +169,18 @@ proof fn Survey.rival_pays_for(self, books: [EditionId], reached: [StoryId], cou
   if count > 0 { @rival_pays_for(books, reached, count - 1) }
 }
 
+proof fn Survey.rival_pays_no_more(self, offers: [Offer], bought: [Offer], reached: [StoryId]) {
+  spec books = bought.map(offer => offer.edition)
+
+  require @is_faithful(), are_lowest(@prices, offers), is_purchase(bought, offers, @market.budget)
+
+  claim @as_rival(books, reached).total(@market, @useful.size) <= bought.sum(offer => offer.price)
+
+  @rival_pays_for(books, reached, @useful.size)
+  fewer_books_cost_no_more(@prices, @useful.filter(book => books.has(book)), books)
+  prove total_of(@prices, books) <= bought.sum(offer => offer.price)
+}
+
 proof fn Survey.offers_are_matched(
   self,
   offers: [Offer],
@@ -190,9 +202,7 @@ proof fn Survey.offers_are_matched(
   books = bought.map(offer => offer.edition)
   @rival_is_possible(books, reached)
   @rival_reaches_as_far(books, reached)
-  @rival_pays_for(books, reached, @useful.size)
-  fewer_books_cost_no_more(@prices, @useful.filter(book => books.has(book)), books)
-  prove total_of(@prices, books) <= bought.sum(offer => offer.price)
+  @rival_pays_no_more(offers, bought, reached)
 }
 
 proof fn Survey.limit_holds(self, offers: [Offer], limit: Score) {
@@ -214,5 +224,52 @@ proof fn Survey.limit_holds(self, offers: [Offer], limit: Score) {
     }
   } by {
     @offers_are_matched(offers, bought, reached, limit)
+  }
+}
+
+// Whether the offers could put each listed story within reach.
+spec fn Survey.lists_only_reachable(self, offers: [Offer]) -> Bool {
+  every story in @listed { @reader.can_get_past(@order, @on_sale, story) }
+    and every story in @reader.at_hand_with(@on_sale) { @reader.can_have(@editions, offers, story) }
+}
+
+proof fn Survey.everything_costs_the_floor(
+  self,
+  offers: [Offer],
+  bought: [Offer],
+  reached: [StoryId],
+  floor: Int,
+) {
+  require @is_faithful(), @lists_only_reachable(offers), are_lowest(@prices, offers)
+  require is_floor(floor, @market), is_purchase(bought, offers, @market.budget)
+  require can_reach(@editions, @order, @reader.regular, @reader.list, bought, reached)
+  require @reader.is_everything(reached, @editions, @order, offers)
+
+  claim floor <= bought.sum(offer => offer.price)
+
+  books = bought.map(offer => offer.edition)
+  at_hand = @reader.at_hand_with(@on_sale)
+  @rival_is_possible(books, reached)
+  @reader.nothing_is_further(@editions, @order, offers, reached, at_hand, @reader.list.size)
+  prove @as_rival(books, reached).passes_all(@market)
+  @rival_pays_no_more(offers, bought, reached)
+}
+
+proof fn Survey.floor_holds(self, offers: [Offer], floor: Int) {
+  require @is_faithful(), @lists_only_reachable(offers), are_lowest(@prices, offers)
+  require is_floor(floor, @market)
+
+  claim @reader.cannot_undercut(floor, @editions, @order, offers, @market.budget)
+
+  prove every bought: List<Offer> {
+    every reached: List<StoryId> {
+      if is_purchase(bought, offers, @market.budget)
+          and can_reach(@editions, @order, @reader.regular, @reader.list, bought, reached)
+          and @reader.is_everything(reached, @editions, @order, offers) {
+        floor <= bought.sum(offer => offer.price)
+      }
+    }
+  } by {
+    @everything_costs_the_floor(offers, bought, reached, floor)
   }
 }
