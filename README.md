@@ -157,6 +157,8 @@ Of `read_on`:
   that contains it, or none if none does.
 - When `is_best` is true, no purchase within the budget gets further, or as far for less. Further means
   more stories from the series' own reading orders, or if those are tied, more stories in all.
+- If the answer with no budget stops at no story that's on offer, then any budget of at least its total
+  gets exactly the same stories, for no more. That it always gets that far is only tested.
 
 ## What's only tested
 - That `is_best` is ever true, for any question. The proofs would hold of a search that never set
@@ -195,8 +197,10 @@ Of `read_on`:
 | survey.stet, market.stet, search.stet | The question about reading on, in the form that its searches need |
 | scores.stet, sweep.stet | The sure searches: every purchase of a few books, or along the stories |
 | spend.stet | The quick purchase, for when neither can finish |
-| laws.stet | The proofs about what's next and what's refused, stated on the catalog itself |
+| floor.stet | The least that everything could cost, which tells when a budget can't cover the quote |
+| laws.stet | The proofs about what's next and what's refused, stated on the catalog itself, and that a quote is honored |
+| quotes.stet | How the proofs compare a quote with any other purchase |
 | repeats.stet | What the proofs mean by a purchase's repeats |
-| rivals.stet | What the proofs mean by a score that no purchase beats |
+| rivals.stet | What the proofs mean by a score that no purchase beats, and by a floor |
 | proofs/ | The lemmas behind the files of the same names |
 | NOTES.md | The rules, and the choices that SPEC.md left open |

@@ -15,6 +15,7 @@ import ./plan {
 }
 import ./prices { is_affordable, is_lowest_price, is_purchase, lowest_prices }
 import ./purchase { Purchase, account_for }
+import ./quotes { Question }
 import ./reader { Reader, can_be_read_in_turn, can_reach, does_better, is_within_reach }
 import ./survey { choose_purchase }
 
@@ -541,15 +542,7 @@ export fn Shelf.read_on(
   }
 
   @order.check_known(regular.finished)
-  reader = Reader {
-    regular,
-    list: @reading_list(series),
-    members: @members_of(series),
-    main: @main_stories(series),
-    owned: @editions.stories_in_any(regular.owned),
-    finished: Set.of(regular.finished),
-  }
-
+  reader = @reader_for(regular, series)
   prices = lowest_prices(@editions, offers)
   choice = choose_purchase(@editions, @order, reader, prices, budget, proof_only(offers))
   purchase = account_for(@editions, @order, reader, prices, choice, proof_only(offers))
@@ -564,4 +557,15 @@ export fn Shelf.read_on(
   quote = account_for(@editions, @order, reader, prices, unlimited, proof_only(offers))
   is_cheaper = purchase.within_reach == quote.within_reach and purchase.total < quote.total
   if quote.total <= most and not is_cheaper { quote } else { purchase }
+}
+
+fn Shelf.reader_for(self, regular: Regular, series: [SeriesId]) -> Reader fails Unknown {
+  Reader {
+    regular,
+    list: @reading_list(series),
+    members: @members_of(series),
+    main: @main_stories(series),
+    owned: @editions.stories_in_any(regular.owned),
+    finished: Set.of(regular.finished),
+  }
 }
