@@ -73,7 +73,8 @@
   then the fewest books, and then the fewest extras.
 - A story that a later book shares with the pick is a repeat in the plan, unless the regular owns it.
 - A pick that isn't in the catalog is refused.
-- A plan with a pick takes about as long as one without, but a sure plan is never given up to save time.
+- A plan with a pick takes about as long as one without, within the limits that README.md gives. A sure
+  plan is never given up to save time.
 
 ### Reading on within a budget
 - A story on the reading list is within reach if it's unread, it's owned or bought, and all that should

@@ -86,10 +86,13 @@ has no wanted story that the regular lacks,** and the answer is the one that `su
 tell, see whether the first book is the pick, as the demo does. `overlap` describes any book.
 
 In the catalog above, a pick adds about 10 ms to a plan for one series, and 50 ms to one for all 5,000.
-Among selections and nearly complete editions, it takes up to about twice as long as a plan without one:
-1,800 poems in 600 selections and 25 collected editions take about 0.15 s either way. There's one limit.
-The search only saves time once it's unsure. So if a pick untangles the stock just enough for the search
-to stay sure, it can be much slower. One such plan took 0.9 s, and the unsure one without a pick 0.07 s.
+Among selections and nearly complete editions, it mostly takes about as long as a plan without one: 1,800
+poems in 600 selections and 25 collected editions take about 0.15 s either way. There are two limits.
+- With only a few collected editions, one of them may settle a plan without a pick almost at once. It
+  would repeat a pick, so then the selections have to be searched, which can take 20 times as long. That
+  was still under a second, for up to 4,000 poems in 3,000 selections.
+- The search only saves time once it's unsure. So if a pick untangles the stock just enough for the search
+  to stay sure, it can be much slower. One such plan took 0.9 s, and the unsure one without a pick 0.07 s.
 
 ### Reading on within a budget
 Money is in cents. A price is a `u32`, a total is a `u64`, and the budget is a `u64` or `None`.

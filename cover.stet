@@ -315,13 +315,20 @@ fn fill_gap(
   claim if result.1 { all_moves_are_in(result.0, baskets, stage) }
 
   var cheapest = Cheapest(), is_whole = true, weight_made = 0
+
+  // Once the room is full of baskets with no more repeats than this, one with more isn't made.
+  var most_repeats = 0
   for parent, basket in baskets {
     invariant entries_come_from(cheapest, baskets, stage)
     invariant if is_whole { are_matched(cheapest, baskets[..parent], stage) }
 
     // Thinning takes a sort, so it waits until several rooms' worth has been made.
     if weight_made > 8 * room {
-      if thin(edit cheapest, room) { is_whole = false }
+      if thin(edit cheapest, room) {
+        is_whole = false
+        most_repeats = cheapest.map((_, best) => best.0.repeats).max() else panic("one is kept")
+      }
+
       weight_made = 0
     }
 
@@ -344,10 +351,14 @@ fn fill_gap(
 
     for done, added in suppliers {
       invariant if is_whole { are_matched(cheapest, baskets[..parent], stage) }
-      invariant every other in suppliers[..done] { is_matched(cheapest, basket, other, stage) }
+      invariant if is_whole {
+        every other in suppliers[..done] { is_matched(cheapest, basket, other, stage) }
+      }
 
+      if not is_whole and basket.least_repeats_with(books[added], gap) > most_repeats { continue }
       merged = merge(basket.ahead, books[added].unowned)
       cost = basket.cost_with(books[added], gap, merged.size)
+      if not is_whole and cost.repeats > most_repeats { continue }
       weight_made += weight_of(merged)
       ahead = still_ahead(merged, last_use, gap)
       spec before = cheapest
@@ -394,6 +405,11 @@ fn still_ahead(take stories: List<Size>, last_use: [Size], gap: Size) -> List<Si
   stories
 }
 
+// This leaves out the book's repeats among the stories ahead, which take longer to count.
+fn Basket.least_repeats_with(self, book: Book, gap: Size) -> Int {
+  @cost.repeats + book.owned_count + book.unowned.partition_point(story => story < gap)
+}
+
 // `merged_size` is the number of different stories in `ahead` and the book together.
 fn Basket.cost_with(self, book: Book, gap: Size, merged_size: Size) -> Cost {
   proved require is_ascending(book.unowned)
@@ -402,10 +418,9 @@ fn Basket.cost_with(self, book: Book, gap: Size, merged_size: Size) -> Cost {
 
   claim result.repeats == @repeats_with(book, gap)
 
-  behind = book.unowned.partition_point(story => story < gap)
   in_both = @ahead.size + book.unowned.size - merged_size
   Cost {
-    repeats: @cost.repeats + book.owned_count + behind + in_both,
+    repeats: @least_repeats_with(book, gap) + in_both,
     books: @cost.books + 1,
     stories: @cost.stories + book.owned_count + book.unowned.size,
   }
