@@ -46,9 +46,10 @@ fn quick_purchase(market: Market, main_effort: Effort) -> List<Size> {
   best_among(market, Set.of(starts).map(start => top_up(market, suppliers, start))).books
 }
 
-// Returns purchases that ignore the side stories, so that those can't displace a novel.
+// Returns purchases that ignore any side stories, so that those can't displace a novel.
 fn for_main_stories(market: Market, main_effort: Effort) -> List<List<Size>> {
   (main, positions) = market.without_padding()
+  if main == market { return [] }
   var purchases: List<List<Size>> = [top_up(main, suppliers_in(main), [])]
 
   // It's often just the side stories that are tangled, and then the rest can still be searched.

@@ -22,6 +22,14 @@ test "a quick purchase is within the budget, needs each book, and beats any one 
   for book in 0..20 { expect not best_among(market, [[book]]).score.beats(score) }
 }
 
+test "the best book to buy alone is among the opening books" (seed: u64) {
+  var rng = random.new(seed)
+  market = random_market(edit rng, 20)
+  opening = opening_books(market, suppliers_in(market))
+  expect best_among(market, opening.map(book => [book])).score
+    == best_among(market, List.filled_by(20, book => [Size(book)])).score
+}
+
 test "with no budget, a quick purchase reaches all that the books allow" (seed: u64) {
   var rng = random.new(seed)
   count = rng.below(20)

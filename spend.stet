@@ -43,10 +43,32 @@ fn cheapest(market: Market, books: [Size]) -> Size? {
   books.min_by(book => (market.books[book].price, market.books[book].place))
 }
 
-// Returns the books that have a next story. No other gets the reader any further by itself.
+// Returns the books that could be the best one to buy alone. Each has a next story.
 pub fn opening_books(market: Market, suppliers: [List<Size>]) -> List<Size> {
   var progress = Progress.new(market, [])
-  Set.of(progress.read_on(market, suppliers).flat_map(story => suppliers[story])).into_list()
+  next = progress.read_on(market, suppliers)
+  var mains = List.filled(market.books.size, 0), leads_on = List.filled(market.books.size, false)
+  for story in next {
+    for book in suppliers[story] {
+      mains[book] += Int(market.is_main(story))
+      if not market.stories[story].later.is_empty() { leads_on[book] = true }
+    }
+  }
+
+  // Scoring a book takes a pass along the whole list. But if nothing follows its next stories,
+  // they're all that it adds, so only the best such book needs a score.
+  books = Set.of(next.flat_map(story => suppliers[story])).into_list()
+  best_dead_end = books
+    .filter(book => not leads_on[book] and is_within(market.books[book].price, market.budget))
+    .min_by(
+      book => (
+        -mains[book],
+        -progress.nexts[book],
+        market.books[book].price,
+        market.books[book].owned_count,
+      )
+    )
+  books.filter(book => leads_on[book] or best_dead_end == book)
 }
 
 // For each story, the books that have it.
