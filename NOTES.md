@@ -42,7 +42,7 @@
 - Stories from another series are gaps if they should precede one in this series. They're listed apart.
   The sample shop's plans, with or without a pick, want the gaps of both kinds, in reading order.
 - `suggest_books` ignores prices, so three single volumes win over an omnibus with one repeat.
-- If the best can't be found in time, the answer is a quick one that says it's unsure.
+- If the best can't be found in time, the answer is the best that was found, and says it's unsure.
 - Owning and reading are separate. A borrowed story that was read is still a gap, and a story can be
   next without being owned.
 - Ids are compared exactly, byte for byte.
@@ -103,5 +103,5 @@
   to the book offered first, and an edition that's offered twice has the place of its first offer.
 - A budget that's at least the total for the same question with no budget gets as far as that answer,
   and costs no more.
-- One ordinary series among 100,000 stories and 140,000 offers takes under a second, and tangled stock
-  a few seconds.
+- One ordinary series among 100,000 stories and 140,000 offers takes under a second, a very long and much
+  padded one about a second, and tangled stock several seconds.

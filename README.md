@@ -73,8 +73,9 @@ of both kinds, then the fewest books, then the fewest extras. If the books overl
 to try, `is_best` is false, and the plan is the best that was found.
 
 A catalog of 100,000 stories and 235,000 editions loads in about 0.2 s. What's next then takes about
-1 ms. With 140,000 editions in stock, a plan takes about 50 ms for one series, and 1 s for all 5,000.
-Tangled stock is slower: 200 stories that are spread over 2,000 anthologies take about 3 s.
+1 ms. With 140,000 editions in stock, a plan takes about 50 ms for one series, and up to 1 s for all
+5,000. Tangled stock is slower: 200 stories that are spread over 2,000 anthologies take up to 3 s, and all
+the stories of 140,000 anthologies that overlap at random take up to a minute.
 
 ### Starting from a picked book
 `suggest_books_around` puts the pick first, with the same four lists, and chooses the other books as
@@ -106,11 +107,16 @@ offer that has it, or none if no offer does.
 
 `is_best` is true if at most 16 offered editions have a story on the list, and for up to five
 unconnected series of 40 novels in single volumes and omnibuses, six editions to a novel. It often is
-for more. Otherwise the purchase is a quick one, which is no worse than any one book, and which with no
-budget still reaches all that the offers allow. It may be well short of the best.
+for more. Otherwise the purchase is a quick one, which may be well short of the best. Even so:
+- It gets at least as far as buying the cheapest book for the first stop that the money allows, again
+  and again. It's also no worse than any one book.
+- With no budget, it reaches all that the offers allow.
+- That answer is a quote. A budget of at least its total gets the same stories, for no more.
 
-Among 100,000 stories and 140,000 offers, one series takes about 0.15 s, or up to 0.7 s if it's long
-and much padded. All 5,000 series take about 4 s, and so does a tangle of the whole stock.
+Among 100,000 stories and 140,000 offers, one series takes about 0.1 s, or up to about 1 s if it's long
+and much padded, such as 3,300 issues with 300 side stories. All 5,000 series take up to about 4 s, and a
+tangle of the whole stock, in books of a dozen stories, up to about 6 s. The slowest budgets are those that
+might cover everything, since an unsure answer then has to work out the quote as well.
 
 ## What's proved
 A catalog is accepted exactly when it's sound: no id is declared twice, every story that it mentions is
@@ -169,8 +175,9 @@ Of `read_on`:
 - That of the purchases that go as far for as little, this one has the fewest repeats, and then books.
   That's compared with exact answers, on small catalogs and on five series of 40 novels.
 - That each book of a purchase is needed, so that no later books have all that it fills.
-- That an unsure purchase is no worse than any one book, and with no budget reaches all that it could.
-  The proofs would hold if it were always empty.
+- That an unsure purchase gets as far as buying the cheapest book for each stop, is no worse than any one
+  book, and with no budget reaches all that it could. The proofs would hold if the quick search never
+  found a book.
 - That of the plans with the fewest repeats, this one has the fewest books, and then extras. That's
   compared with exact answers, on up to 12 stories, or 9 with a pick.
 - How good a plan is when `is_best` is false. Just past the search's limit, on 20 stories, it has to
@@ -185,7 +192,9 @@ Of `read_on`:
 - That `suggest_books`, `suggest_books_around` and `read_on` end, and don't panic. Their indexes are
   checked at run time, and a failed check would reach Rust as an error.
 - The Rust caller, the example above, catalogs of up to 100,000 stories, and that a plan for a few
-  much reprinted stories fits in 64 MB, and a purchase in 256 MB. The times above were measured by hand.
+  much reprinted stories fits in 64 MB, and a purchase in 256 MB.
+- That a pick adds little time in eight stocks of selections and collected editions, and that a small
+  budget doesn't wait for a quote. The other times above were measured by hand.
 
 ## The files
 | File | What it has |
