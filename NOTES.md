@@ -1,14 +1,10 @@
 # Notes
 
 ## Open questions
-1. Should a plan start with a pick that fills no gap, such as a signed copy of a story that the regular
-   owns, or a book with only unwanted stories? The ticket puts the pick first, but rule 4 and SPEC.md
-   say that each suggested book adds a missing story, and rule 8 forbids a refusal. For now those rules
-   win: the pick is left out, and the answer is the plan without a pick. If the regular buys it anyway,
-   its unwanted stories may be repeated by that plan's books.
-2. Should a plan start with a pick that's in the catalog but not in `in_stock`? Rule 4 says that each
-   book is in stock, so for now it's left out in the same way. A shop should count the copy in the
-   regular's hand as stock until it's sold.
+1. May a purchase take more than twice as long as it did before quotes were honored, if most offers each
+   cost more than the whole budget, and yet the rest might buy everything? Rule 15 then needs the quote,
+   which looks at every offer. For now that rule wins. With 20,000 offers, of which 98% were too dear, a
+   purchase took 0.09 s where it had taken 0.03 s.
 
 ## Rules that must always hold
 1. I'm never told to read a story while one that should precede it is unread, however many steps back
@@ -102,6 +98,6 @@
   the reading list whose price fits the money left, and buys the cheapest book that has it. A tie goes
   to the book offered first, and an edition that's offered twice has the place of its first offer.
 - A budget that's at least the total for the same question with no budget gets as far as that answer,
-  and costs no more.
+  and costs no more. An unsure search keeps its own books only if they're cheaper than the quoted ones.
 - One ordinary series among 100,000 stories and 140,000 offers takes under a second, a very long and much
   padded one about a second, and tangled stock several seconds.
