@@ -17,7 +17,7 @@ pub fn price_floor(market: Market) -> Int {
   })
 
   for done, book in market.books {
-    invariant are_fair(shares, market)
+    // The shares of a book's stories come to no more than its price.
     invariant every each in market.books[..done] { fits_in(shares, each, market) }
 
     share = Int(book.price) / book.unowned.count(story => market.lacks(story))

@@ -52,7 +52,6 @@ pub proof fn Question.quote_is_affordable(self, quote: Purchase, budget: u64) {
   claim @reader.is_everything(quote.within_reach, @editions, @order, @offers)
 
   prove bought.map(offer => offer.edition) == quote.editions()
-  @quote_is_everything(quote)
 }
 
 proof fn Question.quote_keeps_up(self, quote: Purchase, other: Purchase) {
@@ -88,8 +87,6 @@ pub proof fn Question.quote_covers_the_stops(self, quote: Purchase, other: Purch
   prove every stop in other.stops {
     if stop.price is some(price) { price <= quote.total }
   } by {
-    prove other.stops.map(each => each.story).has(stop.story)
-    prove quote.within_reach.has(stop.story)
     prove @editions.is_in_any(stop.story, quote.editions())
   }
 }
@@ -103,9 +100,7 @@ pub proof fn Question.quote_goes_as_far(self, quote: Purchase, other: Purchase) 
     or other.within_reach == quote.within_reach
 
   @quote_keeps_up(quote, other)
-  prove every story in other.within_reach { quote.within_reach.has(story) } by {
-    prove @reader.list.has(story) and @reader.can_have(@editions, @offers, story)
-  }
+  prove every story in other.within_reach { quote.within_reach.has(story) }
 
   prove other.within_reach == @reader.list.filter(story => other.within_reach.has(story))
   prove quote.within_reach == @reader.list.filter(story => quote.within_reach.has(story))

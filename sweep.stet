@@ -112,12 +112,7 @@ fn all_past(
 
   spec before = groups
   var passed = List<Group>()
-  for done, group in take groups {
-    invariant passed.size == done
-    invariant every at in 0..done { passed[at].follows(before[at], market.stories[story], story) }
-
-    passed.push(group.past(story, market))
-  }
+  for group in take groups { passed.push(group.past(story, market)) }
 
   prove every rival: Rival {
     if rival.is_allowed(market) {

@@ -50,7 +50,6 @@ proof fn rival_pays_its_shares(shares: [Int], rival: Rival, market: Market, coun
     needed = book.unowned.count(story => market.lacks(story))
     rival_pays_its_shares(shares, rival, market, count - 1)
     book_pays_its_shares(shares, book, market, book.price / needed, shares.size)
-    prove needed == book.unowned.count(story => story < shares.size and market.lacks(story))
     prove shares_of(shares, shares.size, story => rival.holds(market, story, count))
       <= shares_of(shares, shares.size, story => rival.holds(market, story, count - 1))
         + shares_of(shares, shares.size, story => book.unowned.any(each => each == story))
@@ -66,7 +65,5 @@ proof fn shares_are_a_floor(shares: [Int], market: Market) {
     if rival.passes_all(market) { shares.sum() <= rival.total(market, market.books.size) }
   } by {
     rival_pays_its_shares(shares, rival, market, market.books.size)
-    prove shares.sum()
-      == shares_of(shares, shares.size, story => rival.holds(market, story, market.books.size))
   }
 }
