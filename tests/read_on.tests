@@ -6,7 +6,7 @@ import ../catalog {
 }
 import ../plan { Suggestion }
 import ../purchase { Purchase }
-import ../shelf { Shelf }
+import ../shelf { Overlap, Shelf }
 
 const editions = ["a", "b", "c", "d", "abcd", "abc", "bc", "xyz", "m", "n"]
 
@@ -151,6 +151,32 @@ test "an edition counts at its lower price, and ties go to fewer repeats and the
   expect summary(ask(1300, offered)) == "buy [b=400 c=900] for 1300, read [BC], stop at [D]"
   expect summary(ask(1300, "{offered} bc=1300")) == "buy [bc=1300] for 1300, read [BC], stop at [D]"
   expect ask(1300, "{offered} typo=100") fails :edition("typo")
+}
+
+test "a free book is only given if it's needed" {
+  expect summary(ask(0, "a=0 b=0 c=900 d=0")) == "buy [b=0] for 0, read [B], stop at [C=900]"
+  expect summary(ask(none, "abcd=0", regular("", "ABCD"))) == "buy [] for 0, read [], stop at []"
+}
+
+test "a story counts once, though it's in two reading orders and is a side story too" {
+  var catalog = tide()
+  catalog.series.push(Series { id: "Moor", stories: stories("MN") })
+  catalog.series.push(Series { id: "Again", stories: ["A"], side_stories: ["A"] })
+  offered = offers("a=500 m=300 n=300")
+  purchase = Shelf.new(catalog).read_on(Regular {}, ["Tide", "Again", "Moor"], offered, 600)
+  expect summary(purchase) == "buy [m=300 n=300] for 600, read [MN], stop at [A=500]"
+}
+
+test "an edition with no stories overlaps nothing, and is never suggested or bought" {
+  var catalog = tide()
+  catalog.editions.push(Edition { id: "blank", stories: [] })
+  (shelf, ann) = (Shelf.new(catalog), regular("a", "A"))
+  expect shelf.overlap(ann, "blank") == Overlap { repeats: [], new_stories: [] }
+
+  plan = shelf.suggest_books_around(ann, ["B"], ["blank", "b"], "blank")
+  expect plan.is_best and plan.books.map(book => book.edition) == ["b"] and plan.unavailable == []
+  expect summary(ask(none, "blank=0 b=900", catalog: catalog))
+    == "buy [b=900] for 900, read [B], stop at [C]"
 }
 
 test "totals are exact at the highest prices" {

@@ -71,6 +71,19 @@ fn a_book_that_sells_out_is_no_longer_suggested() {
 }
 
 #[test]
+fn a_sale_that_is_refused_does_not_make_a_regular() {
+    let mut shop = stocked_shop();
+    shop.sell("Ann", "The Drowned Road").unwrap();
+    let refusal = shop.sell("Cy", "The Drowned Road").unwrap_err();
+    assert_eq!(refusal.to_string(), "The Drowned Road is out of stock");
+    assert_eq!(shop.next_stories("Cy", "Tide").unwrap_err().to_string(), "Cy isn't a regular");
+
+    shop.receive("The Drowned Road", 1).unwrap();
+    shop.sell("Cy", "The Drowned Road").unwrap();
+    assert_eq!(shop.next_stories("Cy", "Tide").unwrap(), ids(&["Low Water"]));
+}
+
+#[test]
 fn a_pick_starts_the_plan_until_it_sells_out() {
     let mut shop = shop();
     let plan = shop.suggest_books_around("Ann", "Ember", "Slack Tide (2004)").unwrap();

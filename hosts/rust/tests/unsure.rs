@@ -4,7 +4,8 @@ mod common;
 use bookshop::id;
 use common::{publish, sample, story, Rng};
 use stet_shelf::{
-    Catalog, EditionId, Offer, Precedence, Purchase, Regular, Series, SeriesId, Shelf, StoryId,
+    Catalog, EditionId, Offer, Precedence, Purchase, Regular, Series, SeriesId, Shelf, Stop,
+    StoryId,
 };
 
 /// Asks about a catalog's only series, for a newcomer. Each edition is offered, at the next price.
@@ -81,6 +82,31 @@ fn the_total_that_was_quoted_for_the_saga_buys_all_of_it() {
         let purchase = with(Some(budget));
         assert_eq!(purchase.within_reach.len(), 30, "with {budget} cents");
         assert!(purchase.total <= quote.total);
+    }
+}
+
+#[test]
+fn the_saga_stops_at_a_withdrawn_novel_with_no_budget_or_the_quoted_total() {
+    let mut catalog = saga(18, 12);
+    let Series { stories: novels, side_stories, .. } = catalog.series[0].clone();
+    let priced = catalog.editions.into_iter().zip([500, 900, 1300, 1700, 2100].into_iter().cycle());
+    let prices: Vec<u32>;
+    (catalog.editions, prices) =
+        priced.filter(|(book, _)| !book.stories.contains(&novels[15])).unzip();
+    assert_eq!(prices.len(), 49);
+    for budget in [None, Some(10_400)] {
+        let purchase = ask(&catalog, prices.iter().copied(), budget);
+        assert_eq!(purchase.within_reach, [&novels[..15], &side_stories].concat());
+        assert_eq!(purchase.total, 10_400);
+        assert_eq!(purchase.stops, [Stop { story: novels[15].clone(), price: None }]);
+    }
+}
+
+#[test]
+fn a_free_saga_is_all_within_reach_for_nothing() {
+    for budget in [None, Some(0)] {
+        let purchase = ask(&saga(18, 12), [0; 51].into_iter(), budget);
+        assert_eq!((purchase.within_reach.len(), purchase.total, purchase.stops), (30, 0, vec![]));
     }
 }
 
