@@ -5,16 +5,13 @@
 part proofs/cover
 
 import ./improve { improve }
+import ./numbers { is_ascending, merge }
+import ./stock {
+  Book, Cost, are_numbered, as_needed, fills_all, has_story, is_cheapest, is_held, repeats_in,
+}
 
 // Up to this many stories, a book adds little to the time that it takes to make a basket.
 const short_book = 32
-
-// A book in stock. The stories that the customer doesn't own are numbered, and the gaps come first.
-pub data Book {
-  owned_count: Size,
-  // In ascending order.
-  unowned: List<Size>,
-}
 
 pub data Cover {
   // Positions in the list of books.
@@ -22,11 +19,6 @@ pub data Cover {
   // This is false if some baskets were dropped unexplored, so that a cheaper one may exist.
   is_best: Bool,
 }
-
-// The fields are compared in this order.
-pub data Cost { repeats: Int = 0, books: Int = 0, stories: Int = 0 }
-
-Cost is Ordered
 
 // How a basket was made from one of those for the gap before.
 data Step { parent: Size, added: Size? }
@@ -48,68 +40,6 @@ fn weight_of(ahead: [Size]) -> Int { 32 + ahead.size }
 // The most promising basket has the least rank. Of two with as many repeats, the one that has more
 // of what's ahead has less left to buy.
 fn Basket.rank(self) -> (Int, Int, Int) { (@cost.repeats, -@ahead.size, @cost.books) }
-
-pub spec fn is_ascending(stories: [Size]) -> Bool {
-  every j in 0..stories.size {
-    every i in 0..j { stories[i] < stories[j] }
-  }
-}
-
-pub spec fn are_numbered(books: [Book], story_count: Int) -> Bool {
-  every book in books {
-    is_ascending(book.unowned) and every story in book.unowned { story < story_count }
-  }
-}
-
-pub spec fn has_story(books: [Book], book: Size, story: Size) -> Bool {
-  book < books.size and books[book].unowned.has(story)
-}
-
-// Whether the story is in at least one of the picked books.
-pub spec fn is_held(books: [Book], picked: [Size], story: Size) -> Bool {
-  any book in picked { has_story(books, book, story) }
-}
-
-pub spec fn fills_all(books: [Book], picked: [Size], gap_count: Int) -> Bool {
-  every gap: Size { gap >= gap_count or is_held(books, picked, gap) }
-}
-
-// The number of repeats for someone who buys the picked books in turn.
-pub spec fn repeats_in(books: [Book], picked: [Size]) -> Int {
-  last = picked.last() else return 0
-  before = picked[..picked.size - 1]
-  book = books.get(last) else return repeats_in(books, before)
-  repeats_in(books, before)
-    + book.owned_count
-    + book.unowned.count(story => is_held(books, before, story))
-}
-
-// Goes through the gaps, and takes a book from `rival` for each that's still missing.
-pub spec fn as_needed(books: [Book], rival: [Size], gap_count: Size) -> [Size] {
-  decreases gap_count
-
-  claim every book in result { book < books.size and rival.has(book) }
-  claim result.all_distinct(book => book)
-
-  if gap_count == 0 { return [] }
-  before = as_needed(books, rival, gap_count - 1)
-  if is_held(books, before, gap_count - 1) { return before }
-  at = rival.find_where(book => has_story(books, book, gap_count - 1)) else return before
-  before + [rival[at]]
-}
-
-// Whether these books fill every gap, with no more repeats than what's needed of any others that
-// do.
-pub spec fn is_cheapest(books: [Book], chosen: [Size], gap_count: Size) -> Bool {
-  every book in chosen { book < books.size }
-    and chosen.all_distinct(book => book)
-    and fills_all(books, chosen, gap_count)
-    and every rival: List<Size> {
-      if fills_all(books, rival, gap_count) {
-        repeats_in(books, chosen) <= repeats_in(books, as_needed(books, rival, gap_count))
-      }
-    }
-}
 
 // Each gap has to be in some book, and each book has to have an unowned story. `room` is the total
 // weight of the baskets that are kept from one gap to the next, though one is always kept.
@@ -431,42 +361,6 @@ fn keep_cheaper(edit cheapest: Cheapest, take ahead: List<Size>, cost: Cost, ste
 
   edit best = cheapest.get_or_insert(ahead, (cost, step))
   if cost < best.0 { best = (cost, step) }
-}
-
-// Returns the union of two ascending lists.
-pub fn merge(left: [Size], right: [Size]) -> List<Size> {
-  proved require is_ascending(left) and is_ascending(right)
-
-  claim is_ascending(result)
-  claim every story: Size { result.has(story) == (left.has(story) or right.has(story)) }
-  claim result.size == left.size + right.size - right.count(story => left.has(story))
-
-  var merged = List<Size>(), at = 0
-  merged.reserve(left.size + right.size)
-  for done, story in left {
-    invariant every each: Size {
-      merged.has(each) == (left[..done].has(each) or right[..at].has(each))
-    }
-
-    invariant every each in merged { done > 0 and each <= left[done - 1] }
-    invariant done == 0 or at == right.size or right[at] > left[done - 1]
-    invariant merged.size == done + at - right[..at].count(each => left.has(each))
-
-    while at < right.size and right[at] <= story {
-      // Whichever story is pushed next, the list stays in ascending order.
-      invariant every each in merged { each < story and (at == right.size or each < right[at]) }
-      invariant merged.size == done + at - right[..at].count(each => left.has(each))
-
-      if right[at] < story { merged.push(right[at]) }
-      at += 1
-    }
-
-    merged.push(story)
-  }
-
-  prove right[at..].count(story => left.has(story)) == 0
-  merged.extend(right[at..])
-  merged
 }
 
 // Nothing is ahead of the last gap, so just one basket is left. This returns its books.

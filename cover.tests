@@ -2,8 +2,6 @@ import random
 
 fn book(owned_count: Size, take unowned: List<Size>) -> Book { Book { owned_count, unowned } }
 
-expect merge([1, 3, 5], [0, 3, 4, 9]) == [0, 1, 3, 4, 5, 9]
-
 test "a search that drops baskets says so, and still fills every gap" {
   // Gap 1 is only in a book that has gap 0 too, so the cheap book for gap 0 leads nowhere.
   books = [book(0, [0]), book(1, [0, 1])]

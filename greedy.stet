@@ -1,6 +1,6 @@
 // A quick choice of books, for stock that's too tangled to search.
 
-import ./cover { Book }
+import ./stock { Book }
 
 const charge_per_book = 4
 

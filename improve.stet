@@ -1,9 +1,9 @@
 // Makes up for a search that had to drop baskets, by setting its books against other choices.
 
 import graph { UnionFind }
-import ./cover { Book, Cost }
 import ./greedy { choose_greedily, costs_less_per_gap, fills_more, repeats_less_per_gap }
 import ./shares { rank_by_share }
+import ./stock { Book, Cost }
 
 // Returns books that fill every gap, and cost no more than the `searched` ones or any rival choice.
 pub fn improve(searched: [Size], books: [Book], gap_count: Size, story_count: Size) -> List<Size> {

@@ -4,7 +4,7 @@
 // together with no overlap, as an author's original collections do, its answer is often just those.
 // It's solved roughly, by the primal-dual method of Chambolle and Pock.
 
-import ./cover { Book }
+import ./stock { Book }
 
 // These two were chosen by trial, on stock with a known answer. More rounds found few more answers.
 const rounds = 200

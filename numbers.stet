@@ -1,0 +1,43 @@
+// Lists of numbered stories, as the searches for plans and for purchases both use them.
+
+pub spec fn is_ascending(stories: [Size]) -> Bool {
+  every j in 0..stories.size {
+    every i in 0..j { stories[i] < stories[j] }
+  }
+}
+
+// Returns the union of two ascending lists.
+pub fn merge(left: [Size], right: [Size]) -> List<Size> {
+  proved require is_ascending(left) and is_ascending(right)
+
+  claim is_ascending(result)
+  claim every story: Size { result.has(story) == (left.has(story) or right.has(story)) }
+  claim result.size == left.size + right.size - right.count(story => left.has(story))
+
+  var merged = List<Size>(), at = 0
+  merged.reserve(left.size + right.size)
+  for done, story in left {
+    invariant every each: Size {
+      merged.has(each) == (left[..done].has(each) or right[..at].has(each))
+    }
+
+    invariant every each in merged { done > 0 and each <= left[done - 1] }
+    invariant done == 0 or at == right.size or right[at] > left[done - 1]
+    invariant merged.size == done + at - right[..at].count(each => left.has(each))
+
+    while at < right.size and right[at] <= story {
+      // Whichever story is pushed next, the list stays in ascending order.
+      invariant every each in merged { each < story and (at == right.size or each < right[at]) }
+      invariant merged.size == done + at - right[..at].count(each => left.has(each))
+
+      if right[at] < story { merged.push(right[at]) }
+      at += 1
+    }
+
+    merged.push(story)
+  }
+
+  prove right[at..].count(story => left.has(story)) == 0
+  merged.extend(right[at..])
+  merged
+}
