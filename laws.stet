@@ -179,24 +179,7 @@ pub proof fn a_quote_is_honored(
     purchase.within_reach == quote.within_reach and purchase.total <= quote.total
   }
 
-  (editions, order) = (shelf.editions, shelf.order)
-  if shelf.read_on(regular, series, offers, none) returns quote
-      and quote.total <= budget
-      and every stop in quote.stops { stop.price is none }
-      and shelf.reader_for(regular, series) returns reader
-      and lowest_prices(editions, offers) returns prices
-      and choose_purchase(
-        editions,
-        order,
-        reader,
-        prices,
-        budget,
-        proof_only(offers),
-      ) returns choice
-      and account_for(editions, order, reader, prices, choice, proof_only(offers)) returns first {
-    question = Question { editions, order, reader, offers }
-    question.quote_is_affordable(quote, budget)
-    question.quote_covers_the_stops(quote, first)
-    question.quote_goes_as_far(quote, first)
+  if shelf.question_for(regular, series, offers) returns question {
+    question.honors_its_quote(budget)
   }
 }

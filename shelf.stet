@@ -14,10 +14,9 @@ import ./plan {
   has_fewest_repeats_around, is_supplied, stories_are_in_order,
 }
 import ./prices { is_affordable, is_lowest_price, is_purchase, lowest_prices }
-import ./purchase { Purchase, account_for }
-import ./quotes { Question }
+import ./purchase { Purchase }
+import ./quote { Question }
 import ./reader { Reader, can_be_read_in_turn, can_reach, does_better, is_within_reach }
-import ./survey { choose_purchase }
 
 // A catalog that has been checked and indexed. It never changes, and keeps nothing about customers
 // or stock. When the catalog changes, make another.
@@ -541,26 +540,13 @@ export fn Shelf.read_on(
     }
   }
 
-  @order.check_known(regular.finished)
-  reader = @reader_for(regular, series)
-  prices = lowest_prices(@editions, offers)
-  choice = choose_purchase(@editions, @order, reader, prices, budget, proof_only(offers))
-  purchase = account_for(@editions, @order, reader, prices, choice, proof_only(offers))
-  most = budget else return purchase
-  cannot_buy_all =
-    most < choice.floor or purchase.stops.any(stop => stop.price is some(price) and most < price)
-  if purchase.is_best or cannot_buy_all { return purchase }
-
-  // The regular may have brought the total that they were quoted with no budget. That search takes
-  // other turns, so the only way to be sure of matching its answer is to ask it again.
-  unlimited = choose_purchase(@editions, @order, reader, prices, none, proof_only(offers))
-  quote = account_for(@editions, @order, reader, prices, unlimited, proof_only(offers))
-  is_cheaper = purchase.within_reach == quote.within_reach and purchase.total < quote.total
-  if quote.total <= most and not is_cheaper { quote } else { purchase }
+  @question_for(regular, series, offers).answer_honoring_quote(budget)
 }
 
-fn Shelf.reader_for(self, regular: Regular, series: [SeriesId]) -> Reader fails Unknown {
-  Reader {
+fn Shelf.question_for(self, regular: Regular, series: [SeriesId], offers: [Offer]) -> Question
+    fails Unknown {
+  @order.check_known(regular.finished)
+  reader = Reader {
     regular,
     list: @reading_list(series),
     members: @members_of(series),
@@ -568,4 +554,7 @@ fn Shelf.reader_for(self, regular: Regular, series: [SeriesId]) -> Reader fails 
     owned: @editions.stories_in_any(regular.owned),
     finished: Set.of(regular.finished),
   }
+
+  prices = lowest_prices(@editions, offers)
+  Question { editions: @editions, order: @order, reader, prices, offers: proof_only(offers) }
 }

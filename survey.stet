@@ -4,7 +4,6 @@ part proofs/survey
 
 import ./catalog { EditionId, Offer, StoryId, Unknown }
 import ./editions { Editions }
-import ./floor { price_floor }
 import ./market { Book, Market, Score, Story, inverted, is_within }
 import ./order { Order, position_in }
 import ./prices {
@@ -15,38 +14,61 @@ import ./repeats { count_in_both }
 import ./rivals { Rival, is_floor, is_limit }
 import ./search { find_purchase }
 
+// A market, and the edition that each of its books stands for.
+pub data Survey { market: Market, editions: List<EditionId> }
+
 pub data Choice {
   books: List<EditionId>,
   // The score that no purchase within the budget beats, if the search made sure of one.
   limit: Score?,
-  // No purchase within the budget reaches all that the offers allow for less than this.
-  floor: Int,
 }
 
-pub fn choose_purchase(
+// Whether each book has its edition's price.
+pub spec fn Survey.has_prices(self, prices: Prices) -> Bool {
+  @market.books.size == @editions.size
+    and every at, book in @market.books { prices.get(@editions[at]) == book.price }
+}
+
+pub fn choose_purchase(survey: Survey, prices: ProofOnly<Prices>) -> Choice {
+  proved require survey.has_prices(prices)
+
+  claim every book in result.books { prices.has(book) }
+  claim is_affordable(total_of(prices, result.books), survey.market.budget)
+  claim if result.limit is some(limit) { is_limit(limit, survey.market) }
+
+  found = find_purchase(survey.market)
+  Choice { books: found.books.map(book => survey.editions[book]), limit: found.limit }
+}
+
+pub fn survey_offers(
   editions: Editions,
   order: Order,
   reader: Reader,
   prices: Prices,
   budget: u64?,
   offers: ProofOnly<List<Offer>>,
-) -> Choice fails Unknown {
+) -> Survey fails Unknown {
   proved require reader.is_sound(editions, order) and are_lowest(prices, offers)
   proved require every book, _ in prices { editions.has(book) }
 
   claim succeeds
+  claim if succeeds { result.has_prices(prices) and result.market.budget == budget }
+
+  // What no purchase in the market can do, no choice of offers can.
   claim if succeeds {
-    every book in result.books { prices.has(book) }
+    every limit: Score {
+      if is_limit(limit, result.market) {
+        reader.cannot_beat(limit, editions, order, offers, budget)
+      }
+    }
   }
 
-  claim if succeeds { is_affordable(total_of(prices, result.books), budget) }
-
-  claim if succeeds and result.limit is some(limit) {
-    reader.cannot_beat(limit, editions, order, offers, budget)
-  }
-
   claim if succeeds {
-    reader.cannot_undercut(result.floor, editions, order, offers, budget)
+    every total: Int {
+      if is_floor(total, result.market) {
+        reader.cannot_undercut(total, editions, order, offers, budget)
+      }
+    }
   }
 
   // The search needn't know of a story that no purchase could reach, or of a book with only those.
@@ -55,6 +77,10 @@ pub fn choose_purchase(
   prove every story in on_sale { reader.can_have(editions, offers, story) }
   readable = Set.of(reader.readable(order, on_sale))
   listed = by_series(order, reader, readable)
+  prove every story in reader.list {
+    listed.keys().has(story) == reader.can_get_past(order, on_sale, story)
+  }
+
   useful = needed_books(editions, affordable, reader, listed)
 
   // A story's number is its position here.
@@ -74,7 +100,7 @@ pub fn choose_purchase(
     budget,
   }
 
-  spec survey = Survey {
+  spec translation = Translation {
     editions,
     order,
     reader,
@@ -85,13 +111,9 @@ pub fn choose_purchase(
     market,
   }
 
-  prove survey.is_faithful()
-
-  found = find_purchase(market)
-  proof if found.limit is some(limit) { survey.limit_holds(offers, limit) }
-  floor = price_floor(market)
-  proof survey.floor_holds(offers, floor)
-  Choice { books: found.books.map(book => useful[book]), limit: found.limit, floor }
+  prove translation.is_faithful()
+  proof translation.bounds_hold(offers)
+  Survey { market, editions: useful }
 }
 
 // A reading list may interleave its series. The search has to finish one before it starts another,

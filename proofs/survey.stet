@@ -3,7 +3,7 @@
 part of survey
 
 // The `listed` stories and `useful` editions, and the market that stands for them in the search.
-spec data Survey {
+spec data Translation {
   editions: Editions,
   order: Order,
   reader: Reader,
@@ -43,7 +43,7 @@ spec fn is_needed(stories: [StoryId], listed: [StoryId], reader: Reader) -> Bool
   }
 }
 
-spec fn Survey.is_faithful(self) -> Bool {
+spec fn Translation.is_faithful(self) -> Bool {
   @reader.is_sound(@editions, @order)
     and @listed.all_distinct(story => story)
     and @useful.all_distinct(book => book)
@@ -65,7 +65,7 @@ spec fn Survey.is_faithful(self) -> Bool {
 }
 
 // Whether these editions are each affordable, and put all of `reached` within reach.
-spec fn Survey.allows(self, books: [EditionId], reached: [StoryId]) -> Bool {
+spec fn Translation.allows(self, books: [EditionId], reached: [StoryId]) -> Bool {
   every book in books {
     @prices.get(book) is some(price) and is_affordable(price, @market.budget)
   }
@@ -75,7 +75,7 @@ spec fn Survey.allows(self, books: [EditionId], reached: [StoryId]) -> Bool {
     }
 }
 
-spec fn Survey.as_rival(self, books: [EditionId], reached: [StoryId]) -> Rival {
+spec fn Translation.as_rival(self, books: [EditionId], reached: [StoryId]) -> Rival {
   read = @reader.regular.finished + reached
   Rival {
     books: @useful.map(book => books.has(book)),
@@ -83,7 +83,7 @@ spec fn Survey.as_rival(self, books: [EditionId], reached: [StoryId]) -> Rival {
   }
 }
 
-proof fn Survey.lists_all_reached(self, books: [EditionId], reached: [StoryId]) {
+proof fn Translation.lists_all_reached(self, books: [EditionId], reached: [StoryId]) {
   require @is_faithful(), @allows(books, reached)
 
   claim every story in reached { @listed.has(story) }
@@ -99,7 +99,7 @@ proof fn Survey.lists_all_reached(self, books: [EditionId], reached: [StoryId]) 
   }
 }
 
-proof fn Survey.rival_is_possible(self, books: [EditionId], reached: [StoryId]) {
+proof fn Translation.rival_is_possible(self, books: [EditionId], reached: [StoryId]) {
   spec rival = @as_rival(books, reached)
 
   require @is_faithful(), @allows(books, reached)
@@ -119,7 +119,7 @@ proof fn Survey.rival_is_possible(self, books: [EditionId], reached: [StoryId]) 
   }
 }
 
-proof fn Survey.rival_reaches_as_far(self, books: [EditionId], reached: [StoryId]) {
+proof fn Translation.rival_reaches_as_far(self, books: [EditionId], reached: [StoryId]) {
   spec rival = @as_rival(books, reached)
 
   require @is_faithful(), @allows(books, reached), reached.all_distinct(story => story)
@@ -158,7 +158,7 @@ proof fn counts_by_story(
   }
 }
 
-proof fn Survey.rival_pays_for(self, books: [EditionId], reached: [StoryId], count: Int) {
+proof fn Translation.rival_pays_for(self, books: [EditionId], reached: [StoryId], count: Int) {
   require @is_faithful(), 0 <= count <= @useful.size
 
   decreases count
@@ -169,7 +169,12 @@ proof fn Survey.rival_pays_for(self, books: [EditionId], reached: [StoryId], cou
   if count > 0 { @rival_pays_for(books, reached, count - 1) }
 }
 
-proof fn Survey.rival_pays_no_more(self, offers: [Offer], bought: [Offer], reached: [StoryId]) {
+proof fn Translation.rival_pays_no_more(
+  self,
+  offers: [Offer],
+  bought: [Offer],
+  reached: [StoryId],
+) {
   spec books = bought.map(offer => offer.edition)
 
   require @is_faithful(), are_lowest(@prices, offers), is_purchase(bought, offers, @market.budget)
@@ -181,7 +186,7 @@ proof fn Survey.rival_pays_no_more(self, offers: [Offer], bought: [Offer], reach
   prove total_of(@prices, books) <= bought.sum(offer => offer.price)
 }
 
-proof fn Survey.offers_are_matched(
+proof fn Translation.offers_are_matched(
   self,
   offers: [Offer],
   bought: [Offer],
@@ -205,7 +210,7 @@ proof fn Survey.offers_are_matched(
   @rival_pays_no_more(offers, bought, reached)
 }
 
-proof fn Survey.limit_holds(self, offers: [Offer], limit: Score) {
+proof fn Translation.limit_holds(self, offers: [Offer], limit: Score) {
   require @is_faithful(), are_lowest(@prices, offers), is_limit(limit, @market)
 
   claim @reader.cannot_beat(limit, @editions, @order, offers, @market.budget)
@@ -228,12 +233,12 @@ proof fn Survey.limit_holds(self, offers: [Offer], limit: Score) {
 }
 
 // Whether the offers could put each listed story within reach.
-spec fn Survey.lists_only_reachable(self, offers: [Offer]) -> Bool {
+spec fn Translation.lists_only_reachable(self, offers: [Offer]) -> Bool {
   every story in @listed { @reader.can_get_past(@order, @on_sale, story) }
     and every story in @reader.at_hand_with(@on_sale) { @reader.can_have(@editions, offers, story) }
 }
 
-proof fn Survey.everything_costs_the_floor(
+proof fn Translation.everything_costs_the_floor(
   self,
   offers: [Offer],
   bought: [Offer],
@@ -255,7 +260,7 @@ proof fn Survey.everything_costs_the_floor(
   @rival_pays_no_more(offers, bought, reached)
 }
 
-proof fn Survey.floor_holds(self, offers: [Offer], floor: Int) {
+proof fn Translation.floor_holds(self, offers: [Offer], floor: Int) {
   require @is_faithful(), @lists_only_reachable(offers), are_lowest(@prices, offers)
   require is_floor(floor, @market)
 
@@ -271,5 +276,25 @@ proof fn Survey.floor_holds(self, offers: [Offer], floor: Int) {
     }
   } by {
     @everything_costs_the_floor(offers, bought, reached, floor)
+  }
+}
+
+proof fn Translation.bounds_hold(self, offers: [Offer]) {
+  require @is_faithful(), @lists_only_reachable(offers), are_lowest(@prices, offers)
+
+  claim every limit: Score {
+    if is_limit(limit, @market) {
+      @reader.cannot_beat(limit, @editions, @order, offers, @market.budget)
+    }
+  } by {
+    @limit_holds(offers, limit)
+  }
+
+  claim every floor: Int {
+    if is_floor(floor, @market) {
+      @reader.cannot_undercut(floor, @editions, @order, offers, @market.budget)
+    }
+  } by {
+    @floor_holds(offers, floor)
   }
 }

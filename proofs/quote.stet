@@ -1,17 +1,9 @@
-// What the proofs know of a quote for everything, and how other purchases compare with it.
+// Why a budget that covers the quote gets all of it, even when the quote isn't worked out again.
 
-import ./catalog { Offer, StoryId }
-import ./editions { Editions }
-import ./order { Order }
-import ./prices { is_lowest_price, is_purchase }
-import ./purchase { Purchase }
-import ./reader { Reader, can_reach, is_within_reach }
-
-// A question about reading on, without its budget.
-pub spec data Question { editions: Editions, order: Order, reader: Reader, offers: List<Offer> }
+part of quote
 
 // Whether this is a true account of some offered books.
-pub spec fn Question.is_answered_by(self, purchase: Purchase) -> Bool {
+spec fn Question.is_answered_by(self, purchase: Purchase) -> Bool {
   read = @reader.regular.finished + purchase.within_reach
   @reader.is_sound(@editions, @order)
     and purchase.within_reach == @reader.list.filter(
@@ -32,7 +24,7 @@ pub spec fn Question.is_answered_by(self, purchase: Purchase) -> Bool {
 }
 
 // Whether it's also one that only stops at stories that no offer has.
-pub spec fn Question.is_quoted_by(self, quote: Purchase) -> Bool {
+spec fn Question.is_quoted_by(self, quote: Purchase) -> Bool {
   @is_answered_by(quote) and every stop in quote.stops { stop.price is none }
 }
 
@@ -42,7 +34,7 @@ proof fn Question.quote_is_everything(self, quote: Purchase) {
   claim @reader.is_everything(quote.within_reach, @editions, @order, @offers)
 }
 
-pub proof fn Question.quote_is_affordable(self, quote: Purchase, budget: u64) {
+proof fn Question.quote_is_affordable(self, quote: Purchase, budget: u64) {
   spec bought = quote.books.map(each => Offer { edition: each.book.edition, price: each.price })
 
   require @is_quoted_by(quote), quote.total <= budget
@@ -78,7 +70,7 @@ proof fn Question.quote_keeps_up(self, quote: Purchase, other: Purchase) {
 }
 
 // The quote has a book for each priced stop of any other purchase.
-pub proof fn Question.quote_covers_the_stops(self, quote: Purchase, other: Purchase) {
+proof fn Question.quote_covers_the_stops(self, quote: Purchase, other: Purchase) {
   require @is_quoted_by(quote), @is_answered_by(other)
 
   claim every stop in other.stops { stop.price is not some(price) or price <= quote.total }
@@ -91,7 +83,7 @@ pub proof fn Question.quote_covers_the_stops(self, quote: Purchase, other: Purch
   }
 }
 
-pub proof fn Question.quote_goes_as_far(self, quote: Purchase, other: Purchase) {
+proof fn Question.quote_goes_as_far(self, quote: Purchase, other: Purchase) {
   require @is_quoted_by(quote), @is_answered_by(other)
 
   claim other.within_reach.count(story => @reader.main.has(story))
@@ -117,4 +109,25 @@ proof fn part_is_smaller(list: [StoryId], few: [StoryId], all: [StoryId]) {
   claim fewer.size < more.size or fewer == more
 
   if list.size > 0 { part_is_smaller(list[..list.size - 1], few, all) }
+}
+
+pub proof fn Question.honors_its_quote(self, budget: u64) {
+  require @is_sound()
+
+  claim if @answer_honoring_quote(none) returns quote
+      and @answer_honoring_quote(budget) returns purchase
+      and quote.total <= budget
+      and every stop in quote.stops { stop.price is none } {
+    purchase.within_reach == quote.within_reach and purchase.total <= quote.total
+  }
+
+  if @answer_honoring_quote(none) returns quote
+      and quote.total <= budget
+      and every stop in quote.stops { stop.price is none }
+      and @survey(budget) returns survey
+      and @purchase_from(survey) returns first {
+    @quote_is_affordable(quote, budget)
+    @quote_covers_the_stops(quote, first)
+    @quote_goes_as_far(quote, first)
+  }
 }
