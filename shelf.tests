@@ -1,5 +1,5 @@
 import ./catalog { Edition, Precedence }
-import ./plan { Suggestion }
+import ./suggestion { Suggestion }
 
 // The short story gull is a side story of Tide, which follows tide2, and it also opens Ember.
 fn sample_catalog() -> Catalog {

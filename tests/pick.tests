@@ -1,8 +1,9 @@
 // Plans that start from the book in a regular's hand.
 
 import ../catalog { Catalog, Edition, EditionId, Regular, StoryId }
-import ../plan { Plan, Suggestion }
+import ../plan { Plan }
 import ../shelf { Shelf }
+import ../suggestion { Suggestion }
 
 const ann = Regular { owned: ["a"] }
 

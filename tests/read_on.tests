@@ -4,9 +4,9 @@
 import ../catalog {
   Catalog, Edition, EditionId, Offer, Precedence, Regular, Series, SeriesId, StoryId,
 }
-import ../plan { Suggestion }
 import ../purchase { Purchase }
 import ../shelf { Overlap, Shelf }
+import ../suggestion { Suggestion }
 
 const editions = ["a", "b", "c", "d", "abcd", "abc", "bc", "xyz", "m", "n"]
 
