@@ -9,13 +9,13 @@ import ./catalog {
 }
 import ./editions { Editions }
 import ./order { Order }
-import ./plan {
+import ./plans/plan {
   Plan, can_start_plan, fill_gaps, fill_gaps_around, has_fewest_repeats, has_fewest_repeats_around,
 }
-import ./prices { is_affordable, is_lowest_price, is_purchase, lowest_prices }
-import ./purchase { Purchase }
-import ./quote { Question }
-import ./reader { Reader, can_be_read_in_turn, can_reach, does_better, is_within_reach }
+import ./purchases/prices { is_affordable, is_lowest_price, is_purchase, lowest_prices }
+import ./purchases/purchase { Purchase }
+import ./purchases/quote { Question }
+import ./purchases/reader { Reader, can_be_read_in_turn, can_reach, does_better, is_within_reach }
 import ./suggestion { books_are_in_order, is_supplied, stories_are_in_order }
 
 // A catalog that has been checked and indexed. It never changes, and keeps nothing about customers

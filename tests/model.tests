@@ -4,7 +4,7 @@ import random
 import ../catalog {
   Catalog, Edition, EditionId, Offer, Precedence, Regular, Series, SeriesId, StoryId,
 }
-import ../plan { Plan }
+import ../plans/plan { Plan }
 import ../shelf { Shelf }
 
 const story_ids: List<StoryId> = ["a", "b", "c", "d", "e", "f", "g", "h", "i"]

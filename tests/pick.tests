@@ -1,7 +1,7 @@
 // Plans that start from the book in a regular's hand.
 
 import ../catalog { Catalog, Edition, EditionId, Regular, StoryId }
-import ../plan { Plan }
+import ../plans/plan { Plan }
 import ../shelf { Shelf }
 import ../suggestion { Suggestion }
 

@@ -4,7 +4,7 @@
 import ../catalog {
   Catalog, Edition, EditionId, Offer, Precedence, Regular, Series, SeriesId, StoryId,
 }
-import ../purchase { Purchase }
+import ../purchases/purchase { Purchase }
 import ../shelf { Overlap, Shelf }
 import ../suggestion { Suggestion }
 

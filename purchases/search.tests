@@ -1,6 +1,6 @@
 import random
-import ./markets { random_market }
 import ./market { is_within }
+import ./markets { random_market }
 import ./scores { readable_with }
 
 fn count_readable(market: Market, books: [Size]) -> Int {

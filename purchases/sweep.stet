@@ -5,8 +5,8 @@
 
 part proofs/sweep
 
+import ../numbers { is_ascending, merge }
 import ./market { Book, Cost, Market, Reach, Score, Story, is_within }
-import ./numbers { is_ascending, merge }
 import ./prices { is_affordable }
 import ./rivals { Rival, is_limit }
 import ./scores { Pick }

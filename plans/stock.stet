@@ -1,7 +1,7 @@
 // The stock in the form that a plan's searches need, and what the proofs mean by its cheapest
 // books.
 
-import ./numbers { is_ascending }
+import ../numbers { is_ascending }
 
 // A book in stock. The stories that the customer doesn't own are numbered, and the gaps come first.
 pub data Book {

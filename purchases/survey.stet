@@ -2,15 +2,15 @@
 
 part proofs/survey
 
-import ./catalog { EditionId, Offer, StoryId, Unknown }
-import ./editions { Editions }
+import ../catalog { EditionId, Offer, StoryId, Unknown }
+import ../editions { Editions }
+import ../order { Order, position_in }
+import ../repeats { count_in_both }
 import ./market { Book, Market, Score, Story, inverted, is_within }
-import ./order { Order, position_in }
 import ./prices {
   Prices, are_lowest, fewer_books_cost_no_more, is_affordable, is_purchase, total_of,
 }
 import ./reader { Reader, can_reach, does_better, is_within_reach, list_has_all_before }
-import ./repeats { count_in_both }
 import ./rivals { Rival, is_floor, is_limit }
 import ./search { find_purchase }
 

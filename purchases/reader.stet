@@ -2,10 +2,10 @@
 
 part proofs/reader
 
-import ./catalog { EditionId, Offer, Regular, StoryId }
-import ./editions { Editions }
+import ../catalog { EditionId, Offer, Regular, StoryId }
+import ../editions { Editions }
+import ../order { Order }
 import ./market { Reach, Score }
-import ./order { Order }
 import ./prices { is_purchase }
 
 pub data Reader {

@@ -1,13 +1,13 @@
 // The account of a purchase: what it costs, how far it gets a regular, and where they would stop.
 
-import ./catalog { EditionId, Offer, StoryId, Unknown }
-import ./editions { Editions }
-import ./order { Order }
+import ../catalog { EditionId, Offer, StoryId, Unknown }
+import ../editions { Editions }
+import ../order { Order }
+import ../suggestion { Suggestion, books_are_in_order, list_books }
 import ./prices {
   Prices, are_lowest, fewer_books_cost_no_more, is_lowest_price, story_prices, total_of,
 }
 import ./reader { Reader, can_be_read_in_turn, is_within_reach }
-import ./suggestion { Suggestion, books_are_in_order, list_books }
 import ./survey { Choice }
 
 // The book's `fills` are the unowned stories within reach that no earlier book has.

@@ -2,16 +2,16 @@
 
 part proofs/plan
 
-import ./catalog { EditionId, StoryId, Unknown }
-import ./choose { choose_books, is_best_choice, is_complete }
-import ./editions { Editions }
-import ./repeats {
+import ../catalog { EditionId, StoryId, Unknown }
+import ../editions { Editions }
+import ../repeats {
   fewer_books_repeat_no_more, first_book_counts_as_owned, repeat_count, repeats_of,
 }
-import ./suggestion {
+import ../suggestion {
   Suggestion, books_are_in_order, describe_in_turn, is_supplied, list_books, listed_repeats_add_up,
   rest_fills_the_same, stories_are_in_order,
 }
+import ./choose { choose_books, is_best_choice, is_complete }
 
 pub data Plan {
   books: List<Suggestion>,

@@ -5,8 +5,8 @@
 
 part beam, proofs/cover
 
+import ../numbers { is_ascending, merge }
 import ./improve { improve }
-import ./numbers { is_ascending, merge }
 import ./stock {
   Book, Cost, are_numbered, as_needed, fills_all, has_story, is_cheapest, is_held, repeats_in,
 }

@@ -1,7 +1,7 @@
 // What the shop's offers cost.
 
-import ./catalog { EditionId, Offer, StoryId, Unknown }
-import ./editions { Editions }
+import ../catalog { EditionId, Offer, StoryId, Unknown }
+import ../editions { Editions }
 
 // The lowest price of each edition that's offered, in the order that they were first offered.
 pub type Prices = Map<EditionId, u32>

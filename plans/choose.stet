@@ -2,11 +2,11 @@
 
 part proofs/choose
 
-import ./catalog { EditionId, StoryId, Unknown }
+import ../catalog { EditionId, StoryId, Unknown }
+import ../editions { Editions }
+import ../numbers { is_ascending }
+import ../repeats { count_in_both, fewer_books_repeat_no_more, repeat_count, repeats_of }
 import ./cover { find_cover }
-import ./editions { Editions }
-import ./numbers { is_ascending }
-import ./repeats { count_in_both, fewer_books_repeat_no_more, repeat_count, repeats_of }
 import ./stock { Book, as_needed, fills_all, is_cheapest, is_held, repeats_in }
 
 // Enough for the search to carry about a thousand small partial answers from one gap to the next,

@@ -6,11 +6,11 @@
 
 part proofs/quote
 
-import ./catalog { Offer, StoryId, Unknown }
-import ./editions { Editions }
+import ../catalog { Offer, StoryId, Unknown }
+import ../editions { Editions }
+import ../order { Order }
 import ./floor { price_floor }
 import ./market { Market }
-import ./order { Order }
 import ./prices { Prices, are_lowest, is_lowest_price, is_purchase }
 import ./purchase { Purchase, account_for }
 import ./reader { Reader, can_reach, is_within_reach }
