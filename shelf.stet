@@ -10,7 +10,7 @@ import ./catalog {
 import ./editions { Editions }
 import ./order { Order }
 import ./plans/plan {
-  Plan, can_start_plan, fill_gaps, fill_gaps_around, has_fewest_repeats, has_fewest_repeats_around,
+  Plan, can_start_plan, make_plan, make_plan_around, has_fewest_repeats, has_fewest_repeats_around,
 }
 import ./purchases/prices { is_affordable, is_lowest_price, is_purchase, lowest_prices }
 import ./purchases/purchase { Purchase }
@@ -373,7 +373,7 @@ export fn Shelf.suggest_books(
   }
 
   @order.check_known(wanted)
-  fill_gaps(@editions, regular.owned, wanted, in_stock)
+  make_plan(@editions, regular.owned, wanted, in_stock)
 }
 
 // Like `suggest_books`, but the plan starts with the book that the regular has picked, and the
@@ -447,7 +447,7 @@ export fn Shelf.suggest_books_around(
   }
 
   @order.check_known(wanted)
-  fill_gaps_around(@editions, regular.owned, wanted, in_stock, pick)
+  make_plan_around(@editions, regular.owned, wanted, in_stock, pick)
 }
 
 // Says which of the `offers` to buy, for no more than `budget` cents, to read on in these series.

@@ -61,7 +61,7 @@ pub fn find_cover(books: [Book], gap_count: Size, story_count: Size, room: Size)
 
     spec stage = Stage { books, last_use, gap }
     spec before = baskets
-    baskets = fill_gap(baskets, gap, books, suppliers[gap], last_use, edit beam)
+    baskets = extend_baskets(baskets, gap, books, suppliers[gap], last_use, edit beam)
     beam.narrow(edit baskets, gap + 1, books, suppliers)
     steps = baskets.map(basket => basket.step)
     proof if beam.is_exact() {
@@ -146,7 +146,7 @@ fn last_gap(book: Book, gap_count: Size) -> Size {
 }
 
 // Extends each basket in every way that fills this gap, as far as the beam allows.
-fn fill_gap(
+fn extend_baskets(
   baskets: [Basket],
   gap: Size,
   books: [Book],

@@ -79,7 +79,7 @@ pub spec fn can_start_plan(
   }
 }
 
-pub fn fill_gaps(
+pub fn make_plan(
   editions: Editions,
   owned_books: [EditionId],
   wanted: [StoryId],
@@ -145,7 +145,7 @@ pub fn fill_gaps(
 
 // Starts the plan with the pick, and then fills the gaps that are left. Every book in a plan is in
 // stock and fills a gap, so any other pick is left out.
-pub fn fill_gaps_around(
+pub fn make_plan_around(
   editions: Editions,
   owned_books: [EditionId],
   wanted: [StoryId],
@@ -199,19 +199,19 @@ pub fn fill_gaps_around(
   }
 
   claim if succeeds and not is_picked {
-    result == fill_gaps(editions, owned_books, wanted, in_stock)
+    result == make_plan(editions, owned_books, wanted, in_stock)
   }
 
   owned = editions.stories_in_any(owned_books)
   gaps = Set.of(wanted.filter(story => not owned.has(story)))
   fills_a_gap = editions.look_up(pick).any(story => gaps.has(story))
   if not (fills_a_gap and in_stock.has(pick)) {
-    return fill_gaps(editions, owned_books, wanted, in_stock)
+    return make_plan(editions, owned_books, wanted, in_stock)
   }
 
   // Both kinds of repeat cost the same, so the rest can be chosen as if the pick were owned. It
   // isn't owned yet, though, so their lists are made afresh.
-  rest = fill_gaps(editions, owned_books + [pick], wanted, in_stock)
+  rest = make_plan(editions, owned_books + [pick], wanted, in_stock)
   bought = [pick] + rest.books.map(book => book.edition)
   books =
     describe_in_turn(editions, bought, owned, gaps, proof_only(owned_books), proof_only(wanted))

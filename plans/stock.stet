@@ -25,19 +25,19 @@ pub spec fn has_story(books: [Book], book: Size, story: Size) -> Bool {
   book < books.size and books[book].unowned.has(story)
 }
 
-// Whether the story is in at least one of the picked books.
-pub spec fn is_held(books: [Book], picked: [Size], story: Size) -> Bool {
-  any book in picked { has_story(books, book, story) }
+// Whether the story is in at least one of the bought books.
+pub spec fn is_held(books: [Book], bought: [Size], story: Size) -> Bool {
+  any book in bought { has_story(books, book, story) }
 }
 
-pub spec fn fills_all(books: [Book], picked: [Size], gap_count: Int) -> Bool {
-  every gap: Size { gap >= gap_count or is_held(books, picked, gap) }
+pub spec fn fills_all(books: [Book], bought: [Size], gap_count: Int) -> Bool {
+  every gap: Size { gap >= gap_count or is_held(books, bought, gap) }
 }
 
-// The number of repeats for someone who buys the picked books in turn.
-pub spec fn repeats_in(books: [Book], picked: [Size]) -> Int {
-  last = picked.last() else return 0
-  before = picked[..picked.size - 1]
+// The number of repeats for someone who buys these books in turn.
+pub spec fn repeats_in(books: [Book], bought: [Size]) -> Int {
+  last = bought.last() else return 0
+  before = bought[..bought.size - 1]
   book = books.get(last) else return repeats_in(books, before)
   repeats_in(books, before)
     + book.owned_count

@@ -1,16 +1,16 @@
 import random
 import ./market { Book, Story }
-import ./markets { random_market }
+import ./helpers { random_market }
 import ./scores { best_of_all, readable_with }
 
 test "each story that's lacking counts at its lowest share of a book" {
-  story = Story { later: [], is_at_hand: false, is_unread: true, is_main: true, place: 0 }
+  story = Story { later: [], is_at_hand: false, is_unread: true, is_main: true, reading_turn: 0 }
   market = Market {
     stories: [story, story, story, Story { ..story, is_at_hand: true }],
     story_count: 5,
     books: [
-      Book { price: 200, place: 0, owned_count: 0, unowned: [0] },
-      Book { price: 1000, place: 1, owned_count: 1, unowned: [0, 1, 2, 3, 4] },
+      Book { price: 200, first_offered_at: 0, owned_count: 0, unowned: [0] },
+      Book { price: 1000, first_offered_at: 1, owned_count: 1, unowned: [0, 1, 2, 3, 4] },
     ],
     budget: none,
   }

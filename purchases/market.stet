@@ -10,12 +10,12 @@ pub data Story {
   is_unread: Bool,
   // It's unread, and in an asked series' own reading order.
   is_main: Bool,
-  // It comes after those with lower places on the reading list, whatever their numbers.
-  place: Size,
+  // On the reading list, it comes after those with earlier turns, whatever their numbers.
+  reading_turn: Size,
 }
 
-// `place` is its position among the editions, in the order that they were first offered.
-pub data Book { price: u32, place: Size, owned_count: Size, unowned: Ascending }
+// `first_offered_at` is its position among the editions, in the order that they were first offered.
+pub data Book { price: u32, first_offered_at: Size, owned_count: Size, unowned: Ascending }
 
 pub data Market {
   // The stories on the reading list that the books could put within reach, and those that are read.

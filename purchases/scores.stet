@@ -11,15 +11,15 @@ const lane_count = 64
 const all_lanes = u64.max_value()
 
 // Some books, as positions in the market, and their score.
-pub data Pick { books: List<Size> = [], score: Score }
+pub data Scored { books: List<Size> = [], score: Score }
 
 // Returns the best of these purchases that's within the budget, or no books if none beats that. No
 // purchase may have a book twice.
-pub fn best_among(market: Market, purchases: [List<Size>]) -> Pick {
+pub fn best_among(market: Market, purchases: [List<Size>]) -> Scored {
   claim is_affordable(market.total_of(result.books), market.budget)
   claim every books in purchases { is_limit_for(result.score, books, market) }
 
-  var best = Pick { score: scores_of(market, [[]])[0] }, done = 0
+  var best = Scored { score: scores_of(market, [[]])[0] }, done = 0
   while done < purchases.size {
     // No purchase that's been scored beats the best so far.
     invariant every books in purchases[..done] { is_limit_for(best.score, books, market) }
@@ -30,7 +30,7 @@ pub fn best_among(market: Market, purchases: [List<Size>]) -> Pick {
 
       proof best_stays_limit(best.score, score, batch[lane], market)
       if is_within(score.cost.total, market.budget) and score.beats(best.score) {
-        best = Pick { books: batch[lane], score }
+        best = Scored { books: batch[lane], score }
       }
     }
 
@@ -41,7 +41,7 @@ pub fn best_among(market: Market, purchases: [List<Size>]) -> Pick {
 }
 
 // Returns the best purchase, by trying them all.
-pub fn best_of_all(market: Market) -> Pick {
+pub fn best_of_all(market: Market) -> Scored {
   claim is_affordable(market.total_of(result.books), market.budget)
   claim is_limit(result.score, market)
 

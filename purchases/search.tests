@@ -1,6 +1,6 @@
 import random
 import ./market { is_within }
-import ./markets { random_market }
+import ./helpers { random_market }
 import ./scores { readable_with }
 
 fn count_readable(market: Market, books: [Size]) -> Int {
@@ -56,7 +56,7 @@ fn stops(market: Market, books: [Size]) -> List<Size> {
     .filter(
       story => numbers.all(each => is_readable[each] or not market.stories[each].later.has(story))
     )
-    .sorted_by(story => market.stories[story].place)
+    .sorted_by(story => market.stories[story].reading_turn)
 }
 
 test "a quick purchase gets as far as buying for the first stop that fits, again and again" (
@@ -66,7 +66,7 @@ test "a quick purchase gets as far as buying for the first stop that fits, again
   market = random_market(edit rng, 12)
   by_price = List
     .filled_by(12, book => Size(book))
-    .sorted_by(book => market.books[book].place)
+    .sorted_by(book => market.books[book].first_offered_at)
     .sorted_by(book => market.books[book].price)
 
   var bought = List<Size>()

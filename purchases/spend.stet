@@ -20,7 +20,7 @@ pub fn plain_way(market: Market, suppliers: [List<Size>]) -> List<Size> {
   var is_lacking = List.filled_by(market.story_count, story => market.lacks(story))
   var is_blocked = List.filled(market.stories.size, false), bought = List<Size>(), total = 0
   numbers = List.filled_by(market.stories.size, story => Size(story))
-  for story in numbers.sorted_by(story => market.stories[story].place) {
+  for story in numbers.sorted_by(story => market.stories[story].reading_turn) {
     if is_lacking[story]
         and not is_blocked[story]
         and cheapest(market, suppliers[story]) is some(book)
@@ -40,13 +40,13 @@ pub fn plain_way(market: Market, suppliers: [List<Size>]) -> List<Size> {
 
 // A tie goes to the book that was offered first.
 fn cheapest(market: Market, books: [Size]) -> Size? {
-  books.min_by(book => (market.books[book].price, market.books[book].place))
+  books.min_by(book => (market.books[book].price, market.books[book].first_offered_at))
 }
 
 // Returns the books that could be the best one to buy alone. Each has a next story.
 pub fn opening_books(market: Market, suppliers: [List<Size>]) -> List<Size> {
   var progress = Progress.new(market, [])
-  next = progress.read_on(market, suppliers)
+  next = progress.advance(market, suppliers)
   var mains = List.filled(market.books.size, 0), leads_on = List.filled(market.books.size, false)
   for story in next {
     for book in suppliers[story] {
@@ -90,7 +90,7 @@ fn spend(market: Market, suppliers: [List<Size>], start: [Size]) -> List<Size> {
   var total = start.sum(book => Int(market.books[book].price))
   var waiting = Heap<Deal>(), was_queued = List.filled(market.books.size, false)
   loop {
-    for story in progress.read_on(market, suppliers) {
+    for story in progress.advance(market, suppliers) {
       for book in suppliers[story] {
         if replace(edit was_queued[book], true) { continue }
         waiting.push(progress.deal(market, book), is_better)
@@ -123,7 +123,7 @@ type Progress {
   // For each book, how many of its stories are lacking, and how many of those are next.
   brings: List<Int>,
   nexts: List<Int>,
-  // Stories with no blockers, which `read_on` has yet to look at.
+  // Stories with no blockers, which `advance` has yet to look at.
   ready: List<Size>,
 }
 
@@ -161,7 +161,7 @@ fn Progress.add(edit self, market: Market, book: Size, suppliers: [List<Size>]) 
 }
 
 // Gets past all that it can, and returns the stories that have become next.
-fn Progress.read_on(edit self, market: Market, suppliers: [List<Size>]) -> List<Size> {
+fn Progress.advance(edit self, market: Market, suppliers: [List<Size>]) -> List<Size> {
   var next = List<Size>()
   while @ready.pop() is some(story) {
     if @is_lacking[story] {

@@ -182,7 +182,7 @@ fn as_stories(
       is_at_hand: reader.has_at_hand(story),
       is_unread,
       is_main: is_unread and main.has(story),
-      place: position_in(readable, story),
+      reading_turn: position_in(readable, story),
     }
   })
 }
@@ -205,15 +205,15 @@ fn as_books(
   }
 
   books.map(book => {
-    place = prices.position(book) else panic("it's offered")
-    as_book(editions.look_up(book), prices[book], place, reader, numbered)
+    first_offered_at = prices.position(book) else panic("it's offered")
+    as_book(editions.look_up(book), prices[book], first_offered_at, reader, numbered)
   })
 }
 
 fn as_book(
   stories: [StoryId],
   price: u32,
-  place: Size,
+  first_offered_at: Size,
   reader: Reader,
   numbered: Set<StoryId>,
 ) -> Book {
@@ -225,5 +225,10 @@ fn as_book(
     position_in(numbered, story)
   })
 
-  Book { price, place, owned_count: stories.size - unowned.size, unowned: unowned.sorted() }
+  Book {
+    price,
+    first_offered_at,
+    owned_count: stories.size - unowned.size,
+    unowned: unowned.sorted(),
+  }
 }

@@ -9,7 +9,7 @@ import ../numbers { is_ascending, merge }
 import ./market { Book, Cost, Market, Reach, Score, Story, is_within }
 import ./prices { is_affordable }
 import ./rivals { Rival, is_limit }
-import ./scores { Pick }
+import ./scores { Scored }
 
 // A basket's books, with the last first. Baskets share the ones that they have in common.
 data Link { book: Size, earlier: Frozen<Link>? }
@@ -34,7 +34,7 @@ pub data Effort { room: Int, work: Int }
 
 // Returns the best purchase, or none if that would take more than this effort. It's quickest if the
 // books are sorted by the first story that they're needed for.
-pub fn sweep(market: Market, effort: Effort) -> Pick? {
+pub fn sweep(market: Market, effort: Effort) -> Scored? {
   claim if result is some(best) { is_limit(best.score, market) }
 
   ends = book_ends(market)
@@ -69,7 +69,7 @@ pub fn sweep(market: Market, effort: Effort) -> Pick? {
   }
 
   best = best_basket(groups)
-  Pick { books: best.books(), score: best.score }
+  Scored { books: best.books(), score: best.score }
 }
 
 fn take_or_leave(

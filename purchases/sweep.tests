@@ -1,5 +1,5 @@
 import random
-import ./markets { random_market }
+import ./helpers { random_market }
 import ./scores { best_among, best_of_all }
 
 test "a sweep finds a purchase that's as good as trying them all" (seed: u64) {

@@ -73,16 +73,16 @@ spec fn Numbering.stands_for(self, book: Book, stories: [StoryId]) -> Bool {
 
 spec fn Numbering.story(self, number: Size) -> StoryId { @numbered.keys().get(number) else "" }
 
-spec fn Numbering.ids(self, picked: [Size]) -> [EditionId] {
-  picked.map(book => @useful.get(book) else "")
+spec fn Numbering.ids(self, bought: [Size]) -> [EditionId] {
+  bought.map(book => @useful.get(book) else "")
 }
 
-proof fn Numbering.holds_the_same(self, picked: [Size]) {
-  require @is_faithful(), every book in picked { book < @books.size }
+proof fn Numbering.holds_the_same(self, bought: [Size]) {
+  require @is_faithful(), every book in bought { book < @books.size }
 
   claim every number: Size {
     if number < @numbered.size {
-      is_held(@books, picked, number) == @editions.is_in_any(@story(number), @ids(picked))
+      is_held(@books, bought, number) == @editions.is_in_any(@story(number), @ids(bought))
     }
   }
 }
@@ -115,15 +115,15 @@ proof fn Numbering.book_repeats_the_same(self, before: [Size], book: Size) {
   count_in_both(unowned, stories, story => @editions.is_in_any(story, @ids(before)))
 }
 
-proof fn Numbering.repeats_the_same(self, picked: [Size]) {
-  require @is_faithful(), every book in picked { book < @books.size }
+proof fn Numbering.repeats_the_same(self, bought: [Size]) {
+  require @is_faithful(), every book in bought { book < @books.size }
 
-  decreases picked.size
+  decreases bought.size
 
-  claim repeats_in(@books, picked) == repeat_count(@editions, @owned, @ids(picked))
+  claim repeats_in(@books, bought) == repeat_count(@editions, @owned, @ids(bought))
 
-  if picked.last() is some(last) {
-    before = picked[..picked.size - 1]
+  if bought.last() is some(last) {
+    before = bought[..bought.size - 1]
     @repeats_the_same(before)
     @book_repeats_the_same(before, last)
   }
@@ -132,25 +132,25 @@ proof fn Numbering.repeats_the_same(self, picked: [Size]) {
 // Filling the numbered gaps is the same as filling every gap that the stock can.
 proof fn Numbering.fills_the_same(
   self,
-  picked: [Size],
+  bought: [Size],
   gap_count: Size,
   gaps: Set<StoryId>,
   in_stock: [EditionId],
 ) {
-  require @is_faithful(), every book in picked { book < @books.size }
+  require @is_faithful(), every book in bought { book < @books.size }
   require are_useful(@editions, @useful, gaps, in_stock), has_gaps_first(@numbered, gap_count, gaps)
   require every gap in gaps { not @editions.is_in_any(gap, @owned) }
 
-  claim fills_all(@books, picked, gap_count) == is_complete(@editions, @ids(picked), gaps, in_stock)
+  claim fills_all(@books, bought, gap_count) == is_complete(@editions, @ids(bought), gaps, in_stock)
 
-  @holds_the_same(picked)
+  @holds_the_same(bought)
   prove every gap in gaps { @editions.is_in_any(gap, in_stock) == @numbered.has(gap) }
-  if fills_all(@books, picked, gap_count) {
+  if fills_all(@books, bought, gap_count) {
     prove every gap in gaps {
-      @editions.is_in_any(gap, @ids(picked)) == @editions.is_in_any(gap, in_stock)
+      @editions.is_in_any(gap, @ids(bought)) == @editions.is_in_any(gap, in_stock)
     } by {
       if @numbered.position(gap) is some(number) {
-        prove number < gap_count and @story(number) == gap and is_held(@books, picked, number)
+        prove number < gap_count and @story(number) == gap and is_held(@books, bought, number)
       }
     }
   }

@@ -170,20 +170,20 @@ spec fn lists_entries(baskets: [Basket], cheapest: Cheapest) -> Bool {
   }
 }
 
-// Whether the picked books fill the gaps before the stage's, and leave just these stories ahead.
-spec fn stands_for(ahead: [Size], picked: [Size], stage: Stage) -> Bool {
-  every book in picked { book < stage.books.size }
-    and picked.all_distinct(book => book)
+// Whether the bought books fill the gaps before the stage's, and leave just these stories ahead.
+spec fn stands_for(ahead: [Size], bought: [Size], stage: Stage) -> Bool {
+  every book in bought { book < stage.books.size }
+    and bought.all_distinct(book => book)
     and is_ascending(ahead)
-    and fills_all(stage.books, picked, stage.gap)
+    and fills_all(stage.books, bought, stage.gap)
     and every story: Size {
       ahead.has(story)
-        == (is_held(stage.books, picked, story) and matters(story, stage.last_use, stage.gap))
+        == (is_held(stage.books, bought, story) and matters(story, stage.last_use, stage.gap))
     }
 }
 
-spec fn with_added(picked: [Size], added: Size?) -> [Size] {
-  if added is some(book) { picked + [book] } else { picked }
+spec fn with_added(bought: [Size], added: Size?) -> [Size] {
+  if added is some(book) { bought + [book] } else { bought }
 }
 
 // The books of the basket at `at`, among the last in this history.
@@ -203,10 +203,10 @@ spec fn are_real(baskets: [Basket], history: [List<Step>], stage: Stage) -> Bool
   }
 }
 
-spec fn can_replace(baskets: [Basket], picked: [Size], stage: Stage) -> Bool {
+spec fn can_replace(baskets: [Basket], bought: [Size], stage: Stage) -> Bool {
   any basket in baskets {
-    stands_for(basket.ahead, picked, stage)
-      and basket.cost.repeats <= repeats_in(stage.books, picked)
+    stands_for(basket.ahead, bought, stage)
+      and basket.cost.repeats <= repeats_in(stage.books, bought)
   }
 }
 
@@ -218,26 +218,26 @@ spec fn miss_nothing(baskets: [Basket], stage: Stage, gap_count: Size) -> Bool {
   }
 }
 
-proof fn first_is_the_gap(ahead: [Size], picked: [Size], stage: Stage, gap_count: Size) {
+proof fn first_is_the_gap(ahead: [Size], bought: [Size], stage: Stage, gap_count: Size) {
   require stage.is_open(gap_count)
-  require stands_for(ahead, picked, stage)
+  require stands_for(ahead, bought, stage)
 
   claim every story in ahead { story >= stage.gap }
-  claim (ahead.first() == stage.gap) == is_held(stage.books, picked, stage.gap)
+  claim (ahead.first() == stage.gap) == is_held(stage.books, bought, stage.gap)
 }
 
 // What's ahead is all that's needed to count a new book's repeats.
-proof fn ahead_is_enough(ahead: [Size], picked: [Size], book: Size, stage: Stage, gap_count: Size) {
+proof fn ahead_is_enough(ahead: [Size], bought: [Size], book: Size, stage: Stage, gap_count: Size) {
   require stage.is_open(gap_count)
-  require stands_for(ahead, picked, stage)
-  require has_story(stage.books, book, stage.gap), not is_held(stage.books, picked, stage.gap)
+  require stands_for(ahead, bought, stage)
+  require has_story(stage.books, book, stage.gap), not is_held(stage.books, bought, stage.gap)
 
-  claim stage.books[book].unowned.count(story => is_held(stage.books, picked, story))
+  claim stage.books[book].unowned.count(story => is_held(stage.books, bought, story))
     == stage.books[book].unowned.count(story => story < stage.gap)
       + stage.books[book].unowned.count(story => ahead.has(story))
 
   prove every story in stage.books[book].unowned {
-    if is_held(stage.books, picked, story) and story >= stage.gap {
+    if is_held(stage.books, bought, story) and story >= stage.gap {
       matters(story, stage.last_use, stage.gap)
     }
   }
@@ -246,22 +246,22 @@ proof fn ahead_is_enough(ahead: [Size], picked: [Size], book: Size, stage: Stage
 // A move does to a basket what buying that book does to the books that it stands for.
 proof fn move_is_right(
   parent: Basket,
-  picked: [Size],
+  bought: [Size],
   added: Size?,
   ahead: [Size],
   stage: Stage,
   gap_count: Size,
 ) {
   require stage.is_open(gap_count)
-  require stands_for(parent.ahead, picked, stage)
+  require stands_for(parent.ahead, bought, stage)
   require parent.may_add(added, stage), parent.leads_to(ahead, added, stage)
 
-  claim stands_for(ahead, with_added(picked, added), stage.next())
+  claim stands_for(ahead, with_added(bought, added), stage.next())
   claim parent.repeats_after(added, stage) - parent.cost.repeats
-    == repeats_in(stage.books, with_added(picked, added)) - repeats_in(stage.books, picked)
+    == repeats_in(stage.books, with_added(bought, added)) - repeats_in(stage.books, bought)
 
   if added is some(book) {
-    ahead_is_enough(parent.ahead, picked, book, stage, gap_count)
+    ahead_is_enough(parent.ahead, bought, book, stage, gap_count)
   }
 }
 
@@ -308,11 +308,11 @@ proof fn still_miss_nothing(before: [Basket], after: [Basket], stage: Stage, gap
       can_replace(after, as_needed(stage.books, rival, stage.gap + 1), stage.next())
     }
   } by {
-    picked = as_needed(stage.books, rival, stage.gap)
-    if is_held(stage.books, picked, stage.gap) {
-      move_is_matched(before, after, picked, none, stage, gap_count)
+    bought = as_needed(stage.books, rival, stage.gap)
+    if is_held(stage.books, bought, stage.gap) {
+      move_is_matched(before, after, bought, none, stage, gap_count)
     } else if rival.find_where(book => has_story(stage.books, book, stage.gap)) is some(at) {
-      move_is_matched(before, after, picked, rival[at], stage, gap_count)
+      move_is_matched(before, after, bought, rival[at], stage, gap_count)
     }
   }
 }
@@ -320,28 +320,28 @@ proof fn still_miss_nothing(before: [Basket], after: [Basket], stage: Stage, gap
 proof fn move_is_matched(
   before: [Basket],
   after: [Basket],
-  picked: [Size],
+  bought: [Size],
   added: Size?,
   stage: Stage,
   gap_count: Size,
 ) {
   require stage.is_open(gap_count)
-  require can_replace(before, picked, stage), all_moves_are_in(after, before, stage)
-  require is_held(stage.books, picked, stage.gap) == (added is none)
+  require can_replace(before, bought, stage), all_moves_are_in(after, before, stage)
+  require is_held(stage.books, bought, stage.gap) == (added is none)
   require if added is some(book) { has_story(stage.books, book, stage.gap) }
 
-  claim can_replace(after, with_added(picked, added), stage.next())
+  claim can_replace(after, with_added(bought, added), stage.next())
 
   if before.first_where(
-    basket => stands_for(basket.ahead, picked, stage)
-      and basket.cost.repeats <= repeats_in(stage.books, picked)
+    basket => stands_for(basket.ahead, bought, stage)
+      and basket.cost.repeats <= repeats_in(stage.books, bought)
   ) is some(parent) {
-    first_is_the_gap(parent.ahead, picked, stage, gap_count)
+    first_is_the_gap(parent.ahead, bought, stage, gap_count)
     if after.first_where(
       basket => parent.leads_to(basket.ahead, added, stage)
         and basket.cost.repeats <= parent.repeats_after(added, stage)
     ) is some(child) {
-      move_is_right(parent, picked, added, child.ahead, stage, gap_count)
+      move_is_right(parent, bought, added, child.ahead, stage, gap_count)
     }
   }
 }

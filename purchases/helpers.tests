@@ -13,26 +13,31 @@ pub fn random_market(edit rng: random.Rng, book_count: Size) -> Market {
       is_at_hand: at > 0 and (not is_unread or rng.chance(0.15)),
       is_unread: at == 0 or is_unread,
       is_main: is_unread and rng.chance(0.5),
-      place: 0,
+      reading_turn: 0,
     }
   })
 
   // The reading list follows the links, but not the numbers.
   for at in 0..10 {
-    stories[at].place += 10 * rng.below(3) + 1
+    stories[at].reading_turn += 10 * rng.below(3) + 1
     for later in copy stories[at].later {
-      stories[later].place = max(stories[later].place, stories[at].place)
+      stories[later].reading_turn = max(stories[later].reading_turn, stories[at].reading_turn)
     }
   }
 
   lacking = numbers[..10].filter(story => not stories[story].is_at_hand)
-  var places = List.filled_by(book_count, place => Size(place))
-  rng.shuffle(edit places)
-  books = places.map(place => {
+  var positions = List.filled_by(book_count, at => Size(at))
+  rng.shuffle(edit positions)
+  books = positions.map(first_offered_at => {
     count = rng.below(4)
     var unowned = rng.sample(numbers, count)
     unowned.push_unique(lacking[rng.below(lacking.size)])
-    Book { price: u32(rng.below(6)), place, owned_count: rng.below(2), unowned: unowned.sorted() }
+    Book {
+      price: u32(rng.below(6)),
+      first_offered_at,
+      owned_count: rng.below(2),
+      unowned: unowned.sorted(),
+    }
   })
 
   budget: u64? = if rng.chance(0.25) { none } else { u64(rng.below(12)) }
