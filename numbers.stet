@@ -41,3 +41,24 @@ pub fn merge(left: [Size], right: [Size]) -> List<Size> {
   merged.extend(right[at..])
   merged
 }
+
+// Goes through the books in order, and drops each one whose needed stories are all in others that
+// are left. Those stories are numbered below `story_count`.
+pub fn without_needless(
+  books: [Size],
+  story_count: Size,
+  needed_from: fn(Size) -> List<Size>,
+) -> List<Size> {
+  stories = books.map(book => needed_from(book))
+  var copies = List.filled(story_count, 0), kept = List<Size>()
+  for story in stories.flat_map(each => each) { copies[story] += 1 }
+  for at, book in books {
+    if stories[at].any(story => copies[story] == 1) {
+      kept.push(book)
+    } else {
+      for story in stories[at] { copies[story] -= 1 }
+    }
+  }
+
+  kept
+}

@@ -1,1 +1,7 @@
 expect merge([1, 3, 5], [0, 3, 4, 9]) == [0, 1, 3, 4, 5, 9]
+
+test "of books that make each other needless, the earlier ones go" {
+  stories: List<List<Size>> = [[0, 1], [0], [1], []]
+  expect without_needless([0, 1, 2, 3], 2, book => stories[book]) == [1, 2]
+  expect without_needless([3, 2, 1, 0], 2, book => stories[book]) == [0]
+}

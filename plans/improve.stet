@@ -1,6 +1,7 @@
 // Makes up for a search that had to drop baskets, by setting its books against other choices.
 
 import graph { UnionFind }
+import ../numbers { without_needless }
 import ./greedy { choose_greedily, costs_less_per_gap, fills_more, repeats_less_per_gap }
 import ./shares { rank_by_share }
 import ./stock { Book, Cost }
@@ -15,9 +16,9 @@ pub fn improve(searched: [Size], books: [Book], gap_count: Size, story_count: Si
     rank_by_share(books, gap_count, story_count),
   ]
 
-  var best = without_needless(searched, books, gap_count)
+  var best = needed_for_gaps(searched, books, gap_count)
   for rival in rivals {
-    best = best_of_both(best, without_needless(rival, books, gap_count), books, story_count)
+    best = best_of_both(best, needed_for_gaps(rival, books, gap_count), books, story_count)
   }
 
   best
@@ -53,18 +54,11 @@ fn costs_by_group(chosen: [Size], books: [Book], groups: [Size], story_count: Si
   costs
 }
 
-// Goes through the books in order, and drops each one whose gaps are all in others that are left.
-fn without_needless(chosen: [Size], books: [Book], gap_count: Size) -> List<Size> {
-  var copies = List.filled(gap_count, 0), needed = List<Size>()
-  gaps = chosen.map(book => books[book].unowned.filter(story => story < gap_count))
-  for gap in gaps.flat_map(each => each) { copies[gap] += 1 }
-  for at, book in chosen {
-    if gaps[at].any(gap => copies[gap] == 1) {
-      needed.push(book)
-    } else {
-      for gap in gaps[at] { copies[gap] -= 1 }
-    }
-  }
-
-  needed
+// Drops each book whose gaps are all in others that are left, the earliest first.
+fn needed_for_gaps(chosen: [Size], books: [Book], gap_count: Size) -> List<Size> {
+  without_needless(
+    chosen,
+    gap_count,
+    book => books[book].unowned.filter(story => story < gap_count),
+  )
 }

@@ -1,16 +1,17 @@
 // A quick purchase, for stock that's too tangled to search.
 
+import ../numbers { without_needless }
 import ./market { Market, inverted, is_within }
 import ./scores { readable_with }
 
 // Adds to a purchase while it can, and leaves out the books that turn out not to be needed.
 pub fn top_up(market: Market, suppliers: [List<Size>], start: [Size]) -> List<Size> {
   bought = spend(market, suppliers, start)
-  first = needed_among(market, bought)
+  first = needed_for_reach(market, bought)
   if market.budget is none or first.size == bought.size { return first }
 
   // The second round spends what the first one's needless books would have cost.
-  needed_among(market, spend(market, suppliers, first))
+  needed_for_reach(market, spend(market, suppliers, first))
 }
 
 // Keeps buying the cheapest book for the first stop whose price fits the money that's left. A stop
@@ -180,22 +181,12 @@ fn Progress.advance(edit self, market: Market, suppliers: [List<Size>]) -> List<
 }
 
 // Drops each book whose stories within reach are all in others that are left, the dearest first.
-fn needed_among(market: Market, books: [Size]) -> List<Size> {
+fn needed_for_reach(market: Market, books: [Size]) -> List<Size> {
   is_readable = readable_with(market, books)
   by_price = books.sorted_by(book => -Int(market.books[book].price))
-  fills = by_price.map(
-    book => market.books[book].unowned.filter(story => market.lacks(story) and is_readable[story])
+  without_needless(
+    by_price,
+    market.stories.size,
+    book => market.books[book].unowned.filter(story => market.lacks(story) and is_readable[story]),
   )
-
-  var copies = List.filled(market.stories.size, 0), needed = List<Size>()
-  for story in fills.flat_map(each => each) { copies[story] += 1 }
-  for at, book in by_price {
-    if fills[at].any(story => copies[story] == 1) {
-      needed.push(book)
-    } else {
-      for story in fills[at] { copies[story] -= 1 }
-    }
-  }
-
-  needed
 }
