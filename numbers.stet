@@ -62,3 +62,33 @@ pub fn without_needless(
 
   kept
 }
+
+// For each number below `count`, returns the positions of the items that have it, in order. Given
+// books and their stories, that's the books that supply each story.
+pub fn inverted<T>(items: [T], count: Size, numbers_of: fn(T) -> [Size]) -> List<List<Size>> {
+  claim result.size == count
+  claim every number: Size {
+    number >= count or every position: Size {
+      result[number].has(position)
+        == (position < items.size and numbers_of(items[position]).has(number))
+    }
+  }
+
+  var found = List.filled(count, List<Size>())
+  for position, item in items {
+    numbers = numbers_of(item)
+    for done, number in numbers {
+      invariant every each in 0..count {
+        every other: Size {
+          found[each].has(other)
+            == ((other < position and numbers_of(items[other]).has(each))
+              or (other == position and numbers[..done].has(each)))
+        }
+      }
+
+      if found[number].last() != position { found[number].push(position) }
+    }
+  }
+
+  found
+}

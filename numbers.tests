@@ -5,3 +5,8 @@ test "of books that make each other needless, the earlier ones go" {
   expect without_needless([0, 1, 2, 3], 2, book => stories[book]) == [1, 2]
   expect without_needless([3, 2, 1, 0], 2, book => stories[book]) == [0]
 }
+
+test "an item is listed once under each of its numbers" {
+  lists: List<List<Size>> = [[2, 0, 2], [], [2]]
+  expect inverted(lists, 3, list => list) == [[0], [], [0, 2]]
+}

@@ -5,7 +5,7 @@
 
 part beam, proofs/cover
 
-import ../numbers { is_ascending, merge }
+import ../numbers { inverted, is_ascending, merge }
 import ./improve { improve }
 import ./stock {
   Book, Cost, are_numbered, as_needed, fills_all, has_story, is_cheapest, is_held, repeats_in,
@@ -39,7 +39,7 @@ pub fn find_cover(books: [Book], gap_count: Size, story_count: Size, room: Size)
 
   claim if result.is_best { is_cheapest(books, result.chosen, gap_count) }
 
-  suppliers = suppliers_by_story(books, story_count)
+  suppliers = inverted(books, story_count, book => book.unowned)
   last_use = last_uses(books, suppliers, gap_count)
   var baskets: List<Basket> = [
     Basket { ahead: [], cost: Cost {}, step: Step { parent: 0, added: none } },
@@ -79,28 +79,6 @@ pub fn find_cover(books: [Book], gap_count: Size, story_count: Size, room: Size)
 
   proof search_ends(baskets, history, Stage { books, last_use, gap: gap_count })
   Cover { chosen, is_best: true }
-}
-
-// For each story, the books that have it.
-fn suppliers_by_story(books: [Book], story_count: Size) -> List<List<Size>> {
-  claim result.size == story_count and are_suppliers(result, books)
-
-  var suppliers = List.filled(story_count, List<Size>())
-  for position, book in books {
-    for done, story in book.unowned {
-      invariant every each in 0..story_count {
-        every other: Size {
-          suppliers[each].has(other)
-            == ((other < position and has_story(books, other, each))
-              or (other == position and book.unowned[..done].has(each)))
-        }
-      }
-
-      suppliers[story].push(position)
-    }
-  }
-
-  suppliers
 }
 
 // For each story, a gap after which it no longer matters whether a basket has it. Every basket has

@@ -88,22 +88,3 @@ pub fn Market.without_padding(self) -> (Market, List<Size>) {
     kept,
   )
 }
-
-// For each number below `count`, returns the positions of the lists that have it, in order.
-pub fn inverted(lists: [List<Size>], count: Size) -> List<List<Size>> {
-  claim result.size == count
-  claim every number, positions in result {
-    every position in positions {
-      position < lists.size and lists[position].any(each => each == number)
-    }
-  }
-
-  var found = List.filled(count, List<Size>())
-  for position, list in lists {
-    for number in list {
-      if found[number].last() != position { found[number].push(position) }
-    }
-  }
-
-  found
-}

@@ -1,7 +1,7 @@
 // A quick purchase, for stock that's too tangled to search.
 
-import ../numbers { without_needless }
-import ./market { Market, inverted, is_within }
+import ../numbers { inverted, without_needless }
+import ./market { Market, is_within }
 import ./scores { readable_with }
 
 // Adds to a purchase while it can, and leaves out the books that turn out not to be needed.
@@ -74,7 +74,7 @@ pub fn opening_books(market: Market, suppliers: [List<Size>]) -> List<Size> {
 
 // For each story, the books that have it.
 pub fn suppliers_in(market: Market) -> List<List<Size>> {
-  inverted(market.books.map(book => book.unowned), market.story_count)
+  inverted(market.books, market.story_count, book => book.unowned)
 }
 
 // What a book would cost, and how many stories that the reader lacks it would bring.

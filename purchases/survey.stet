@@ -4,9 +4,10 @@ part proofs/survey
 
 import ../catalog { EditionId, Offer, StoryId, Unknown }
 import ../editions { Editions }
+import ../numbers { inverted }
 import ../order { Order, position_in }
 import ../repeats { count_in_both }
-import ./market { Book, Market, Score, Story, inverted, is_within }
+import ./market { Book, Market, Score, Story, is_within }
 import ./prices {
   Prices, are_lowest, fewer_books_cost_no_more, is_affordable, is_purchase, total_of,
 }
@@ -173,7 +174,7 @@ fn as_stories(
   claim stand_for_stories(result, listed.keys(), order, reader)
 
   main = Set.of(reader.main)
-  later = inverted(order.earlier_among(listed), listed.size)
+  later = inverted(order.earlier_among(listed), listed.size, earlier => earlier)
   List.filled_by(listed.size, at => {
     story = listed.key_at(at)
     is_unread = not reader.finished.has(story)
