@@ -1,16 +1,12 @@
 // Lists of numbered stories, as the searches for plans and for purchases both use them.
 
-pub spec fn is_ascending(stories: [Size]) -> Bool {
-  every j in 0..stories.size {
-    every i in 0..j { stories[i] < stories[j] }
-  }
-}
+// Where the compiler can't see that a list is in order, it checks that at run time, which would
+// slow the searches by a tenth. `merge` and `kept_where` are written so that it can see. After
+// changing them, look at `stet review --guards`.
+pub type Ascending = List<Size> where every at in 1..it.size { it[at - 1] < it[at] }
 
 // Returns the union of two ascending lists.
-pub fn merge(left: [Size], right: [Size]) -> List<Size> {
-  proved require is_ascending(left) and is_ascending(right)
-
-  claim is_ascending(result)
+pub fn merge(left: Ascending, right: Ascending) -> Ascending {
   claim every story: Size { result.has(story) == (left.has(story) or right.has(story)) }
   claim result.size == left.size + right.size - right.count(story => left.has(story))
 
@@ -21,13 +17,16 @@ pub fn merge(left: [Size], right: [Size]) -> List<Size> {
       merged.has(each) == (left[..done].has(each) or right[..at].has(each))
     }
 
-    invariant every each in merged { done > 0 and each <= left[done - 1] }
+    invariant every i in 1..merged.size { merged[i - 1] < merged[i] }
+    invariant merged.size == 0 or (done > 0 and merged[merged.size - 1] == left[done - 1])
     invariant done == 0 or at == right.size or right[at] > left[done - 1]
     invariant merged.size == done + at - right[..at].count(each => left.has(each))
 
     while at < right.size and right[at] <= story {
       // Whichever story is pushed next, the list stays in ascending order.
-      invariant every each in merged { each < story and (at == right.size or each < right[at]) }
+      invariant every i in 1..merged.size { merged[i - 1] < merged[i] }
+      invariant merged.size == 0 or merged[merged.size - 1] < story
+      invariant merged.size == 0 or at == right.size or merged[merged.size - 1] < right[at]
       invariant merged.size == done + at - right[..at].count(each => left.has(each))
 
       if right[at] < story { merged.push(right[at]) }
@@ -38,8 +37,45 @@ pub fn merge(left: [Size], right: [Size]) -> List<Size> {
   }
 
   prove right[at..].count(story => left.has(story)) == 0
-  merged.extend(right[at..])
-  merged
+  followed_by(merged, right, at)
+}
+
+// Adds the part of `rest` that begins at `start`.
+fn followed_by(take first: Ascending, rest: Ascending, start: Size) -> Ascending {
+  require start <= rest.size
+  require first.size == 0 or start == rest.size or first[first.size - 1] < rest[start]
+
+  var all: List<Size> = first
+  all.extend(rest[start..])
+  all
+}
+
+// Like `retain`, this reuses the list.
+pub fn kept_where(take stories: Ascending, is_kept: pure fn(Size) -> Bool) -> Ascending {
+  claim every story: Size {
+    result.has(story) == ((old stories).has(story) and is_kept(story))
+  }
+
+  var kept: List<Size> = stories, count: Size = 0
+  for at in 0..kept.size {
+    // Those that are kept have been moved to the front. They're in order, as are those still to
+    // come.
+    invariant count <= at
+    invariant every i in 1..count { kept[i - 1] < kept[i] }
+    invariant every i in at + 1..kept.size { kept[i - 1] < kept[i] }
+    invariant count == 0 or at == kept.size or kept[count - 1] < kept[at]
+    invariant kept[at..] == (old stories)[at..]
+    invariant kept[..count] == (old stories)[..at].filter(story => is_kept(story))
+
+    story = kept[at]
+    if is_kept(story) {
+      kept[count] = story
+      count += 1
+    }
+  }
+
+  kept.truncate(count)
+  kept
 }
 
 // Goes through the books in order, and drops each one whose needed stories are all in others that

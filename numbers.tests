@@ -1,4 +1,5 @@
 expect merge([1, 3, 5], [0, 3, 4, 9]) == [0, 1, 3, 4, 5, 9]
+expect kept_where([1, 2, 4, 5, 7], story => story % 2 == 1) == [1, 5, 7]
 
 test "of books that make each other needless, the earlier ones go" {
   stories: List<List<Size>> = [[0, 1], [0], [1], []]

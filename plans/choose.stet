@@ -4,7 +4,6 @@ part proofs/choose
 
 import ../catalog { EditionId, StoryId, Unknown }
 import ../editions { Editions }
-import ../numbers { is_ascending }
 import ../repeats { count_in_both, fewer_books_repeat_no_more, repeat_count, repeats_of }
 import ./cover { find_cover }
 import ./stock { Book, as_needed, fills_all, is_cheapest, is_held, repeats_in }
@@ -141,8 +140,9 @@ fn with_gaps_first(stories: Set<StoryId>, gaps: Set<StoryId>) -> (Set<StoryId>, 
 
 // Returns the book with these stories as the search sees it.
 fn as_book(stories: [StoryId], owned: Set<StoryId>, numbered: Set<StoryId>) -> Book {
+  proved require stories.all_distinct(story => story)
+
   claim result.owned_count == stories.count(story => owned.has(story))
-  claim if stories.all_distinct(story => story) { is_ascending(result.unowned) }
   claim every number: Size {
     result.unowned.has(number) == (number < numbered.size and stories.has(numbered.key_at(number)))
   }
@@ -154,12 +154,16 @@ fn as_book(stories: [StoryId], owned: Set<StoryId>, numbered: Set<StoryId>) -> B
         == (number < numbered.size and stories[..done].has(numbered.key_at(number)))
     }
 
-    invariant if stories.all_distinct(each => each) { unowned.all_distinct(number => number) }
+    invariant unowned.all_distinct(number => number)
 
     if numbered.position(story) is some(number) { unowned.push(number) }
   }
 
-  Book { owned_count: stories.count(story => owned.has(story)), unowned: unowned.sorted() }
+  sorted = unowned.sorted()
+
+  // No number comes twice, so the list never fails Ascending's check.
+  prove every at in 1..sorted.size { sorted[at - 1] < sorted[at] }
+  Book { owned_count: stories.count(story => owned.has(story)), unowned: sorted }
 }
 
 // Orders the books' stories so that those which are bound together stay together. The search then

@@ -5,7 +5,7 @@
 
 part beam, proofs/cover
 
-import ../numbers { inverted, is_ascending, merge }
+import ../numbers { Ascending, inverted, kept_where, merge }
 import ./improve { improve }
 import ./stock {
   Book, Cost, are_numbered, as_needed, fills_all, has_story, is_cheapest, is_held, repeats_in,
@@ -23,14 +23,14 @@ data Step { parent: Size, added: Size? }
 
 // Books that fill all the gaps so far.
 data Basket {
-  // Their stories that can still affect a later choice, in ascending order.
-  ahead: List<Size>,
+  // Their stories that can still affect a later choice.
+  ahead: Ascending,
   cost: Cost,
   step: Step,
 }
 
 // For each list of stories ahead, the cheapest way to it that's been found.
-type Cheapest = Map<List<Size>, (Cost, Step)>
+type Cheapest = Map<Ascending, (Cost, Step)>
 
 // Each gap has to be in some book, and each book has to have an unowned story. `room` is the total
 // weight of the baskets that are kept from one gap to the next, though one is always kept.
@@ -115,8 +115,6 @@ fn last_uses(books: [Book], suppliers: [List<Size>], gap_count: Size) -> List<Si
 }
 
 fn last_gap(book: Book, gap_count: Size) -> Size {
-  proved require is_ascending(book.unowned)
-
   claim result == 0 or result < gap_count
   claim every story in book.unowned { story >= gap_count or story <= result }
 
@@ -135,11 +133,9 @@ fn extend_baskets(
   spec stage = Stage { books, last_use, gap }
 
   proved require are_numbered(books, last_use.size)
-  proved require every basket in baskets { is_ascending(basket.ahead) }
   proved require every book: Size { suppliers.has(book) == has_story(books, book, gap) }
 
   claim result.all_distinct(basket => basket.ahead)
-  claim every basket in result { is_ascending(basket.ahead) }
   claim all_come_from(result, baskets, stage)
   claim if beam.is_exact() {
     (old beam).is_exact() and all_moves_are_in(result, baskets, stage)
@@ -195,23 +191,17 @@ fn as_baskets(take cheapest: Cheapest) -> List<Basket> {
 }
 
 // Leaves out the stories that no longer matter once this gap is filled.
-fn still_ahead(take stories: List<Size>, last_use: [Size], gap: Size) -> List<Size> {
-  proved require is_ascending(stories)
-
-  claim is_ascending(result)
+fn still_ahead(take stories: Ascending, last_use: [Size], gap: Size) -> Ascending {
   claim every story: Size {
     result.has(story) == ((old stories).has(story) and matters(story, last_use, gap + 1))
   }
 
-  stories.retain(story => last_use[story] > gap)
-  stories
+  kept_where(stories, story => last_use[story] > gap)
 }
 
 // Returns the stories that are ahead or in the book, and the basket's cost once it's added. Returns
 // none if the beam doesn't admit that.
-fn Basket.with_book(self, book: Book, gap: Size, beam: Beam) -> (List<Size>, Cost)? {
-  proved require is_ascending(@ahead) and is_ascending(book.unowned)
-
+fn Basket.with_book(self, book: Book, gap: Size, beam: Beam) -> (Ascending, Cost)? {
   claim result is not none or not beam.is_exact()
   claim if result is some((_, cost)) { cost.repeats == @repeats_with(book, gap) }
 
@@ -228,7 +218,7 @@ fn Basket.with_book(self, book: Book, gap: Size, beam: Beam) -> (List<Size>, Cos
   (merged, Cost { repeats, books: @cost.books + 1, stories })
 }
 
-fn keep_cheaper(edit cheapest: Cheapest, take ahead: List<Size>, cost: Cost, step: Step) {
+fn keep_cheaper(edit cheapest: Cheapest, take ahead: Ascending, cost: Cost, step: Step) {
   claim keeps_cheaper(old cheapest, cheapest, old ahead, cost, step)
 
   edit best = cheapest.get_or_insert(ahead, (cost, step))

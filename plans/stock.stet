@@ -1,14 +1,10 @@
 // The stock in the form that a plan's searches need, and what the proofs mean by its cheapest
 // books.
 
-import ../numbers { is_ascending }
+import ../numbers { Ascending }
 
 // A book in stock. The stories that the customer doesn't own are numbered, and the gaps come first.
-pub data Book {
-  owned_count: Size,
-  // In ascending order.
-  unowned: List<Size>,
-}
+pub data Book { owned_count: Size, unowned: Ascending }
 
 // The fields are compared in this order.
 pub data Cost { repeats: Int = 0, books: Int = 0, stories: Int = 0 }
@@ -17,7 +13,7 @@ Cost is Ordered
 
 pub spec fn are_numbered(books: [Book], story_count: Int) -> Bool {
   every book in books {
-    is_ascending(book.unowned) and every story in book.unowned { story < story_count }
+    every story in book.unowned { story < story_count }
   }
 }
 

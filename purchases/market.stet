@@ -1,6 +1,6 @@
 // A question about reading on, in the form that the searches need. Stories and books are numbered.
 
-pub type Ascending = List<Size> where every at in 1..it.size { it[at - 1] < it[at] }
+import ../numbers { Ascending }
 
 pub data Story {
   // The stories that come directly after it. Their numbers are higher.

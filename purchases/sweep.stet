@@ -5,7 +5,7 @@
 
 part proofs/sweep
 
-import ../numbers { is_ascending, merge }
+import ../numbers { Ascending, kept_where, merge }
 import ./market { Book, Cost, Market, Reach, Score, Story, is_within }
 import ./prices { is_affordable }
 import ./rivals { Rival, is_limit }
@@ -20,11 +20,10 @@ data Basket { score: Score = Score {}, last: Frozen<Link>? = none }
 // All that a later step needs to know about a basket.
 type Ahead {
   // Its stories that are still to be passed, or that a later book would repeat.
-  held: List<Size> = [],
+  held: Ascending = [],
   // The stories still to be passed that come directly after one that it can't get past.
-  blocked: List<Size> = [],
+  blocked: Ascending = [],
 }
-  claim is_ascending(@held) and is_ascending(@blocked)
 
 data Group { ahead: Ahead, baskets: List<Basket> }
 
@@ -212,8 +211,10 @@ fn compacted(
     invariant every each in (old groups)[..done] { is_joined(each, joined, stage) }
 
     if group.baskets.is_empty() { continue }
-    var held = take group.ahead.held
-    held.retain(each => (each >= story and market.lacks(each)) or ends[each] > book)
+    held = kept_where(
+      take group.ahead.held,
+      each => (each >= story and market.lacks(each)) or ends[each] > book,
+    )
     join(edit joined, Ahead { held, blocked: group.ahead.blocked }, group.baskets)
   }
 

@@ -65,7 +65,6 @@ spec fn Numbering.is_faithful(self) -> Bool {
 
 spec fn Numbering.stands_for(self, book: Book, stories: [StoryId]) -> Bool {
   book.owned_count == stories.count(story => @editions.is_in_any(story, @owned))
-    and is_ascending(book.unowned)
     and every number: Size {
       book.unowned.has(number) == (number < @numbered.size and stories.has(@story(number)))
     }

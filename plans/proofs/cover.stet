@@ -70,8 +70,8 @@ spec fn Basket.repeats_after(self, added: Size?, stage: Stage) -> Int {
   }
 }
 
-spec fn Basket.leads_to(self, ahead: [Size], added: Size?, stage: Stage) -> Bool {
-  is_ascending(ahead) and every story: Size {
+spec fn Basket.leads_to(self, ahead: Ascending, added: Size?, stage: Stage) -> Bool {
+  every story: Size {
     ahead.has(story)
       == (matters(story, stage.last_use, stage.gap + 1)
         and (@ahead.has(story) or (added is some(book) and has_story(stage.books, book, story))))
@@ -79,7 +79,13 @@ spec fn Basket.leads_to(self, ahead: [Size], added: Size?, stage: Stage) -> Bool
 }
 
 // Whether this is what the step's move makes of its parent.
-spec fn comes_from(ahead: [Size], cost: Cost, step: Step, before: [Basket], stage: Stage) -> Bool {
+spec fn comes_from(
+  ahead: Ascending,
+  cost: Cost,
+  step: Step,
+  before: [Basket],
+  stage: Stage,
+) -> Bool {
   step.parent < before.size
     and before[step.parent].may_add(step.added, stage)
     and before[step.parent].leads_to(ahead, step.added, stage)
@@ -128,7 +134,7 @@ spec fn are_matched(cheapest: Cheapest, parents: [Basket], stage: Stage) -> Bool
 spec fn keeps_cheaper(
   before: Cheapest,
   after: Cheapest,
-  ahead: List<Size>,
+  ahead: Ascending,
   cost: Cost,
   step: Step,
 ) -> Bool {
@@ -145,7 +151,7 @@ spec fn keeps_cheaper(
 proof fn move_is_kept(
   before: Cheapest,
   after: Cheapest,
-  ahead: List<Size>,
+  ahead: Ascending,
   cost: Cost,
   step: Step,
   baskets: [Basket],
@@ -171,10 +177,9 @@ spec fn lists_entries(baskets: [Basket], cheapest: Cheapest) -> Bool {
 }
 
 // Whether the bought books fill the gaps before the stage's, and leave just these stories ahead.
-spec fn stands_for(ahead: [Size], bought: [Size], stage: Stage) -> Bool {
+spec fn stands_for(ahead: Ascending, bought: [Size], stage: Stage) -> Bool {
   every book in bought { book < stage.books.size }
     and bought.all_distinct(book => book)
-    and is_ascending(ahead)
     and fills_all(stage.books, bought, stage.gap)
     and every story: Size {
       ahead.has(story)
@@ -218,7 +223,7 @@ spec fn miss_nothing(baskets: [Basket], stage: Stage, gap_count: Size) -> Bool {
   }
 }
 
-proof fn first_is_the_gap(ahead: [Size], bought: [Size], stage: Stage, gap_count: Size) {
+proof fn first_is_the_gap(ahead: Ascending, bought: [Size], stage: Stage, gap_count: Size) {
   require stage.is_open(gap_count)
   require stands_for(ahead, bought, stage)
 
@@ -227,7 +232,13 @@ proof fn first_is_the_gap(ahead: [Size], bought: [Size], stage: Stage, gap_count
 }
 
 // What's ahead is all that's needed to count a new book's repeats.
-proof fn ahead_is_enough(ahead: [Size], bought: [Size], book: Size, stage: Stage, gap_count: Size) {
+proof fn ahead_is_enough(
+  ahead: Ascending,
+  bought: [Size],
+  book: Size,
+  stage: Stage,
+  gap_count: Size,
+) {
   require stage.is_open(gap_count)
   require stands_for(ahead, bought, stage)
   require has_story(stage.books, book, stage.gap), not is_held(stage.books, bought, stage.gap)
@@ -248,7 +259,7 @@ proof fn move_is_right(
   parent: Basket,
   bought: [Size],
   added: Size?,
-  ahead: [Size],
+  ahead: Ascending,
   stage: Stage,
   gap_count: Size,
 ) {
