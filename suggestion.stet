@@ -89,6 +89,60 @@ pub spec fn is_first_with(
   }
 }
 
+// The books that have been accounted for so far, and all of their stories.
+type Ledger { books: List<Suggestion> = [], planned: Set<StoryId> = Set() }
+
+// Accounts for one more book, which is bought after the others.
+fn Ledger.add(
+  edit self,
+  editions: Editions,
+  edition: EditionId,
+  owned: Set<StoryId>,
+  gaps: Set<StoryId>,
+  owned_books: ProofOnly<List<EditionId>>,
+  wanted: ProofOnly<List<StoryId>>,
+) fails Unknown {
+  proved require @is_exact(editions, owned_books, wanted)
+  proved require every story: StoryId { owned.has(story) == editions.is_in_any(story, owned_books) }
+  proved require every story: StoryId {
+    gaps.has(story) == (wanted.has(story) and not owned.has(story))
+  }
+
+  claim succeeds == editions.has(edition)
+  claim if succeeds { @is_exact(editions, owned_books, wanted) }
+  claim if succeeds {
+    @books.last() is some(book) and book.edition == edition and @books == old @books + [book]
+  }
+
+  stories = editions.look_up(edition)
+  suggestion = describe(edition, stories, owned, gaps, @planned)
+  proof description_is_exact(
+    editions, suggestion, owned_books, wanted, @books, owned, gaps, @planned,
+  )
+  @books.push(suggestion)
+  @planned.extend(stories)
+}
+
+fn describe(
+  edition: EditionId,
+  stories: [StoryId],
+  owned: Set<StoryId>,
+  gaps: Set<StoryId>,
+  planned: Set<StoryId>,
+) -> Suggestion {
+  claim result.edition == edition and result.splits(stories, owned, gaps, planned)
+
+  Suggestion {
+    edition,
+    fills: stories.filter(story => gaps.has(story) and not planned.has(story)),
+    extras: stories.filter(
+      story => not (owned.has(story) or gaps.has(story) or planned.has(story))
+    ),
+    repeats: stories.filter(story => owned.has(story)),
+    repeats_in_plan: stories.filter(story => not owned.has(story) and planned.has(story)),
+  }
+}
+
 // Accounts for each of these books, for a customer who buys them in this order.
 pub fn describe_in_turn(
   editions: Editions,
@@ -109,20 +163,14 @@ pub fn describe_in_turn(
     every at, book in result { book.is_exact(editions, owned_books, wanted, result[..at]) }
   }
 
-  var books = List<Suggestion>(), planned = Set<StoryId>()
+  var ledger = Ledger {}
   for edition in bought {
-    invariant every story: StoryId { planned.has(story) == is_supplied(editions, books, story) }
+    invariant ledger.is_exact(editions, owned_books, wanted)
 
-    stories = editions.look_up(edition)
-    suggestion = describe(edition, stories, owned, gaps, planned)
-    proof description_is_exact(
-      editions, suggestion, owned_books, wanted, books, owned, gaps, planned,
-    )
-    books.push(suggestion)
-    planned.extend(stories)
+    ledger.add(editions, edition, owned, gaps, owned_books, wanted)
   }
 
-  books
+  ledger.books
 }
 
 // Goes through the wanted stories, and takes the first offered book for each that's still missing.
@@ -169,35 +217,29 @@ pub fn list_books(
   }
 
   sources = first_sources(editions, gaps, offered)
-  var books = List<Suggestion>(), planned = Set<StoryId>()
+  var ledger = Ledger {}
   for done, gap in wanted {
-    invariant every story: StoryId { planned.has(story) == is_supplied(editions, books, story) }
+    invariant ledger.is_exact(editions, owned_books, wanted)
     invariant every story in wanted[..done] {
-      planned.has(story) or source_of(story, gaps, sources) is none
+      ledger.planned.has(story) or source_of(story, gaps, sources) is none
     }
 
     // Each book so far fills a story in the part that's done, and no later book can. That keeps the
     // books in order.
-    invariant every book in books {
+    invariant every book in ledger.books {
       any first in book.fills { wanted[..done].has(first) }
     }
 
-    if not planned.has(gap) and source_of(gap, gaps, sources) is some(source) {
-      edition = offered[source]
-      stories = editions.look_up(edition)
-      suggestion = describe(edition, stories, owned, gaps, planned)
-      proof description_is_exact(
-        editions, suggestion, owned_books, wanted, books, owned, gaps, planned,
-      )
-      prove suggestion.fills.has(gap)
-      proof stays_in_order(books, suggestion, wanted, done)
-      books.push(suggestion)
-      planned.extend(stories)
+    if not ledger.planned.has(gap) and source_of(gap, gaps, sources) is some(source) {
+      spec before = ledger.books
+      ledger.add(editions, offered[source], owned, gaps, owned_books, proof_only(wanted))
+      prove ledger.books[before.size].fills.has(gap)
+      proof stays_in_order(before, ledger.books[before.size], wanted, done)
     }
   }
 
-  proof listed_repeats_add_up(editions, books, owned_books, wanted)
-  (books, unfilled(wanted, gaps, sources))
+  proof listed_repeats_add_up(editions, ledger.books, owned_books, wanted)
+  (ledger.books, unfilled(wanted, gaps, sources))
 }
 
 // For each gap, the position of the first book that has it.
@@ -265,24 +307,4 @@ fn unfilled(wanted: [StoryId], gaps: Set<StoryId>, sources: Sources) -> List<Sto
   }
 
   stories.keys()
-}
-
-fn describe(
-  edition: EditionId,
-  stories: [StoryId],
-  owned: Set<StoryId>,
-  gaps: Set<StoryId>,
-  planned: Set<StoryId>,
-) -> Suggestion {
-  claim result.edition == edition and result.splits(stories, owned, gaps, planned)
-
-  Suggestion {
-    edition,
-    fills: stories.filter(story => gaps.has(story) and not planned.has(story)),
-    extras: stories.filter(
-      story => not (owned.has(story) or gaps.has(story) or planned.has(story))
-    ),
-    repeats: stories.filter(story => owned.has(story)),
-    repeats_in_plan: stories.filter(story => not owned.has(story) and planned.has(story)),
-  }
 }

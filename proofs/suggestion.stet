@@ -17,6 +17,11 @@ spec fn Suggestion.splits(
     and @repeats_in_plan == stories.filter(story => not owned.has(story) and planned.has(story))
 }
 
+spec fn Ledger.is_exact(self, editions: Editions, owned: [EditionId], wanted: [StoryId]) -> Bool {
+  every at, book in @books { book.is_exact(editions, owned, wanted, @books[..at]) }
+    and every story: StoryId { @planned.has(story) == is_supplied(editions, @books, story) }
+}
+
 proof fn description_is_exact(
   editions: Editions,
   book: Suggestion,
