@@ -3,8 +3,8 @@ mod common;
 
 use bookshop::id;
 use common::{
-    bookshop, checked_plan, checked_plan_around, publish, repeat_count, sample, story, Rng,
-    SIDE_STORIES,
+    anthologies, bookshop, checked_plan, checked_plan_around, every_edition, first_stories,
+    publish, repeat_count, sample, story, Rng, SIDE_STORIES,
 };
 use stet_shelf::{stet::Limits, Catalog, Regular, Series, SeriesId, Shelf};
 
@@ -61,7 +61,7 @@ fn a_pick_of_100_000_stories_that_a_later_book_repeats() {
     let mut catalog = Catalog::with_defaults(stories.clone());
     publish(&mut catalog, stories[1..].to_vec());
     publish(&mut catalog, stories.clone());
-    let in_stock = sample(&catalog.editions, 100, &mut Rng(0));
+    let in_stock = every_edition(&catalog);
     let pick = Some(&in_stock[0]);
     let plan = checked_plan_around(&catalog, &Regular::default(), &stories, &in_stock, pick);
     assert!(plan.is_best && plan.books[1].repeats_in_plan == catalog.editions[0].stories);
@@ -69,7 +69,7 @@ fn a_pick_of_100_000_stories_that_a_later_book_repeats() {
 
 #[test]
 fn one_series_of_100_000_stories() {
-    let stories: Vec<_> = (0..100_000).map(|n| story(0, n)).collect();
+    let stories = first_stories(0, 100_000);
     let mut catalog = Catalog::with_defaults(stories.iter().rev().cloned().collect());
     catalog.series.push(Series::with_defaults(id("saga"), stories.clone()));
     let shelf = Shelf::new(&catalog).unwrap();
@@ -82,36 +82,31 @@ fn one_series_of_100_000_stories() {
 
 #[test]
 fn anthologies_that_overlap_at_random() {
-    let mut rng = Rng(2);
-    let stories: Vec<_> = (0..5000).map(|n| story(0, n)).collect();
-    let mut catalog = Catalog::with_defaults(stories.clone());
-    for _ in 0..5000 {
-        publish(&mut catalog, (0..20).map(|_| story(0, rng.below(5000))).collect());
-    }
-    let in_stock = sample(&catalog.editions, 100, &mut rng);
+    let catalog = anthologies(5000, 5000, 20, &mut Rng(2));
+    let in_stock = every_edition(&catalog);
     for count in [50, 5000] {
-        assert!(!checked_plan(&catalog, &Regular::default(), &stories[..count], &in_stock).is_best);
+        let wanted = &catalog.stories[..count];
+        assert!(!checked_plan(&catalog, &Regular::default(), wanted, &in_stock).is_best);
     }
 }
 
 #[test]
 fn complete_works_beside_single_volumes() {
-    let stories: Vec<_> = (0..10_000).map(|n| story(0, n)).collect();
+    let stories = first_stories(0, 10_000);
     let mut catalog = Catalog::with_defaults(stories.clone());
     for volume in stories.chunks(1).chain(stories.chunks(10_000)) {
         publish(&mut catalog, volume.to_vec());
     }
-    let in_stock: Vec<_> = catalog.editions.iter().map(|book| book.id.clone()).collect();
+    let in_stock = every_edition(&catalog);
     let plan = checked_plan(&catalog, &Regular::default(), &stories, &in_stock);
     assert!(plan.is_best && plan.books.len() == 1);
 }
 
 /// Each edition has one of the first ten stories, and 30 others.
 fn reprinted_classics(editions: usize, rng: &mut Rng) -> Catalog {
-    let mut catalog = Catalog::with_defaults((0..2000).map(|n| story(0, n)).collect());
-    for edition in 0..editions {
-        let padding = (0..30).map(|_| story(0, rng.below(2000)));
-        publish(&mut catalog, padding.chain([story(0, edition % 10)]).collect());
+    let mut catalog = anthologies(2000, editions, 30, rng);
+    for (at, padding) in std::mem::take(&mut catalog.editions).into_iter().enumerate() {
+        publish(&mut catalog, [padding.stories, vec![story(0, at % 10)]].concat());
     }
     catalog
 }
@@ -119,7 +114,7 @@ fn reprinted_classics(editions: usize, rng: &mut Rng) -> Catalog {
 /// Asks for the first `wanted` stories, and fails if that takes more than 64 MB.
 fn plan_in_little_memory(catalog: &Catalog, wanted: usize) {
     let shelf = Shelf::new(catalog).unwrap();
-    let in_stock: Vec<_> = catalog.editions.iter().map(|book| book.id.clone()).collect();
+    let in_stock = every_edition(catalog);
     let ask = || shelf.suggest_books(&Regular::default(), &catalog.stories[..wanted], &in_stock);
     assert!(Limits::new().memory(64 << 20).run(ask).unwrap().unavailable.is_empty());
 }
@@ -133,10 +128,7 @@ fn a_short_wish_list_of_much_reprinted_stories_takes_little_memory() {
 fn memory_stays_small_whether_the_books_are_many_or_long() {
     let mut rng = Rng(4);
     for (stories, editions, size) in [(60, 3000, 12), (500, 3000, 30), (3000, 600, 600)] {
-        let mut catalog = Catalog::with_defaults((0..stories).map(|n| story(0, n)).collect());
-        for _ in 0..editions {
-            publish(&mut catalog, (0..size).map(|_| story(0, rng.below(stories))).collect());
-        }
+        let catalog = anthologies(stories, editions, size, &mut rng);
         for wanted in [3, 30] {
             println!("{wanted} of {stories} stories, in {editions} editions of {size}");
             plan_in_little_memory(&catalog, wanted);

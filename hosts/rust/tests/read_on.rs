@@ -2,7 +2,7 @@
 mod common;
 
 use bookshop::id;
-use common::{bookshop, publish, sample, story, Rng};
+use common::{bookshop, first_stories, publish, sample, story, tangled_series, Rng};
 use std::collections::{HashMap, HashSet};
 use std::time::Instant;
 use stet_shelf::{
@@ -93,7 +93,7 @@ fn five_series(longest: usize, rng: &mut Rng) -> Catalog {
     let by_date = (0..40).flat_map(|n| (0..5).map(move |series| story(series, n)));
     let mut catalog = Catalog::with_defaults(by_date.collect());
     for series in 0..5 {
-        let novels: Vec<_> = (0..40).map(|n| story(series, n)).collect();
+        let novels = first_stories(series, 40);
         for most in [1, longest, longest, longest, longest, longest] {
             let mut left = &novels[..];
             while !left.is_empty() {
@@ -195,18 +195,6 @@ fn five_series_of_40_novels_get_the_best_purchase_and_are_sure_of_it() {
     }
 }
 
-/// One series, of novels and side stories, in anthologies that each have up to `size` of them.
-fn tangle(novels: usize, sides: usize, books: usize, size: usize, rng: &mut Rng) -> Catalog {
-    let stories: Vec<_> = (0..novels + sides).map(|n| story(0, n)).collect();
-    let mut catalog = Catalog::with_defaults(stories.clone());
-    for _ in 0..books {
-        publish(&mut catalog, (0..size).map(|_| story(0, rng.below(novels + sides))).collect());
-    }
-    let (stories, side_stories) = (stories[..novels].to_vec(), stories[novels..].to_vec());
-    catalog.series.push(Series { id: id("tangle"), stories, side_stories });
-    catalog
-}
-
 fn newcomer<'a>(catalog: &'a Catalog, rng: &mut Rng) -> Visit<'a> {
     let offers = priced(sample(&catalog.editions, 100, rng), || 500 + rng.below(2000));
     Visit::new(catalog, 1, Regular::default(), offers)
@@ -216,7 +204,7 @@ fn newcomer<'a>(catalog: &'a Catalog, rng: &mut Rng) -> Visit<'a> {
 fn sixteen_editions_are_sure_however_long_and_tangled() {
     let mut rng = Rng(6);
     for (novels, sides, size) in [(20, 180, 40), (100, 99_900, 6000), (50_000, 50_000, 70_000)] {
-        let catalog = tangle(novels, sides, 16, size, &mut rng);
+        let catalog = tangled_series(novels, sides, 16, size, &mut rng);
         assert!(newcomer(&catalog, &mut rng).ask(Some(12_000)).0.is_best);
     }
 }
@@ -227,7 +215,7 @@ fn tangled_stock_is_unsure_but_no_worse_than_any_one_book() {
     for (novels, sides, books, size) in
         [(200, 0, 2000, 12), (20, 180, 400, 12), (0, 5000, 500, 200)]
     {
-        let catalog = tangle(novels, sides, books, size, &mut rng);
+        let catalog = tangled_series(novels, sides, books, size, &mut rng);
         let visit = newcomer(&catalog, &mut rng);
         let ranks: Vec<_> =
             visit.offers.chunks(1).map(|one| visit.rank(visit.series, one)).collect();
@@ -260,7 +248,7 @@ fn a_shop_of_100_000_stories_and_140_000_offers() {
 #[test]
 fn one_series_of_100_000_novels_that_are_sold_singly() {
     let mut rng = Rng(8);
-    let mut catalog = tangle(100_000, 0, 0, 0, &mut rng);
+    let mut catalog = tangled_series(100_000, 0, 0, 0, &mut rng);
     for n in 0..100_000 {
         publish(&mut catalog, vec![story(0, n)]);
     }
@@ -273,6 +261,6 @@ fn one_series_of_100_000_novels_that_are_sold_singly() {
 #[test]
 fn a_tangle_of_100_000_side_stories_and_140_000_offers() {
     let mut rng = Rng(9);
-    let catalog = tangle(0, 100_000, 140_000, 5, &mut rng);
+    let catalog = tangled_series(0, 100_000, 140_000, 5, &mut rng);
     assert!(newcomer(&catalog, &mut rng).ask(Some(1_000_000)).0.within_reach.len() > 9000);
 }

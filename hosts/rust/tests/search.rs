@@ -1,7 +1,10 @@
 //! How good a plan is, around and beyond the point where the search starts to drop baskets.
 mod common;
 
-use common::{checked_plan, checked_plan_around, publish, repeat_count, sample, story, Rng};
+use common::{
+    all_but, checked_plan, checked_plan_around, every_edition, first_stories, publish,
+    publish_anthology, repeat_count, Rng,
+};
 use std::collections::{HashMap, HashSet};
 use stet_shelf::{Catalog, Edition, EditionId, Plan, Regular, StoryId};
 
@@ -15,17 +18,17 @@ struct Question {
 impl Question {
     /// Anthologies of about `size` stories overlap at random, and the regular owns none of them.
     fn tangled(stories: usize, wanted: usize, books: usize, size: usize, rng: &mut Rng) -> Self {
-        let mut catalog = Catalog::with_defaults((0..stories).map(|n| story(0, n)).collect());
+        let pool = first_stories(0, stories);
+        let mut catalog = Catalog::with_defaults(pool.clone());
         for _ in 0..books {
-            let count = size - 1 + rng.below(3);
-            publish(&mut catalog, (0..count).map(|_| story(0, rng.below(stories))).collect());
+            publish_anthology(&mut catalog, &pool, size - 1 + rng.below(3), rng);
         }
-        let wanted = catalog.stories[..wanted].to_vec();
+        let wanted = pool[..wanted].to_vec();
         Question { catalog, regular: Regular::default(), wanted }
     }
 
     fn owning(mut self, stories: usize) -> Self {
-        publish(&mut self.catalog, (0..stories).map(|n| story(0, n)).collect());
+        publish(&mut self.catalog, first_stories(0, stories));
         self.regular.owned.push(self.catalog.editions.last().unwrap().id.clone());
         self
     }
@@ -42,13 +45,13 @@ impl Question {
     }
 
     fn plan(&self) -> Plan {
-        let in_stock = sample(&self.catalog.editions, 100, &mut Rng(0));
+        let in_stock = every_edition(&self.catalog);
         checked_plan(&self.catalog, &self.regular, &self.wanted, &in_stock)
     }
 
     /// Returns the part of the plan that follows the pick.
     fn plan_after(&self, pick: &EditionId) -> Plan {
-        let in_stock = sample(&self.catalog.editions, 100, &mut Rng(0));
+        let in_stock = every_edition(&self.catalog);
         let mut plan =
             checked_plan_around(&self.catalog, &self.regular, &self.wanted, &in_stock, Some(pick));
         plan.books.remove(0);
@@ -93,12 +96,12 @@ impl Question {
         let wanted: HashSet<_> = self.wanted.iter().collect();
         let mut total = 0;
         loop {
-            let offers = self.catalog.editions.iter().map(|book| {
+            let candidates = self.catalog.editions.iter().map(|book| {
                 let new: Vec<_> = book.stories.iter().filter(|id| !held.contains(id)).collect();
                 let fills = new.iter().filter(|id| wanted.contains(*id)).count();
                 (book.stories.len() - new.len(), fills, new)
             });
-            let best = offers
+            let best = candidates
                 .filter(|(_, fills, _)| *fills > 0)
                 .min_by(|a, b| (a.0 * b.1, b.1).cmp(&(b.0 * a.1, a.1)));
             let Some((repeats, _, new)) = best else { return total };
@@ -168,10 +171,10 @@ fn two_authors_cost_no_more_repeats_together_than_apart() {
     let mut rng = Rng(7);
     let mut question = Question::tangled(200, 200, 200, 8, &mut rng);
     let first = question.wanted.clone();
-    let second: Vec<_> = (0..200).map(|n| story(1, n)).collect();
+    let second = first_stories(1, 200);
     question.catalog.stories.extend(second.clone());
     for _ in 0..200 {
-        publish(&mut question.catalog, (0..4).map(|_| story(1, rng.below(200))).collect());
+        publish_anthology(&mut question.catalog, &second, 4, &mut rng);
     }
     let mut repeats_for = |wanted: &[StoryId]| {
         question.wanted = wanted.to_vec();
@@ -188,11 +191,10 @@ fn nor_do_two_whose_collected_editions_narrow_the_search() {
     let mut question = Question::tangled(0, 0, 0, 0, &mut rng);
     let mut authors = vec![];
     for (author, selections, collected) in [(0, 400, 30), (1, 100, 4), (2, 40, 60)] {
-        let poems: Vec<_> = (0..150).map(|n| story(author, n)).collect();
+        let poems = first_stories(author, 150);
         question.catalog.stories.extend(poems.clone());
         for size in [vec![5; selections], vec![300; collected]].concat() {
-            let stories = (0..size).map(|_| story(author, rng.below(150))).collect();
-            publish(&mut question.catalog, stories);
+            publish_anthology(&mut question.catalog, &poems, size, &mut rng);
         }
         authors.push(poems);
     }
@@ -258,10 +260,7 @@ fn nor_than_one_whose_volumes_are_as_short_as_the_anthologies() {
 /// Adds an edition that lacks five stories. Returns the repeats for someone who buys it, and then
 /// chooses greedily.
 fn add_nearly_complete(question: &mut Question, rng: &mut Rng) -> usize {
-    let mut stories = question.wanted.clone();
-    for _ in 0..5 {
-        stories.swap_remove(rng.below(stories.len()));
-    }
+    let stories = all_but(5, &question.wanted, rng);
     let repeats = question.owned().iter().filter(|id| stories.contains(id)).count();
     publish(&mut question.catalog, stories);
     question.regular.owned.push(question.catalog.editions.last().unwrap().id.clone());

@@ -2,14 +2,17 @@
 mod common;
 
 use bookshop::id;
-use common::{publish, repeat_count, sample, story, Rng};
+use common::{
+    all_but, every_edition, first_stories, publish, publish_anthology, repeat_count, story,
+    tangled_series, Rng,
+};
 use std::time::{Duration, Instant};
-use stet_shelf::{Catalog, Offer, Plan, Regular, Series, Shelf};
+use stet_shelf::{Catalog, Offer, Plan, Regular, Shelf};
 
 /// Plans for a newcomer who wants everything, and has perhaps picked the edition at this position.
 fn timed_plan(catalog: &Catalog, pick: Option<usize>) -> (Plan, Duration) {
     let (shelf, ann, wanted) = (Shelf::new(catalog).unwrap(), Regular::default(), &catalog.stories);
-    let in_stock = sample(&catalog.editions, 100, &mut Rng(0));
+    let in_stock = every_edition(catalog);
     let started = Instant::now();
     let plan = match pick {
         Some(at) => shelf.suggest_books_around(&ann, wanted, &in_stock, &in_stock[at]),
@@ -27,7 +30,7 @@ fn plan_within(limit: Duration, catalog: &Catalog, pick: Option<usize>) -> Plan 
 
 #[test]
 fn a_plan_for_the_poems_takes_under_a_second() {
-    let mut catalog = Catalog::with_defaults((0..1800).map(|n| story(0, n)).collect());
+    let mut catalog = Catalog::with_defaults(first_stories(0, 1800));
     for k in 0..600 {
         publish(&mut catalog, (0..12).map(|j| story(0, (3 * k + 7 * j * j) % 1800)).collect());
     }
@@ -52,17 +55,13 @@ fn among_selections_and_nearly_complete_editions_a_pick_takes_about_as_long() {
         (5000, 20_000, 8, 10, 5),
         (10_000, 3000, 12, 5, 5),
     ] {
-        let mut catalog = Catalog::with_defaults((0..poems).map(|n| story(0, n)).collect());
-        let sizes = [vec![poems / 5, poems], vec![size; selections]].concat();
-        for size in sizes {
-            publish(&mut catalog, (0..size).map(|_| story(0, rng.below(poems))).collect());
+        let pool = first_stories(0, poems);
+        let mut catalog = Catalog::with_defaults(pool.clone());
+        for size in [vec![poems / 5, poems], vec![size; selections]].concat() {
+            publish_anthology(&mut catalog, &pool, size, &mut rng);
         }
         for _ in 0..collected {
-            let mut stories = catalog.stories.clone();
-            for _ in 0..lacking {
-                stories.swap_remove(rng.below(stories.len()));
-            }
-            publish(&mut catalog, stories);
+            publish(&mut catalog, all_but(lacking, &pool, &mut rng));
         }
 
         // The picks are a long selection, a very long one, a usual one and a collected edition.
@@ -76,13 +75,8 @@ fn among_selections_and_nearly_complete_editions_a_pick_takes_about_as_long() {
 #[test]
 fn a_small_budget_does_not_wait_for_a_quote_for_everything() {
     let mut rng = Rng(2);
-    let stories: Vec<_> = (0..30_000).map(|n| story(0, n)).collect();
-    let mut catalog = Catalog::with_defaults(stories.clone());
-    for _ in 0..60_000 {
-        publish(&mut catalog, (0..5).map(|_| story(0, rng.below(30_000))).collect());
-    }
-    catalog.series.push(Series { id: id("tangle"), stories: vec![], side_stories: stories });
-    let offers: Vec<_> = sample(&catalog.editions, 100, &mut Rng(0))
+    let catalog = tangled_series(0, 30_000, 60_000, 5, &mut rng);
+    let offers: Vec<_> = every_edition(&catalog)
         .into_iter()
         .map(|edition| Offer { edition, price: 500 + rng.below(2000) as u32 })
         .collect();

@@ -2,7 +2,7 @@
 mod common;
 
 use bookshop::id;
-use common::{publish, sample, story, Rng};
+use common::{first_stories, publish, publish_anthology, sample, story, Rng};
 use stet_shelf::{
     Catalog, EditionId, Offer, Precedence, Purchase, Regular, Series, SeriesId, Shelf, Stop,
     StoryId,
@@ -19,7 +19,7 @@ fn ask(catalog: &Catalog, prices: impl Iterator<Item = u32>, budget: Option<u64>
 
 #[test]
 fn more_money_buys_at_least_as_many_of_the_tales_as_it_would_singly() {
-    let tales: Vec<_> = (0..25).map(|n| story(0, n)).collect();
+    let tales = first_stories(0, 25);
     let mut catalog = Catalog::with_defaults(tales.clone());
     for single in tales.chunks(1) {
         publish(&mut catalog, single.to_vec());
@@ -41,7 +41,7 @@ fn more_money_buys_at_least_as_many_of_the_tales_as_it_would_singly() {
 #[test]
 fn in_the_plain_way_a_tie_goes_to_the_book_offered_first() {
     // Each story is in two pairs, and the one that has its sequel is offered first.
-    let tales: Vec<_> = (0..100).map(|n| story(0, n)).collect();
+    let tales = first_stories(0, 100);
     let mut catalog = Catalog::with_defaults(tales.clone());
     for pair in tales.windows(2).rev() {
         publish(&mut catalog, pair.to_vec());
@@ -57,8 +57,8 @@ fn in_the_plain_way_a_tie_goes_to_the_book_offered_first() {
 
 /// Novels are sold singly and in threes, and side stories singly, in fives and with a novel each.
 fn saga(novels: usize, side_stories: usize) -> Catalog {
-    let novels: Vec<_> = (0..novels).map(|n| story(0, n)).collect();
-    let sides: Vec<_> = (0..side_stories).map(|n| story(1, n)).collect();
+    let novels = first_stories(0, novels);
+    let sides = first_stories(1, side_stories);
     let mut catalog = Catalog::with_defaults([&novels[..], &sides].concat());
     for (stories, size) in [(&novels, 1), (&novels, 3), (&sides, 1), (&sides, 5)] {
         stories.chunks(size).for_each(|book| publish(&mut catalog, book.to_vec()));
@@ -129,7 +129,7 @@ impl Visit {
         for series in 0..3 {
             catalog.series.push(Series {
                 id: id(&format!("series {series}")),
-                stories: (0..novels).map(|n| story(series, n)).collect(),
+                stories: first_stories(series, novels),
                 side_stories: (novels..length).map(|n| story(series, n)).collect(),
             });
             let (a, b) = (rng.below(stories.len()), rng.below(stories.len()));
@@ -143,8 +143,7 @@ impl Visit {
         }
         let size = 4 + rng.below(12);
         for _ in 0..80 + rng.below(120) {
-            let collection = (0..size).map(|_| stories[rng.below(stories.len())].clone());
-            publish(&mut catalog, collection.collect());
+            publish_anthology(&mut catalog, &stories, size, rng);
         }
 
         let (each_story, mut offers) = ([0, 100, 200][rng.below(3)], vec![]);

@@ -18,11 +18,54 @@ pub fn story(series: usize, number: usize) -> StoryId {
     id(&format!("story {series}.{number}"))
 }
 
+pub fn first_stories(series: usize, count: usize) -> Vec<StoryId> {
+    (0..count).map(|number| story(series, number)).collect()
+}
+
 pub fn publish(catalog: &mut Catalog, mut stories: Vec<StoryId>) {
     stories.sort();
     stories.dedup();
     let id = id(&format!("edition {}", catalog.editions.len()));
     catalog.editions.push(Edition { id, stories });
+}
+
+/// Draws `size` stories from `pool`. Some may be drawn twice, and then the book is shorter.
+pub fn publish_anthology(catalog: &mut Catalog, pool: &[StoryId], size: usize, rng: &mut Rng) {
+    publish(catalog, (0..size).map(|_| pool[rng.below(pool.len())].clone()).collect());
+}
+
+/// Leaves out `count` of these stories, at random.
+pub fn all_but(count: usize, stories: &[StoryId], rng: &mut Rng) -> Vec<StoryId> {
+    let mut kept = stories.to_vec();
+    for _ in 0..count {
+        kept.swap_remove(rng.below(kept.len()));
+    }
+    kept
+}
+
+/// Stories that are in no series, in anthologies that each have up to `size` of them.
+pub fn anthologies(stories: usize, books: usize, size: usize, rng: &mut Rng) -> Catalog {
+    let pool = first_stories(0, stories);
+    let mut catalog = Catalog::with_defaults(pool.clone());
+    for _ in 0..books {
+        publish_anthology(&mut catalog, &pool, size, rng);
+    }
+    catalog
+}
+
+/// The same, but the stories are the novels and the side stories of one series.
+pub fn tangled_series(
+    novels: usize,
+    sides: usize,
+    books: usize,
+    size: usize,
+    rng: &mut Rng,
+) -> Catalog {
+    let mut catalog = anthologies(novels + sides, books, size, rng);
+    let (stories, side_stories) =
+        (catalog.stories[..novels].to_vec(), catalog.stories[novels..].to_vec());
+    catalog.series.push(Series { id: id("tangle"), stories, side_stories });
+    catalog
 }
 
 const NOVELS: usize = 15;
@@ -35,7 +78,7 @@ pub fn bookshop(series_count: usize, rng: &mut Rng) -> Catalog {
         (0..NOVELS + SIDE_STORIES).flat_map(|n| (0..series_count).map(move |s| story(s, n)));
     let mut catalog = Catalog::with_defaults(by_date.collect());
     for series in 0..series_count {
-        let novels: Vec<_> = (0..NOVELS).map(|n| story(series, n)).collect();
+        let novels = first_stories(series, NOVELS);
         let side_stories: Vec<_> = (0..SIDE_STORIES).map(|n| story(series, NOVELS + n)).collect();
         for novel in &novels {
             publish(&mut catalog, vec![novel.clone()]);
@@ -58,6 +101,11 @@ pub fn bookshop(series_count: usize, rng: &mut Rng) -> Catalog {
     catalog
 }
 
+pub fn every_edition(catalog: &Catalog) -> Vec<EditionId> {
+    catalog.editions.iter().map(|book| book.id.clone()).collect()
+}
+
+/// Chooses about this percentage of the editions, at random.
 pub fn sample(editions: &[Edition], percent: usize, rng: &mut Rng) -> Vec<EditionId> {
     editions.iter().filter(|_| rng.below(100) < percent).map(|book| book.id.clone()).collect()
 }
