@@ -2,37 +2,25 @@
 mod common;
 
 use bookshop::id;
-use common::{bookshop, first_stories, publish, sample, story, tangled_series, Rng};
-use std::collections::{HashMap, HashSet};
-use std::time::Instant;
-use stet_shelf::{
-    stet::Limits, Catalog, EditionId, Offer, Purchase, Regular, Series, Shelf, StoryId,
+use common::{
+    bookshop, every_edition, first_stories, priced, publish, sample, story, tangled_series,
+    usual_prices, Rng, Visit,
 };
+use std::collections::{HashMap, HashSet};
+use std::iter::{repeat, repeat_with};
+use std::time::Instant;
+use stet_shelf::{stet::Limits, Catalog, EditionId, Offer, Purchase, Regular, Series, StoryId};
 
 /// Minus the main stories within reach, minus all of those, the total, the repeats and the books.
 /// The best purchase has the least.
 type Rank = [i64; 5];
 
-/// A question about the first few series of a catalog that has no other precedences.
-struct Visit<'a> {
-    shelf: Shelf,
-    series: &'a [Series],
-    regular: Regular,
-    offers: Vec<Offer>,
-    contents: HashMap<&'a EditionId, &'a Vec<StoryId>>,
-}
-
-impl<'a> Visit<'a> {
-    fn new(catalog: &'a Catalog, series: usize, regular: Regular, offers: Vec<Offer>) -> Self {
-        let contents = catalog.editions.iter().map(|book| (&book.id, &book.stories)).collect();
-        let shelf = Shelf::new(catalog).unwrap();
-        Visit { shelf, series: &catalog.series[..series], regular, offers, contents }
-    }
-
+impl Visit {
+    /// This assumes that only the series put stories in order, and that they share none.
     fn rank(&self, series: &[Series], bought: &[Offer]) -> Rank {
         let mut held: HashSet<_> =
-            self.regular.owned.iter().flat_map(|book| self.contents[book]).collect();
-        let added = bought.iter().flat_map(|offer| self.contents[&offer.edition]);
+            self.regular.owned.iter().flat_map(|book| self.stories_in(book)).collect();
+        let added = bought.iter().flat_map(|offer| self.stories_in(&offer.edition));
         let repeats = added.filter(|story| !held.insert(story)).count();
         let read: HashSet<_> = self.regular.finished.iter().collect();
         let at_hand = |story: &&StoryId| held.contains(story) || read.contains(story);
@@ -45,22 +33,19 @@ impl<'a> Visit<'a> {
     }
 
     /// Asks in at most 256 MB, and checks what holds whether or not the answer is sure.
-    fn ask(&self, budget: Option<u64>) -> (Purchase, Rank) {
-        let ids: Vec<_> = self.series.iter().map(|series| series.id.clone()).collect();
+    fn checked_purchase(&self, budget: Option<u64>) -> (Purchase, Rank) {
         let started = Instant::now();
-        let ask = || self.shelf.read_on(&self.regular, &ids, &self.offers, budget);
-        let purchase = Limits::new().memory(256 << 20).run(ask).unwrap();
+        let purchase = Limits::new().memory(256 << 20).run(|| self.ask(budget));
         let time = started.elapsed();
 
         let books = purchase.books.iter();
         let bought: Vec<_> = books
             .map(|each| Offer { edition: each.book.edition.clone(), price: each.price })
             .collect();
-        let rank = self.rank(self.series, &bought);
+        let rank = self.rank(self.series(), &bought);
         println!(
             "{} series, {budget:?}: {rank:?}, sure: {}, {time:?}",
-            ids.len(),
-            purchase.is_best
+            self.series_count, purchase.is_best
         );
         assert_eq!(
             [-rank[1], rank[2]],
@@ -68,7 +53,7 @@ impl<'a> Visit<'a> {
         );
         assert!(purchase.total <= budget.unwrap_or(u64::MAX));
         if budget.is_none() {
-            assert_eq!(rank[..2], self.rank(self.series, &self.offers)[..2]);
+            assert_eq!(rank[..2], self.rank(self.series(), &self.offers)[..2]);
         }
 
         // Each book fills a story that no other has.
@@ -81,10 +66,6 @@ impl<'a> Visit<'a> {
             .any(|story| !again.contains(story))));
         (purchase, rank)
     }
-}
-
-fn priced(editions: Vec<EditionId>, mut price: impl FnMut() -> usize) -> Vec<Offer> {
-    editions.into_iter().map(|edition| Offer { edition, price: price() as u32 }).collect()
 }
 
 /// Five series of 40 novels, published in turn. Each novel is in six editions, of which one has it
@@ -110,7 +91,7 @@ fn five_series(longest: usize, rng: &mut Rng) -> Catalog {
 /// For each number of stories, the best purchase that reaches that many in one series. From each
 /// purchase, it tries every book with the novel that's next, and keeps the best for what's then held.
 fn best_by_reach(visit: &Visit, series: &Series) -> HashMap<i64, Rank> {
-    let stories = |book: &EditionId| visit.contents[book].iter();
+    let stories = |book: &EditionId| visit.stories_in(book).iter();
     let bits = |of: &mut dyn Iterator<Item = &StoryId>| -> u64 {
         of.filter_map(|story| series.stories.iter().position(|each| each == story))
             .fold(0, |bits, at| bits | 1 << at)
@@ -173,11 +154,11 @@ fn five_series_of_40_novels_get_the_best_purchase_and_are_sure_of_it() {
         };
         // Prices are either often tied, or hardly ever.
         let dearest = [4, 1_000_000_001][round / 18];
-        let offers = priced(sample(&catalog.editions, 100, &mut rng), || rng.below(dearest));
-        let visit = Visit::new(&catalog, 5, regular, offers);
+        let offers = priced(every_edition(&catalog), repeat_with(|| rng.below(dearest) as u32));
+        let visit = Visit::new(catalog, 5, regular, offers);
 
         let mut best = HashMap::from([(0, [0; 5])]);
-        for series in &catalog.series {
+        for series in visit.series() {
             let (before, more) = (std::mem::take(&mut best), best_by_reach(&visit, series));
             for (a, b) in before.values().flat_map(|a| more.values().map(move |b| (a, b))) {
                 let both: Rank = std::array::from_fn(|at| a[at] + b[at]);
@@ -187,7 +168,7 @@ fn five_series_of_40_novels_get_the_best_purchase_and_are_sure_of_it() {
 
         let all = best.values().min().unwrap()[2] as u64;
         for budget in [None, Some(0), Some(all / 3), Some(all.saturating_sub(1)), Some(u64::MAX)] {
-            let (purchase, rank) = visit.ask(budget);
+            let (purchase, rank) = visit.checked_purchase(budget);
             let affordable = best.values().filter(|rank| rank[2] as u64 <= budget.unwrap_or(all));
             assert!(purchase.is_best);
             assert_eq!(Some(&rank), affordable.min(), "in round {round}");
@@ -195,17 +176,13 @@ fn five_series_of_40_novels_get_the_best_purchase_and_are_sure_of_it() {
     }
 }
 
-fn newcomer<'a>(catalog: &'a Catalog, rng: &mut Rng) -> Visit<'a> {
-    let offers = priced(sample(&catalog.editions, 100, rng), || 500 + rng.below(2000));
-    Visit::new(catalog, 1, Regular::default(), offers)
-}
-
 #[test]
 fn sixteen_editions_are_sure_however_long_and_tangled() {
     let mut rng = Rng(6);
     for (novels, sides, size) in [(20, 180, 40), (100, 99_900, 6000), (50_000, 50_000, 70_000)] {
         let catalog = tangled_series(novels, sides, 16, size, &mut rng);
-        assert!(newcomer(&catalog, &mut rng).ask(Some(12_000)).0.is_best);
+        let visit = Visit::by_newcomer(catalog, usual_prices(&mut rng));
+        assert!(visit.checked_purchase(Some(12_000)).0.is_best);
     }
 }
 
@@ -216,11 +193,11 @@ fn tangled_stock_is_unsure_but_no_worse_than_any_one_book() {
         [(200, 0, 2000, 12), (20, 180, 400, 12), (0, 5000, 500, 200)]
     {
         let catalog = tangled_series(novels, sides, books, size, &mut rng);
-        let visit = newcomer(&catalog, &mut rng);
+        let visit = Visit::by_newcomer(catalog, usual_prices(&mut rng));
         let ranks: Vec<_> =
-            visit.offers.chunks(1).map(|one| visit.rank(visit.series, one)).collect();
+            visit.offers.chunks(1).map(|one| visit.rank(visit.series(), one)).collect();
         for budget in [Some(2400), Some(20_000), None] {
-            let (purchase, rank) = visit.ask(budget);
+            let (purchase, rank) = visit.checked_purchase(budget);
             let mut affordable =
                 ranks.iter().filter(|one| one[2] as u64 <= budget.unwrap_or(u64::MAX));
             assert!(affordable.all(|one| rank <= *one));
@@ -233,14 +210,14 @@ fn tangled_stock_is_unsure_but_no_worse_than_any_one_book() {
 fn a_shop_of_100_000_stories_and_140_000_offers() {
     let mut rng = Rng(1);
     let catalog = bookshop(5000, &mut rng);
-    let offers = priced(sample(&catalog.editions, 60, &mut rng), || 500 + rng.below(2000));
+    let offers = priced(sample(&catalog.editions, 60, &mut rng), usual_prices(&mut rng));
     assert!(offers.len() >= 140_000);
     let regular = Regular { owned: sample(&catalog.editions, 10, &mut rng), finished: vec![] };
-    let mut visit = Visit::new(&catalog, 1, regular, offers);
+    let mut visit = Visit::new(catalog, 1, regular, offers);
     for count in [1, 5000] {
-        visit.series = &catalog.series[..count];
+        visit.series_count = count;
         for budget in [Some(5000), None] {
-            assert!(visit.ask(budget).0.is_best || count > 1);
+            assert!(visit.checked_purchase(budget).0.is_best || count > 1);
         }
     }
 }
@@ -252,15 +229,15 @@ fn one_series_of_100_000_novels_that_are_sold_singly() {
     for n in 0..100_000 {
         publish(&mut catalog, vec![story(0, n)]);
     }
-    let offers = priced(sample(&catalog.editions, 100, &mut rng), || 1_000_000_000);
-    let visit = Visit::new(&catalog, 1, Regular::default(), offers);
-    assert_eq!(visit.ask(None).0.total, 100_000_000_000_000);
-    assert_eq!(visit.ask(Some(49_999_999_999_999)).0.within_reach.len(), 49_999);
+    let visit = Visit::by_newcomer(catalog, repeat(1_000_000_000));
+    assert_eq!(visit.checked_purchase(None).0.total, 100_000_000_000_000);
+    assert_eq!(visit.checked_purchase(Some(49_999_999_999_999)).0.within_reach.len(), 49_999);
 }
 
 #[test]
 fn a_tangle_of_100_000_side_stories_and_140_000_offers() {
     let mut rng = Rng(9);
     let catalog = tangled_series(0, 100_000, 140_000, 5, &mut rng);
-    assert!(newcomer(&catalog, &mut rng).ask(Some(1_000_000)).0.within_reach.len() > 9000);
+    let visit = Visit::by_newcomer(catalog, usual_prices(&mut rng));
+    assert!(visit.checked_purchase(Some(1_000_000)).0.within_reach.len() > 9000);
 }

@@ -1,13 +1,12 @@
 //! How long a plan takes with a pick, and a purchase with a budget.
 mod common;
 
-use bookshop::id;
 use common::{
     all_but, every_edition, first_stories, publish, publish_anthology, repeat_count, story,
-    tangled_series, Rng,
+    tangled_series, usual_prices, Rng, Visit,
 };
 use std::time::{Duration, Instant};
-use stet_shelf::{Catalog, Offer, Plan, Regular, Shelf};
+use stet_shelf::{Catalog, Plan, Regular, Shelf};
 
 /// Plans for a newcomer who wants everything, and has perhaps picked the edition at this position.
 fn timed_plan(catalog: &Catalog, pick: Option<usize>) -> (Plan, Duration) {
@@ -76,15 +75,11 @@ fn among_selections_and_nearly_complete_editions_a_pick_takes_about_as_long() {
 fn a_small_budget_does_not_wait_for_a_quote_for_everything() {
     let mut rng = Rng(2);
     let catalog = tangled_series(0, 30_000, 60_000, 5, &mut rng);
-    let offers: Vec<_> = every_edition(&catalog)
-        .into_iter()
-        .map(|edition| Offer { edition, price: 500 + rng.below(2000) as u32 })
-        .collect();
-    let shelf = Shelf::new(&catalog).unwrap();
+    let visit = Visit::by_newcomer(catalog, usual_prices(&mut rng));
     let time = |budget| {
         let started = Instant::now();
-        let purchase = shelf.read_on(&Regular::default(), &[id("tangle")], &offers, budget);
-        assert!(!purchase.unwrap().is_best, "this test is for stock that's too tangled to search");
+        let purchase = visit.ask(budget);
+        assert!(!purchase.is_best, "this test is for stock that's too tangled to search");
         started.elapsed()
     };
 

@@ -2,20 +2,9 @@
 mod common;
 
 use bookshop::id;
-use common::{first_stories, publish, publish_anthology, sample, story, Rng};
-use stet_shelf::{
-    Catalog, EditionId, Offer, Precedence, Purchase, Regular, Series, SeriesId, Shelf, Stop,
-    StoryId,
-};
-
-/// Asks about a catalog's only series, for a newcomer. Each edition is offered, at the next price.
-fn ask(catalog: &Catalog, prices: impl Iterator<Item = u32>, budget: Option<u64>) -> Purchase {
-    let editions = catalog.editions.iter().map(|book| book.id.clone());
-    let offers: Vec<_> =
-        editions.zip(prices).map(|(edition, price)| Offer { edition, price }).collect();
-    let series = [catalog.series[0].id.clone()];
-    Shelf::new(catalog).unwrap().read_on(&Regular::default(), &series, &offers, budget).unwrap()
-}
+use common::{first_stories, publish, publish_anthology, sample, story, Rng, Visit};
+use std::iter::repeat_with;
+use stet_shelf::{Catalog, EditionId, Offer, Precedence, Regular, Series, Stop, StoryId};
 
 #[test]
 fn more_money_buys_at_least_as_many_of_the_tales_as_it_would_singly() {
@@ -28,12 +17,12 @@ fn more_money_buys_at_least_as_many_of_the_tales_as_it_would_singly() {
         publish(&mut catalog, [0, 1, 3, 7, 12, 20].map(|n| story(0, (k + n) % 25)).to_vec());
     }
     catalog.series.push(Series::with_defaults(id("Tales"), tales));
-    let with = |budget| ask(&catalog, [300; 25].into_iter().chain([1200; 25]), Some(budget));
+    let visit = Visit::by_newcomer(catalog, [300; 25].into_iter().chain([1200; 25]));
 
-    let sure = with(4500);
+    let sure = visit.ask(Some(4500));
     assert_eq!((sure.within_reach.len(), sure.total, sure.is_best), (17, 4500, true));
     for (budget, least) in [(4800, 16), (5100, 17), (5400, 18), (5700, 19)] {
-        let reach = with(budget).within_reach.len();
+        let reach = visit.ask(Some(budget)).within_reach.len();
         assert!(reach >= least, "{budget} cents reach {reach} stories");
     }
 }
@@ -50,7 +39,8 @@ fn in_the_plain_way_a_tie_goes_to_the_book_offered_first() {
         publish(&mut catalog, (0..12).map(|n| story(0, (k + 7 * n * n) % 100)).collect());
     }
     catalog.series.push(Series::with_defaults(id("Tales"), tales));
-    let purchase = ask(&catalog, [300; 99].into_iter().chain([1200; 100]), Some(4800));
+    let visit = Visit::by_newcomer(catalog, [300; 99].into_iter().chain([1200; 100]));
+    let purchase = visit.ask(Some(4800));
     assert!(!purchase.is_best, "this test is for stock that's too tangled to search");
     assert!(purchase.within_reach.len() >= 32);
 }
@@ -70,16 +60,17 @@ fn saga(novels: usize, side_stories: usize) -> Catalog {
     catalog
 }
 
+fn visit_for_the_saga() -> Visit {
+    Visit::by_newcomer(saga(18, 12), [500, 900, 1300, 1700, 2100].into_iter().cycle())
+}
+
 #[test]
 fn the_total_that_was_quoted_for_the_saga_buys_all_of_it() {
-    let catalog = saga(18, 12);
-    let with = |budget| ask(&catalog, [500, 900, 1300, 1700, 2100].into_iter().cycle(), budget);
-    let quote = with(None);
-    assert!(
-        catalog.editions.len() == 51 && quote.within_reach.len() == 30 && quote.total <= 12_100
-    );
+    let visit = visit_for_the_saga();
+    let quote = visit.ask(None);
+    assert!(visit.offers.len() == 51 && quote.within_reach.len() == 30 && quote.total <= 12_100);
     for budget in [quote.total, 12_500] {
-        let purchase = with(Some(budget));
+        let purchase = visit.ask(Some(budget));
         assert_eq!(purchase.within_reach.len(), 30, "with {budget} cents");
         assert!(purchase.total <= quote.total);
     }
@@ -87,15 +78,13 @@ fn the_total_that_was_quoted_for_the_saga_buys_all_of_it() {
 
 #[test]
 fn the_saga_stops_at_a_withdrawn_novel_with_no_budget_or_the_quoted_total() {
-    let mut catalog = saga(18, 12);
-    let Series { stories: novels, side_stories, .. } = catalog.series[0].clone();
-    let priced = catalog.editions.into_iter().zip([500, 900, 1300, 1700, 2100].into_iter().cycle());
-    let prices: Vec<u32>;
-    (catalog.editions, prices) =
-        priced.filter(|(book, _)| !book.stories.contains(&novels[15])).unzip();
-    assert_eq!(prices.len(), 49);
+    let mut visit = visit_for_the_saga();
+    let Series { stories: novels, side_stories, .. } = visit.series()[0].clone();
+    let left = visit.offers.iter().filter(|offer| !visit.has(&offer.edition, &novels[15]));
+    visit.offers = left.cloned().collect();
+    assert_eq!(visit.offers.len(), 49);
     for budget in [None, Some(10_400)] {
-        let purchase = ask(&catalog, prices.iter().copied(), budget);
+        let purchase = visit.ask(budget);
         assert_eq!(purchase.within_reach, [&novels[..15], &side_stories].concat());
         assert_eq!(purchase.total, 10_400);
         assert_eq!(purchase.stops, [Stop { story: novels[15].clone(), price: None }]);
@@ -105,20 +94,13 @@ fn the_saga_stops_at_a_withdrawn_novel_with_no_budget_or_the_quoted_total() {
 #[test]
 fn a_free_saga_is_all_within_reach_for_nothing() {
     for budget in [None, Some(0)] {
-        let purchase = ask(&saga(18, 12), [0; 51].into_iter(), budget);
+        let purchase = Visit::by_newcomer(saga(18, 12), [0; 51]).ask(budget);
         assert_eq!((purchase.within_reach.len(), purchase.total, purchase.stops), (30, 0, vec![]));
     }
 }
 
-/// A question about the first two of three series, in stock that's mostly too tangled to search.
-struct Visit {
-    catalog: Catalog,
-    shelf: Shelf,
-    regular: Regular,
-    offers: Vec<Offer>,
-}
-
 impl Visit {
+    /// A question about the first two of three series, in stock that's mostly too tangled to search.
     /// The series were published in turn, and lead into each other. Prices are often tied, a few
     /// are very high, and some editions are offered twice.
     fn random(rng: &mut Rng) -> Visit {
@@ -157,26 +139,17 @@ impl Visit {
         }
         let owned = sample(&catalog.editions, rng.below(4), rng);
         let finished = stories.into_iter().filter(|_| rng.below(12) == 0).collect();
-        let shelf = Shelf::new(&catalog).unwrap();
-        Visit { catalog, shelf, regular: Regular { owned, finished }, offers }
-    }
-
-    fn series(&self) -> [SeriesId; 2] {
-        [0, 1].map(|at| self.catalog.series[at].id.clone())
-    }
-
-    fn ask(&self, budget: Option<u64>) -> Purchase {
-        self.shelf.read_on(&self.regular, &self.series(), &self.offers, budget).unwrap()
+        Visit::new(catalog, 2, Regular { owned, finished }, offers)
     }
 
     /// How many of these are from the series' own reading orders, and how many there are in all.
     fn measure(&self, stories: &[StoryId]) -> (usize, usize) {
-        let main = self.catalog.series[..2].iter().flat_map(|series| &series.stories);
+        let main = self.series().iter().flat_map(|series| &series.stories);
         (main.filter(|story| stories.contains(story)).count(), stories.len())
     }
 
     fn has(&self, book: &EditionId, story: &StoryId) -> bool {
-        self.catalog.editions.iter().any(|each| each.id == *book && each.stories.contains(story))
+        self.stories_in(book).contains(story)
     }
 
     /// Reads all that's at hand, buys the cheapest book for the first stop that the money allows,
@@ -185,7 +158,7 @@ impl Visit {
         let mut ann = self.regular.clone();
         let first_offered = |book| self.offers.iter().position(|offer| offer.edition == book);
         loop {
-            let next = self.shelf.next_stories(&ann, &self.series()).unwrap();
+            let next = self.shelf.next_stories(&ann, &self.series_ids()).unwrap();
             let at_hand = |story: &&StoryId| ann.owned.iter().any(|book| self.has(book, story));
             if let Some(story) = next.iter().find(at_hand) {
                 ann.finished.push(story.clone());
@@ -220,11 +193,11 @@ fn a_purchase_gets_at_least_as_far_as_buying_the_cheapest_book_for_each_stop() {
 }
 
 /// Expects the quoted total, or more, to buy all that was quoted. Says whether the quote was sure.
-fn check_quote(case: &str, ask: impl Fn(Option<u64>) -> Purchase) -> bool {
-    let quote = ask(None);
+fn check_quote(case: &str, visit: &Visit) -> bool {
+    let quote = visit.ask(None);
     assert!(quote.stops.iter().all(|stop| stop.price.is_none()), "{case} stops short");
     for budget in [quote.total, quote.total * 11 / 10, u64::MAX] {
-        let purchase = ask(Some(budget));
+        let purchase = visit.ask(Some(budget));
         assert!(
             purchase.within_reach == quote.within_reach && purchase.total <= quote.total,
             "{case} was quoted {} stories for {}, and {budget} buys {} for {}",
@@ -242,7 +215,7 @@ fn a_quoted_total_buys_all_that_was_quoted_in_tangled_stock() {
     let mut rng = Rng(2);
     for case in 0..20 {
         let visit = Visit::random(&mut rng);
-        check_quote(&format!("case {case}"), |budget| visit.ask(budget));
+        check_quote(&format!("case {case}"), &visit);
     }
 }
 
@@ -250,11 +223,8 @@ fn a_quoted_total_buys_all_that_was_quoted_in_tangled_stock() {
 fn a_quoted_total_buys_all_that_was_quoted_in_a_padded_series() {
     let mut rng = Rng(3);
     let are_sure = [(18, 13), (24, 12), (60, 12), (300, 6), (500, 4)].map(|(novels, sides)| {
-        let catalog = saga(novels, sides);
-        let prices: Vec<_> =
-            catalog.editions.iter().map(|_| 500 + 400 * rng.below(5) as u32).collect();
-        let ask = |budget| ask(&catalog, prices.iter().copied(), budget);
-        check_quote(&format!("{novels} novels"), ask)
+        let prices = repeat_with(|| 500 + 400 * rng.below(5) as u32);
+        check_quote(&format!("{novels} novels"), &Visit::by_newcomer(saga(novels, sides), prices))
     });
     assert!(are_sure.contains(&true) && are_sure.contains(&false), "both kinds should be tried");
 }

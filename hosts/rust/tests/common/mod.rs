@@ -3,7 +3,9 @@
 use bookshop::id;
 use std::collections::{HashMap, HashSet};
 use std::time::Instant;
-use stet_shelf::{Catalog, Edition, EditionId, Plan, Regular, Series, Shelf, StoryId};
+use stet_shelf::{
+    Catalog, Edition, EditionId, Offer, Plan, Purchase, Regular, Series, SeriesId, Shelf, StoryId,
+};
 
 pub struct Rng(pub u64);
 
@@ -108,6 +110,63 @@ pub fn every_edition(catalog: &Catalog) -> Vec<EditionId> {
 /// Chooses about this percentage of the editions, at random.
 pub fn sample(editions: &[Edition], percent: usize, rng: &mut Rng) -> Vec<EditionId> {
     editions.iter().filter(|_| rng.below(100) < percent).map(|book| book.id.clone()).collect()
+}
+
+/// Offers each edition at the next of these prices.
+pub fn priced(editions: Vec<EditionId>, prices: impl IntoIterator<Item = u32>) -> Vec<Offer> {
+    let mut prices = prices.into_iter();
+    editions.into_iter().map(|edition| Offer { edition, price: prices.next().unwrap() }).collect()
+}
+
+/// Random prices, from $5 to $25.
+pub fn usual_prices(rng: &mut Rng) -> impl Iterator<Item = u32> + '_ {
+    std::iter::repeat_with(|| 500 + rng.below(2000) as u32)
+}
+
+/// A question about reading on, without its budget.
+pub struct Visit {
+    pub catalog: Catalog,
+    pub shelf: Shelf,
+    /// The regular follows this many of the catalog's series, from the first.
+    pub series_count: usize,
+    pub regular: Regular,
+    pub offers: Vec<Offer>,
+    positions: HashMap<EditionId, usize>,
+}
+
+impl Visit {
+    pub fn new(
+        catalog: Catalog,
+        series_count: usize,
+        regular: Regular,
+        offers: Vec<Offer>,
+    ) -> Self {
+        let positions = every_edition(&catalog).into_iter().zip(0..).collect();
+        let shelf = Shelf::new(&catalog).unwrap();
+        Visit { catalog, shelf, series_count, regular, offers, positions }
+    }
+
+    /// A newcomer follows the first series, and every edition is offered.
+    pub fn by_newcomer(catalog: Catalog, prices: impl IntoIterator<Item = u32>) -> Self {
+        let offers = priced(every_edition(&catalog), prices);
+        Visit::new(catalog, 1, Regular::default(), offers)
+    }
+
+    pub fn series(&self) -> &[Series] {
+        &self.catalog.series[..self.series_count]
+    }
+
+    pub fn series_ids(&self) -> Vec<SeriesId> {
+        self.series().iter().map(|series| series.id.clone()).collect()
+    }
+
+    pub fn stories_in(&self, book: &EditionId) -> &[StoryId] {
+        &self.catalog.editions[self.positions[book]].stories
+    }
+
+    pub fn ask(&self, budget: Option<u64>) -> Purchase {
+        self.shelf.read_on(&self.regular, &self.series_ids(), &self.offers, budget).unwrap()
+    }
 }
 
 pub fn repeat_count(plan: &Plan) -> usize {
