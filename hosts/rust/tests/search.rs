@@ -186,7 +186,7 @@ fn two_authors_cost_no_more_repeats_together_than_apart() {
 }
 
 #[test]
-fn nor_do_two_whose_collected_editions_narrow_the_search() {
+fn two_authors_with_collected_editions_cost_no_more_repeats_together_than_apart() {
     let mut rng = Rng(13);
     let mut question = Question::tangled(0, 0, 0, 0, &mut rng);
     let mut authors = vec![];
@@ -248,7 +248,7 @@ fn a_plan_has_no_more_repeats_than_a_collected_edition() {
 }
 
 #[test]
-fn nor_than_one_whose_volumes_are_as_short_as_the_anthologies() {
+fn a_plan_has_no_more_repeats_than_a_collected_edition_in_short_volumes() {
     let mut rng = Rng(10);
     for stories in [100, 300, 1000] {
         for size in [3, 6, 9] {
