@@ -1,5 +1,6 @@
 import ./catalog { Edition, Precedence }
 import ./suggestion { Suggestion }
+import ./tests/helpers { stories }
 
 // The short story gull is a side story of Tide, which follows tide2, and it also opens Ember.
 fn sample_catalog() -> Catalog {
@@ -229,15 +230,13 @@ test "asking for books with an unknown id is refused" {
 // Returns the books that are suggested from this stock, to someone who owns the one called "owned".
 // Each is written as its stories' one-letter ids.
 fn books_for(wanted: Str, in_stock: [Str], owned: Str = "") -> List<Text> {
-  var editions = in_stock.map(book => Edition { id: EditionId(book), stories: letters(book) })
+  var editions = in_stock.map(book => Edition { id: EditionId(book), stories: stories(book) })
   stock = editions.map(edition => edition.id)
-  editions.push(Edition { id: "owned", stories: letters(owned) })
-  shelf = Shelf.new(Catalog { stories: letters("abcdefxyz"), editions })
-  plan = shelf.suggest_books(Regular { owned: ["owned"] }, letters(wanted), stock)
+  editions.push(Edition { id: "owned", stories: stories(owned) })
+  shelf = Shelf.new(Catalog { stories: stories("abcdefxyz"), editions })
+  plan = shelf.suggest_books(Regular { owned: ["owned"] }, stories(wanted), stock)
   plan.books.map(book => Text(book.edition))
 }
-
-fn letters(text: Str) -> List<StoryId> { text.char_list().map(letter => StoryId("{letter}")) }
 
 test "an omnibus is suggested only if it brings no more repeats than single volumes" {
   expect books_for("abc", ["a", "b", "c", "abc"]) == ["abc"]

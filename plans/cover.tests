@@ -1,6 +1,5 @@
 import random
-
-fn book(owned_count: Size, take unowned: List<Size>) -> Book { Book { owned_count, unowned } }
+import ./helpers { book }
 
 test "a search that drops baskets says so, and still fills every gap" {
   // Gap 1 is only in a book that has gap 0 too, so the cheap book for gap 0 leads nowhere.

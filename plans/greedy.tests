@@ -1,4 +1,4 @@
-fn book(owned_count: Size, take unowned: List<Size>) -> Book { Book { owned_count, unowned } }
+import ./helpers { book }
 
 test "one repeat among three gaps is better than one among two" {
   expect choose_greedily(

@@ -1,4 +1,4 @@
-fn book(owned_count: Size, take unowned: List<Size>) -> Book { Book { owned_count, unowned } }
+import ./helpers { book }
 
 test "books that fit together rank above a larger one that overlaps them" {
   books = [book(0, [0, 1]), book(0, [1, 2, 3, 4]), book(0, [2, 3]), book(0, [4, 5])]

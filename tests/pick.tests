@@ -1,22 +1,18 @@
 // Plans that start from the book in a regular's hand.
 
-import ../catalog { Catalog, Edition, EditionId, Regular, StoryId }
+import ../catalog { Catalog, EditionId, Regular }
 import ../plans/plan { Plan }
 import ../shelf { Shelf }
 import ../suggestion { Suggestion }
+import ./helpers { editions, named_for_stories, stories }
 
 const ann = Regular { owned: ["a"] }
-
-fn stories(letters: Str) -> List<StoryId> { letters.char_list().map(letter => StoryId("{letter}")) }
-
-fn editions(names: Str) -> List<EditionId> { names.words().map(name => EditionId(name)) }
 
 // Tide is A, B, C and D, and X is from elsewhere. An edition is named for its stories.
 fn tide() -> Shelf {
   Shelf.new(Catalog {
     stories: stories("ABCDX"),
-    editions: editions("a b c d x ab ax bc bx cd abc acd bcd cdx dcba")
-      .map(id => Edition { id, stories: stories(Text(id).upper_ascii()) }),
+    editions: named_for_stories("a b c d x ab ax bc bx cd abc acd bcd cdx dcba"),
   })
 }
 

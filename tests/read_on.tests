@@ -7,23 +7,18 @@ import ../catalog {
 import ../purchases/purchase { Purchase }
 import ../shelf { Overlap, Shelf }
 import ../suggestion { Suggestion }
-
-const editions = ["a", "b", "c", "d", "abcd", "abc", "bc", "xyz", "m", "n"]
-
-fn stories(letters: Str) -> List<StoryId> {
-  letters.upper_ascii().char_list().map(letter => StoryId("{letter}"))
-}
+import ./helpers { editions, named_for_stories, stories }
 
 fn tide() -> Catalog {
   Catalog {
     stories: stories("ABCDMNXYZ"),
-    editions: editions.map(name => Edition { id: EditionId(name), stories: stories(name) }),
+    editions: named_for_stories("a b c d abcd abc bc xyz m n"),
     series: [Series { id: "Tide", stories: stories("ABCD") }],
   }
 }
 
 fn regular(owns: Str, has_read: Str) -> Regular {
-  Regular { owned: owns.words().map(name => EditionId(name)), finished: stories(has_read) }
+  Regular { owned: editions(owns), finished: stories(has_read) }
 }
 
 // Reads offers that are written as "b=900 c=500".
@@ -199,9 +194,9 @@ test "two long series that were published in turn share a budget" {
     own = novels.filter(story => Text(story).starts_with("{number}."))
     catalog.series.push(Series { id: SeriesId("{number}"), stories: own })
     for (size, price) in [(1, 900), (4, 2500)] {
-      for stories in own.chunks(size) {
-        edition = EditionId("{stories[0]}x{size}")
-        catalog.editions.push(Edition { id: edition, stories })
+      for volume in own.chunks(size) {
+        edition = EditionId("{volume[0]}x{size}")
+        catalog.editions.push(Edition { id: edition, stories: volume })
         offered.push(Offer { edition, price: u32(price + number * size) })
       }
     }
