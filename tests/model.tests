@@ -6,6 +6,7 @@ import ../catalog {
 }
 import ../plans/plan { Plan }
 import ../shelf { Shelf }
+import ../suggestion { Suggestion }
 
 const story_ids: List<StoryId> = ["a", "b", "c", "d", "e", "f", "g", "h", "i"]
 
@@ -114,6 +115,32 @@ fn stories_in(catalog: Catalog, book: EditionId) -> List<StoryId> {
   catalog.editions.filter(edition => edition.id == book).flat_map(edition => edition.stories)
 }
 
+// Expects each book to fill a gap, and its four lists to be exact, if they're bought in this order.
+fn check_lists(catalog: Catalog, regular: Regular, wanted: [StoryId], books: [Suggestion]) {
+  var held = copy regular.owned
+  for book in books {
+    stories = stories_in(catalog, book.edition)
+    added = stories.filter(story => not is_in_any(catalog, held, story))
+    expect book.fills.size > 0
+    expect book.fills == added.filter(story => wanted.has(story))
+    expect book.extras == added.filter(story => not wanted.has(story))
+    expect book.repeats == stories.filter(story => is_in_any(catalog, regular.owned, story))
+    expect book.repeats_in_plan
+      == stories.filter(story => not added.has(story) and not book.repeats.has(story))
+
+    held.push(book.edition)
+  }
+}
+
+// Expects each book to fill the first wanted story that isn't in `at_first` or an earlier book.
+fn check_order(catalog: Catalog, at_first: [EditionId], wanted: [StoryId], books: [Suggestion]) {
+  for at, book in books {
+    held = at_first + books[..at].map(each => each.edition)
+    expect wanted.first_where(story => not is_in_any(catalog, held, story)) is some(first)
+      and book.fills.has(first)
+  }
+}
+
 // Expects an exact account of the best of the plans that begin with the books in `start`.
 fn check_plan(
   catalog: Catalog,
@@ -124,27 +151,13 @@ fn check_plan(
   start: [EditionId] = [],
 ) {
   expect plan.books.first_items(start.size).map(book => book.edition) == start
+  expect plan.books.all(book => in_stock.has(book.edition))
+  check_lists(catalog, regular, wanted, plan.books)
 
-  var held = copy regular.owned
-  for at, book in plan.books {
-    stories = stories_in(catalog, book.edition)
-    added = stories.filter(story => not is_in_any(catalog, held, story))
-    expect in_stock.has(book.edition) and book.fills.size > 0
-    if at >= start.size {
-      expect wanted.first_where(
-        story => is_in_any(catalog, in_stock, story) and not is_in_any(catalog, held, story)
-      ) is some(first) and book.fills.has(first)
-    }
+  stocked = wanted.filter(story => is_in_any(catalog, in_stock, story))
+  check_order(catalog, regular.owned + start, stocked, plan.books[start.size..])
 
-    expect book.fills == added.filter(story => wanted.has(story))
-    expect book.extras == added.filter(story => not wanted.has(story))
-    expect book.repeats == stories.filter(story => is_in_any(catalog, regular.owned, story))
-    expect book.repeats_in_plan
-      == stories.filter(story => not added.has(story) and not book.repeats.has(story))
-
-    held.push(book.edition)
-  }
-
+  held = regular.owned + plan.books.map(book => book.edition)
   expect plan.unavailable == wanted.filter(story => not is_in_any(catalog, held, story))
   expect not plan.unavailable.any(story => is_in_any(catalog, in_stock, story))
 
@@ -311,22 +324,12 @@ test "a purchase is accounted for exactly, and none within the budget is better"
   reached = visit.within_reach(books)
   expect purchase.within_reach == reached and purchase.total == visit.total(books)
 
-  var held = copy regular.owned
+  suggestions = purchase.books.map(each => each.book)
+  check_lists(catalog, regular, reached, suggestions)
+  check_order(catalog, regular.owned, reached, suggestions)
   for at, each in purchase.books {
-    book = each.book
-    stories = stories_in(catalog, book.edition)
-    added = stories.filter(story => not is_in_any(catalog, held, story))
-    expect each.price == visit.total([book.edition])
-    expect reached.first_where(story => not is_in_any(catalog, held, story)) is some(first)
-      and book.fills.has(first)
-    expect book.fills == added.filter(story => reached.has(story))
-    expect book.extras == added.filter(story => not reached.has(story))
-    expect book.repeats == stories.filter(story => is_in_any(catalog, regular.owned, story))
-    expect book.repeats_in_plan
-      == stories.filter(story => not added.has(story) and not book.repeats.has(story))
+    expect each.price == visit.total([each.book.edition])
     expect visit.within_reach(books[..at] + books[at + 1..]).size < reached.size
-
-    held.push(book.edition)
   }
 
   expect purchase.stops.map(stop => stop.story) == list.filter(
