@@ -31,6 +31,7 @@ pub spec fn Question.is_sound(self) -> Bool {
     and every book, _ in @prices { @editions.has(book) }
 }
 
+// An unsure purchase gives way to a quote that the budget covers, unless it undercuts that quote.
 pub fn Question.answer_honoring_quote(self, budget: u64?) -> Purchase fails Unknown {
   proved require @is_sound()
 
@@ -57,17 +58,17 @@ fn Question.purchase_from(self, survey: Survey) -> Purchase fails Unknown {
 }
 
 // The quote looks at every offer, so it can take far longer than a purchase with a small budget.
-// This rules it out cheaply where it can. It takes the market, to free it before the quote's is
-// made.
+// This rules it out cheaply where it can. It takes the market, so that two aren't held at once.
 fn may_cover_quote(budget: u64, purchase: Purchase, take market: Market) -> Bool {
   // The quote gets past every stop that's on offer, so it has a book that costs at least as much.
   if purchase.stops.any(stop => stop.price is some(price) and price > budget) { return false }
 
-  // If the quote is within the budget, its books are all in this market, and have all that's
-  // lacking.
+  // A quote that's within the budget only has books from this market. They supply all that the
+  // reader lacks there, so they cost at least the floor.
   price_floor(market) <= budget
 }
 
+// Whether it gets the same stories as the quote, for less.
 fn undercuts(purchase: Purchase, quote: Purchase) -> Bool {
   purchase.within_reach == quote.within_reach and purchase.total < quote.total
 }
