@@ -17,6 +17,7 @@ pub fn merge(left: Ascending, right: Ascending) -> Ascending {
       merged.has(each) == (left[..done].has(each) or right[..at].has(each))
     }
 
+    // The list so far is in order, and ends below all that's left to merge.
     invariant every i in 1..merged.size { merged[i - 1] < merged[i] }
     invariant merged.size == 0 or (done > 0 and merged[merged.size - 1] == left[done - 1])
     invariant done == 0 or at == right.size or right[at] > left[done - 1]

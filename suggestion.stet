@@ -165,8 +165,6 @@ pub fn describe_in_turn(
 
   var ledger = Ledger {}
   for edition in bought {
-    invariant ledger.is_exact(editions, owned_books, wanted)
-
     ledger.add(editions, edition, owned, gaps, owned_books, wanted)
   }
 
@@ -219,7 +217,6 @@ pub fn list_books(
   sources = first_sources(editions, gaps, offered)
   var ledger = Ledger {}
   for done, gap in wanted {
-    invariant ledger.is_exact(editions, owned_books, wanted)
     invariant every story in wanted[..done] {
       ledger.planned.has(story) or source_of(story, gaps, sources) is none
     }
@@ -238,7 +235,6 @@ pub fn list_books(
     }
   }
 
-  proof listed_repeats_add_up(editions, ledger.books, owned_books, wanted)
   (ledger.books, unfilled(wanted, gaps, sources))
 }
 

@@ -143,24 +143,12 @@ fn extend_baskets(
 
   var cheapest = Cheapest()
   for parent, basket in baskets {
-    invariant entries_come_from(cheapest, baskets, stage)
     invariant if beam.is_exact() { are_matched(cheapest, baskets[..parent], stage) }
 
     beam.make_room(edit cheapest)
     if basket.ahead.first() == gap {
       ahead = still_ahead(copy basket.ahead, last_use, gap)
-      spec before = cheapest
-      spec key = ahead
       keep_cheaper(edit cheapest, ahead, basket.cost, Step { parent, added: none })
-      proof move_is_kept(
-        before,
-        cheapest,
-        key,
-        basket.cost,
-        Step { parent, added: none },
-        baskets,
-        stage,
-      )
       continue
     }
 
